@@ -1,0 +1,129 @@
+// The cash and holdings at one moment, and what each event in the ledger does to them.
+import time { Date }
+import ./amounts { Amount, Cents, PriceSteps, Ratio, ShareSteps }
+import ./holding { Holding }
+
+pub data Trade { symbol: Text, shares: ShareSteps, amount: Amount }
+
+pub type Event =
+  | split(symbol: Text, ratio: Ratio)
+  | dividend(symbol: Text, amount: Amount)
+  | interest(Amount)
+  | contribution(Amount)
+  | buy(Trade)
+  | sell(Trade)
+  | fee(Amount)
+  | withdrawal(Amount)
+
+// A holding, and the cash that has gone into it and come out of it so far.
+pub data Position { holding: Holding, net_purchases: Cents = 0, dividends: Cents = 0 }
+
+pub fn Position.new() -> Position { Position { holding: Holding.new() } }
+pub fn Position.gain(self) -> Cents { @holding.value + @dividends - @net_purchases }
+
+pub type Portfolio {
+  pub readonly positions: Map<Text, Position> = Map(),
+  pub readonly cash: Cents = 0,
+  pub readonly net_contributions: Cents = 0,
+  pub readonly interest_less_fees: Cents = 0,
+}
+  // Every cent of cash is accounted for.
+  claim @cash
+    == @net_contributions
+      + @interest_less_fees
+      + @positions.values().sum(position => position.dividends - position.net_purchases)
+
+pub fn Portfolio.new() -> Portfolio { Portfolio {} }
+
+pub spec fn Portfolio.total_gain(self) -> Int {
+  @interest_less_fees + @positions.values().sum(position => gain_of(position))
+}
+
+pub spec fn gain_of(position: Position) -> Int {
+  position.holding.value + position.dividends - position.net_purchases
+}
+
+spec fn money_added_by(event: Event) -> Int {
+  match event {
+    :contribution(amount) => amount
+    :withdrawal(amount) => -amount
+    else => 0
+  }
+}
+
+pub fn Portfolio.apply(edit self, event: Event) {
+  // Neither moving money nor splitting shares is a gain or a loss.
+  claim if event is :contribution(_) | :withdrawal(_) | :split(_, _) {
+    succeeds and @total_gain() == (old self).total_gain()
+  }
+
+  // Nothing else is ever counted as the owner's money.
+  claim @net_contributions == old @net_contributions + money_added_by(event)
+
+  match event {
+    :contribution(amount) => {
+      @cash += amount
+      @net_contributions += amount
+    }
+    :withdrawal(amount) => {
+      @cash -= amount
+      @net_contributions -= amount
+    }
+    :interest(amount) => {
+      @cash += amount
+      @interest_less_fees += amount
+    }
+    :fee(amount) => {
+      @cash -= amount
+      @interest_less_fees -= amount
+    }
+    :buy(trade) => {
+      edit position = @positions.get_or_insert_by(trade.symbol, () => Position.new())
+      position.holding.buy(trade.shares, trade.amount)
+      position.net_purchases += trade.amount
+      @cash -= trade.amount
+    }
+    :sell(trade) => {
+      edit position = @positions.get_or_insert_by(trade.symbol, () => Position.new())
+      position.holding.sell(trade.shares)
+      position.net_purchases -= trade.amount
+      @cash += trade.amount
+    }
+    :dividend(symbol, amount) => {
+      @positions.get_or_insert_by(symbol, () => Position.new()).dividends += amount
+      @cash += amount
+    }
+    :split(symbol, ratio) => {
+      @positions.get_or_insert_by(symbol, () => Position.new()).holding.split(ratio)
+    }
+  }
+}
+
+// The price is kept even if no shares are held, since they may be bought before the next one.
+pub fn Portfolio.set_price(edit self, symbol: Str, date: Date, price: PriceSteps) {
+  claim @net_contributions == old @net_contributions
+
+  @positions.get_or_insert_by(symbol, () => Position.new()).holding.set_price(date, price)
+}
+
+// The portfolio's value, and where it has come from since the ledger began.
+pub type Valuation {
+  pub readonly value: Cents,
+  pub readonly net_contributions: Cents,
+  pub readonly gain: Cents,
+}
+  claim @value == @net_contributions + @gain
+
+// The gain is added up holding by holding, and isn't what's left over from the value.
+pub fn Portfolio.valuation(self) -> Valuation {
+  claim result.value == @cash + @positions.values().sum(position => position.holding.value)
+  claim result.gain == @total_gain() and result.net_contributions == @net_contributions
+
+  var value = @cash, gain = @interest_less_fees
+  for _, position in @positions {
+    value += position.holding.value
+    gain += position.gain()
+  }
+
+  Valuation { value, net_contributions: @net_contributions, gain }
+}
