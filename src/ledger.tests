@@ -1,0 +1,62 @@
+const header = "date,type,symbol,shares,amount,ratio\n"
+
+fn events(text: Str) -> List<Event> { parse(text).map(entry => entry.event) }
+
+fn mistake_in(text: Str) -> Text {
+  _ = parse(text) catch e { return "{e.line else 0}: {e.message}" }
+  "no mistake"
+}
+
+test "rows are put in order of date, and then of type" {
+  text = """
+    2026-01-06,split,ACME,,,3:2
+    2026-01-05,withdrawal,,,1,
+    2026-01-05,fee,,,0.25,
+    2026-01-05,sell,ACME,0.5,30,
+    2026-01-05,buy,ACME,2,100.5,
+    2026-01-05,contribution,,,1000.00,
+    2026-01-05,interest,,,0.02,
+    2026-01-05,dividend,ACME,,3,
+    """
+  expected: List<Event> = [
+    :dividend("ACME", 300),
+    :interest(2),
+    :contribution(100_000),
+    :buy(Trade { symbol: "ACME", shares: 200_000_000, amount: 10_050 }),
+    :sell(Trade { symbol: "ACME", shares: 50_000_000, amount: 3000 }),
+    :fee(25),
+    :withdrawal(100),
+    :split("ACME", Ratio { new_shares: 3, old_shares: 2 }),
+  ]
+  expect events(header + text) == expected
+}
+
+test "a spreadsheet's spaces, capitals, extra columns and empty rows are accepted" {
+  text = "Amount, Note, Type, Date\r\n 5 ,\"a, b\",Contribution,2026-01-05\r\n,,,\r\n"
+  expect events(text) == [:contribution(500)]
+}
+
+test "a bad cell is named, with its line" {
+  (row, message) = each(
+    ("2026-02-30,fee,,,1,", `date is "2026-02-30", but should be a date`),
+    ("2026-01-05,gift,,,1,", `type is "gift", but should be one of split, dividend,`),
+    ("2026-01-05,fee,,,-1,", `amount is "-1", but`),
+    ("2026-01-05,fee,,,1.000,", `amount is "1.000", but`),
+    ("2026-01-05,fee,,,99999999999999999999,", `amount is "99999999999999999999", but`),
+    ("2026-01-05,fee,,,,", "amount is empty, but"),
+    ("2026-01-05,buy,,1,1,", "symbol is empty, but"),
+    ("2026-01-05,buy,ACME,0,1,", `shares is "0", but`),
+    ("2026-01-05,buy,ACME,0.000000001,1,", `shares is "0.000000001", but`),
+    ("2026-01-05,split,ACME,,,2", `ratio is "2", but`),
+    ("2026-01-05,split,ACME,,,2:0", `ratio is "2:0", but`),
+    ("2026-01-05,dividend,ACME,2,1,", `shares is "2", but should be empty`),
+    ("2026-01-05,fee,,,1,000.00,", "a row"),
+  )
+  expect mistake_in(header + row).starts_with("2: {message}")
+}
+
+expect mistake_in(header) == "0: the ledger has no entries"
+expect mistake_in("") == "0: the header has no column named date"
+
+expect mistake_in(header + "2026-01-05,split,ACME,,,2:1\n".repeat(2))
+  == "3: ACME already has a split on 2026-01-05"
