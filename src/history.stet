@@ -1,0 +1,125 @@
+// Plays the ledger and the prices forward, and values the portfolio on every day.
+import time { Date }
+import ./amounts { Cents, money_text, shares_text }
+import ./ledger { Entry }
+import ./portfolio { Event, Portfolio, Valuation }
+import ./prices { Quote }
+import ./rows { Mistake }
+
+// A mistake that only shows when the two files are put together.
+pub type Conflict = in_ledger(Mistake) | in_prices(Mistake)
+
+// A day has two parts. First, what was held overnight is split, gets the day's prices and earns its
+// income, which gives `marked`. Then the owner moves money and trades, which gives `closing`.
+pub data Day {
+  date: Date,
+  opening: Valuation,
+  marked: Valuation,
+  closing: Valuation,
+  contributed: Cents,
+  withdrawn: Cents,
+}
+
+pub data History { days: List<Day>, opening: Portfolio, closing: Portfolio }
+
+// The portfolio so far, and the rows that are still to come.
+type Replay { portfolio: Portfolio, entries: [Entry], quotes: [Quote] }
+
+// Both lists are in order of date. Rows before `first` only build the opening portfolio, and those
+// after `last` aren't played.
+pub fn replay(entries: [Entry], quotes: [Quote], first: Date, last: Date) -> History {
+  require first <= last
+
+  check_symbols(entries, quotes)
+  var state = Replay { portfolio: Portfolio.new(), entries, quotes }
+  while state.next_date() is some(date) and date < first {
+    state.mark(date)
+    _ = state.trade(date)
+  }
+
+  opening_portfolio = state.portfolio
+  var opening = opening_portfolio.valuation(), days = List<Day>()
+  for date in first.through(last) {
+    state.mark(date)
+    marked = state.portfolio.valuation()
+    (contributed, withdrawn) = state.trade(date)
+    closing = state.portfolio.valuation()
+    days.push(Day { date, opening, marked, closing, contributed, withdrawn })
+    opening = closing
+  }
+
+  History { days, opening: opening_portfolio, closing: state.portfolio }
+}
+
+// A split with a mistyped symbol would do nothing, and the real holding would seem to crash.
+fn check_symbols(entries: [Entry], quotes: [Quote]) {
+  var known = Set<Text>()
+  for quote in quotes { _ = known.add(quote.symbol) }
+  for entry in entries {
+    if entry.event is :buy(trade) { _ = known.add(trade.symbol) }
+  }
+
+  for entry in entries {
+    if entry.event is :split(symbol, _) | :dividend(symbol, _) and not known.has(symbol) {
+      fail in_ledger(entry, "{symbol} is never bought, and has no prices")
+    }
+  }
+}
+
+fn in_ledger(entry: Entry, message: Str) -> Conflict {
+  :in_ledger(Mistake { line: entry.line, message })
+}
+
+fn Replay.next_date(self) -> Date? {
+  entry = @entries.first() else return @quotes.first()?.date
+  quote = @quotes.first() else return entry.date
+  if quote.date < entry.date { quote.date } else { entry.date }
+}
+
+fn is_overnight(event: Event) -> Bool { event is :split(_, _) | :dividend(_, _) | :interest(_) }
+
+// Splits come before prices, since the price on the day of a split is that of a new share.
+fn Replay.mark(edit self, date: Date) {
+  while @entries.first() is some(entry) and entry.date == date and is_overnight(entry.event) {
+    apply(edit @portfolio, entry)
+    @entries = @entries[1..]
+  }
+
+  while @quotes.first() is some(quote) and quote.date == date {
+    @portfolio.set_price(quote.symbol, date, quote.price) catch _ {
+      fail Conflict.in_prices(Mistake { line: quote.line, message: too_large })
+    }
+
+    @quotes = @quotes[1..]
+  }
+}
+
+// Returns the money that was contributed, and the money that was withdrawn.
+fn Replay.trade(edit self, date: Date) -> (Cents, Cents) {
+  var contributed: Cents = 0, withdrawn: Cents = 0
+  while @entries.first() is some(entry) and entry.date == date {
+    apply(edit @portfolio, entry)
+    if entry.event is :contribution(amount) { contributed += amount }
+    if entry.event is :withdrawal(amount) { withdrawn += amount }
+    @entries = @entries[1..]
+
+    // A purchase may be paid for by a sale later in the day.
+    if @portfolio.cash < 0 and @entries.first()?.date != date {
+      shortfall = money_text(-@portfolio.cash)
+      fail in_ledger(entry, "cash is {shortfall} short on {date}. Is a contribution missing?")
+    }
+  }
+
+  (contributed, withdrawn)
+}
+
+const too_large = "this makes the holding's value too large to count"
+
+fn apply(edit portfolio: Portfolio, entry: Entry) {
+  portfolio.apply(entry.event) catch refusal {
+    fail in_ledger(entry, match refusal {
+      :too_large => too_large
+      :too_few_shares(held) => "this sells more shares than the {shares_text(held)} that are held"
+    })
+  }
+}

@@ -1,0 +1,52 @@
+import ./samples { history_of }
+
+const purchase = "2026-01-05,contribution,,,1000,\n2026-01-05,buy,ACME,10,900,\n"
+
+fn closing_values(played: History) -> Text {
+  played.days.map(day => money_text(day.closing.value)).join(" ")
+}
+
+fn conflict_in(ledger_rows: Str, price_rows: Str = "") -> Text {
+  _ = history_of(ledger_rows, price_rows, "2026-01-06", "2026-01-09") catch Conflict(conflict) {
+    return match conflict {
+      :in_ledger(mistake) => "ledger {mistake.line else 0}: {mistake.message}"
+      :in_prices(mistake) => "prices {mistake.line else 0}: {mistake.message}"
+    }
+  }
+
+  "no conflict"
+}
+
+test "every day is valued at the latest price" {
+  quotes = "2026-01-02,ACME,89\n2026-01-07,ACME,95\n2026-01-09,ACME,1"
+  expect closing_values(history_of(purchase, quotes, "2026-01-04", "2026-01-08"))
+    == "0.00 990.00 990.00 1,050.00 1,050.00"
+}
+
+test "earlier rows make the opening value" {
+  quotes = "2026-01-07,ACME,95\n2026-01-08,ACME,96"
+  day = history_of(purchase, quotes, "2026-01-08", "2026-01-08").days[0]
+  expect (day.opening.value, day.closing.value) == (105_000, 106_000)
+}
+
+test "a split changes no value, whenever the next price comes" {
+  quotes = "2026-01-05,ACME,90\n{each("2026-01-06", "2026-01-07")},ACME,30"
+  played = history_of(purchase + "2026-01-06,split,ACME,,,3:1", quotes, "2026-01-05", "2026-01-07")
+  expect closing_values(played) == "1,000.00 1,000.00 1,000.00"
+}
+
+test "a sale can pay for a purchase on the same day" {
+  expect conflict_in(purchase + "2026-01-06,buy,BOLT,1,1000,\n2026-01-06,sell,ACME,10,900,")
+    == "no conflict"
+}
+
+test "rows that can't have happened are refused" {
+  expect conflict_in(purchase + "2026-01-05,withdrawal,,,100.01,\n2026-01-06,contribution,,,5,")
+    == "ledger 4: cash is 0.01 short on 2026-01-05. Is a contribution missing?"
+  expect conflict_in(purchase + "2026-01-06,sell,ACME,10.5,900,")
+    == "ledger 4: this sells more shares than the 10 that are held"
+  expect conflict_in(purchase + "2026-01-06,split,ACEM,,,2:1")
+    == "ledger 4: ACEM is never bought, and has no prices"
+  expect conflict_in("2026-01-05,buy,ACME,90000000000,0,", "2026-01-06,ACME,90000000000")
+    == "prices 2: this makes the holding's value too large to count"
+}

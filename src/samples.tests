@@ -1,0 +1,16 @@
+// Builds histories for the tests, from rows with no header.
+import time { Date }
+import ./history { History }
+import ./ledger
+import ./prices
+
+pub const ledger_header = "date,type,symbol,shares,amount,ratio\n"
+pub const prices_header = "date,symbol,price\n"
+
+pub fn date(text: Str) -> Date { Date.parse(text) else panic("a test's date is valid") }
+
+pub fn history_of(ledger_rows: Str, price_rows: Str, first: Str, last: Str) -> History {
+  entries = ledger.parse(ledger_header + ledger_rows)
+  quotes = prices.parse(prices_header + price_rows)
+  history.replay(entries, quotes, date(first), date(last))
+}
