@@ -1,0 +1,27 @@
+// How a period's opening value became its closing value.
+import ./amounts { Cents }
+import ./history { Day }
+
+pub type Statement {
+  pub readonly opening: Cents,
+  pub readonly net_contributions: Cents,
+  pub readonly gains: Cents,
+  pub readonly closing: Cents,
+}
+  claim @opening + @net_contributions + @gains == @closing
+
+pub fn Statement.of(days: [Day]) -> Statement {
+  require days.size > 0
+  claim result.opening == days[0].opening.value
+  claim result.closing == days[days.size - 1].closing.value
+  claim result.gains == days[days.size - 1].closing.gain - days[0].opening.gain
+
+  opening = days[0].opening
+  closing = days[days.size - 1].closing
+  Statement {
+    opening: opening.value,
+    net_contributions: closing.net_contributions - opening.net_contributions,
+    gains: closing.gain - opening.gain,
+    closing: closing.value,
+  }
+}
