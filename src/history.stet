@@ -1,6 +1,7 @@
 // Plays the ledger and the prices forward, and values the portfolio on every day.
 import time { Date }
 import ./amounts { Cents, money_text, shares_text }
+import ./freshness { MaxAge, Stale }
 import ./ledger { Entry }
 import ./portfolio { Event, Portfolio, Valuation }
 import ./prices { Quote }
@@ -20,14 +21,22 @@ pub data Day {
   withdrawn: Cents,
 }
 
-pub data History { days: List<Day>, opening: Portfolio, closing: Portfolio }
+pub fn Day.stale(self) -> Stale? { @opening.stale else @marked.stale else @closing.stale }
+
+pub data History { days: List<Day>, opening: Portfolio, closing: Portfolio, max_age: MaxAge }
 
 // The portfolio so far, and the rows that are still to come.
 type Replay { portfolio: Portfolio, entries: [Entry], quotes: [Quote] }
 
 // Both lists are in order of date. Rows before `first` only build the opening portfolio, and those
 // after `last` aren't played.
-pub fn replay(entries: [Entry], quotes: [Quote], first: Date, last: Date) -> History {
+pub fn replay(
+  entries: [Entry],
+  quotes: [Quote],
+  first: Date,
+  last: Date,
+  max_age: MaxAge,
+) -> History {
   require first <= last
 
   check_symbols(entries, quotes)
@@ -38,17 +47,18 @@ pub fn replay(entries: [Entry], quotes: [Quote], first: Date, last: Date) -> His
   }
 
   opening_portfolio = state.portfolio
-  var opening = opening_portfolio.valuation(), days = List<Day>()
+  eve = first.plus_days(-1) else first  // Nothing can be held before the calendar's first day.
+  var opening = opening_portfolio.valuation(eve, max_age), days = List<Day>()
   for date in first.through(last) {
     state.mark(date)
-    marked = state.portfolio.valuation()
+    marked = state.portfolio.valuation(date, max_age)
     (contributed, withdrawn) = state.trade(date)
-    closing = state.portfolio.valuation()
+    closing = state.portfolio.valuation(date, max_age)
     days.push(Day { date, opening, marked, closing, contributed, withdrawn })
     opening = closing
   }
 
-  History { days, opening: opening_portfolio, closing: state.portfolio }
+  History { days, opening: opening_portfolio, closing: state.portfolio, max_age }
 }
 
 // A split with a mistyped symbol would do nothing, and the real holding would seem to crash.

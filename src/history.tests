@@ -50,3 +50,18 @@ test "rows that can't have happened are refused" {
   expect conflict_in("2026-01-05,buy,ACME,90000000000,0,", "2026-01-06,ACME,90000000000")
     == "prices 2: this makes the holding's value too large to count"
 }
+
+fn stale_days(played: History) -> List<Int> {
+  played.days.filter(day => day.closing.stale is not none).map(day => Int(day.date.day))
+}
+
+test "a price is stale once it's older than the limit, and neither a split nor a trade renews it" {
+  rows = purchase + "2026-01-07,split,ACME,,,2:1\n2026-01-07,buy,ACME,1,45,"
+  quotes = "2026-01-05,ACME,90\n2026-01-10,ACME,45"
+  expect stale_days(history_of(rows, quotes, "2026-01-05", "2026-01-11", 2)) == [8, 9]
+}
+
+test "a holding needs a price from its first day to its last, and no longer" {
+  rows = purchase + "2026-01-08,sell,ACME,10,900,"
+  expect stale_days(history_of(rows, "2026-01-07,ACME,90", "2026-01-01", "2026-01-31")) == [5, 6]
+}

@@ -3,6 +3,7 @@ import cli
 import io
 import system
 import time { Date }
+import ./freshness { MaxAge }
 import ./history
 import ./ledger { Entry }
 import ./prices { Quote }
@@ -22,6 +23,8 @@ data Options {
   last: Date?,
   // the length of each period
   interval: Interval = :year,
+  // for how many days a price may be relied on
+  max_price_age: MaxAge = 7,
 }
 
 Options is cli.Cli {
@@ -29,7 +32,8 @@ Options is cli.Cli {
   prices as "PRICES",
   first as "--from DATE",
   last as "--to DATE",
-  interval as "--by PERIOD"
+  interval as "--by PERIOD",
+  max_price_age as "--max-price-age DAYS"
 }
 
 data Failure { exit_code: u8, message: Text }
@@ -67,7 +71,7 @@ fn run(options: Options) {
   }
 
   (first, last) = dates(options, entries, quotes)
-  played = history.replay(entries, quotes, first, last) catch conflict {
+  played = history.replay(entries, quotes, first, last, options.max_price_age) catch conflict {
     fail match conflict {
       :in_ledger(mistake) => mistake_in(options.ledger, mistake)
       :in_prices(mistake) => mistake_in(options.prices, mistake)

@@ -46,15 +46,18 @@ test "the whole report" with scenarios {
     Total        0.00          10,000.00  -1,600.00   8,400.00
 
     """
-  with_files(() => { expect returns() == CommandResult { stdout: expected } })
+  with_files(() => {
+    expect returns("--max-price-age 365") == CommandResult { stdout: expected }
+  })
 }
 
-test "the dates and the periods can be chosen" with scenarios {
+test "the dates and the periods can be chosen, and stale values are marked" with scenarios {
   with_files(() => {
     expect returns("--from 2025-11-15 --to 2026-01-10 --by quarter").stdout.contains("""
-      2025-Q4   1,000.00           9,000.00  500.00  10,500.00
-      2026-Q1  10,500.00               0.00    0.00  10,500.00
-      Total     1,000.00           9,000.00  500.00  10,500.00
+      2025-Q4  ~1,000.00           9,000.00  ~500.00   10,500.00
+      2026-Q1  10,500.00               0.00    ~0.00  ~10,500.00
+      Total    ~1,000.00           9,000.00  ~500.00  ~10,500.00
+      ~ An estimate: a holding has no price within 7 days.
       """)
   })
 }

@@ -1,6 +1,7 @@
 // The cash and holdings at one moment, and what each event in the ledger does to them.
 import time { Date }
 import ./amounts { Amount, Cents, PriceSteps, Ratio, ShareSteps }
+import ./freshness { MaxAge, Stale }
 import ./holding { Holding }
 
 pub data Trade { symbol: Text, shares: ShareSteps, amount: Amount }
@@ -20,6 +21,10 @@ pub data Position { holding: Holding, net_purchases: Cents = 0, dividends: Cents
 
 pub fn Position.new() -> Position { Position { holding: Holding.new() } }
 pub fn Position.gain(self) -> Cents { @holding.value + @dividends - @net_purchases }
+
+pub fn Position.is_stale(self, today: Date, max_age: MaxAge) -> Bool {
+  @holding.is_held() and not freshness.is_fresh(@holding.priced_on, today, max_age)
+}
 
 pub type Portfolio {
   pub readonly positions: Map<Text, Position> = Map(),
@@ -106,16 +111,37 @@ pub fn Portfolio.set_price(edit self, symbol: Str, date: Date, price: PriceSteps
   @positions.get_or_insert_by(symbol, () => Position.new()).holding.set_price(date, price)
 }
 
+pub spec fn Portfolio.is_priced(self, today: Date, max_age: Int) -> Bool {
+  every _, position in @positions {
+    position.holding.units.value() == 0
+      or freshness.is_within(position.holding.priced_on, today, max_age)
+  }
+}
+
+fn Portfolio.first_stale(self, today: Date, max_age: MaxAge) -> Stale? {
+  claim (result is none) == @is_priced(today, max_age)
+
+  for symbol, position in @positions {
+    if position.is_stale(today, max_age) {
+      return Stale { symbol, priced_on: position.holding.priced_on }
+    }
+  }
+
+  none
+}
+
 // The portfolio's value, and where it has come from since the ledger began.
 pub type Valuation {
   pub readonly value: Cents,
   pub readonly net_contributions: Cents,
   pub readonly gain: Cents,
+  pub readonly stale: Stale?,
 }
   claim @value == @net_contributions + @gain
 
 // The gain is added up holding by holding, and isn't what's left over from the value.
-pub fn Portfolio.valuation(self) -> Valuation {
+pub fn Portfolio.valuation(self, today: Date, max_age: MaxAge) -> Valuation {
+  claim (result.stale is none) == @is_priced(today, max_age)
   claim result.value == @cash + @positions.values().sum(position => position.holding.value)
   claim result.gain == @total_gain() and result.net_contributions == @net_contributions
 
@@ -125,5 +151,6 @@ pub fn Portfolio.valuation(self) -> Valuation {
     gain += position.gain()
   }
 
-  Valuation { value, net_contributions: @net_contributions, gain }
+  stale = @first_stale(today, max_age)
+  Valuation { value, net_contributions: @net_contributions, gain, stale }
 }

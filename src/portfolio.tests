@@ -2,7 +2,7 @@ const one = 100_000_000  // One share, or a price of 1.00, in steps.
 const monday = Date { year: 2026, month: 1, day: 5 }
 
 fn totals(portfolio: Portfolio) -> (Cents, Cents, Cents) {
-  valuation = portfolio.valuation()
+  valuation = portfolio.valuation(monday, 0)
   (valuation.value, valuation.net_contributions, valuation.gain)
 }
 

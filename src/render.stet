@@ -1,6 +1,6 @@
 // Lays a report out as plain text.
 import unicode
-import ./amounts { money_text }
+import ./amounts { Cents, money_text }
 import ./report { Period, Report }
 
 pub fn text(figures: Report) -> Text {
@@ -28,12 +28,21 @@ fn value_section(figures: Report) -> Text {
     statement = period.statement
     rows.push([
       period.label,
-      money_text(statement.opening),
+      marked(statement.opening, statement.is_opening_stale),
       money_text(statement.net_contributions),
-      money_text(statement.gains),
-      money_text(statement.closing),
+      marked(statement.gains, statement.is_opening_stale or statement.is_closing_stale),
+      marked(statement.closing, statement.is_closing_stale),
     ])
   }
 
-  section("VALUE", rows)
+  section("VALUE", rows) + footnote(rows, figures)
+}
+
+fn marked(cents: Cents, is_stale: Bool) -> Text {
+  if is_stale { "~{money_text(cents)}" } else { money_text(cents) }
+}
+
+fn footnote(rows: [List<Text>], figures: Report) -> Text {
+  if not rows.any(row => row[1..].any(cell => cell.starts_with("~"))) { return "" }
+  "~ An estimate: a holding has no price within {figures.max_age.with_noun("day", "days")}.\n"
 }

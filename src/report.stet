@@ -1,12 +1,13 @@
 // Divides a history into periods, and works out each one's figures.
 import time { Date }
+import ./freshness { MaxAge }
 import ./history { Day, History }
 import ./statement { Statement }
 
 pub type Interval = year | quarter | month | day
 
 pub data Period { label: Text, statement: Statement }
-pub data Report { first: Date, last: Date, periods: List<Period>, total: Period }
+pub data Report { first: Date, last: Date, max_age: MaxAge, periods: List<Period>, total: Period }
 
 pub fn Report.of(played: History, interval: Interval) -> Report {
   days = played.days
@@ -18,6 +19,7 @@ pub fn Report.of(played: History, interval: Interval) -> Report {
   Report {
     first: days[0].date,
     last: days[days.size - 1].date,
+    max_age: played.max_age,
     periods,
     total: period("Total", days),
   }

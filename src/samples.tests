@@ -9,8 +9,14 @@ pub const prices_header = "date,symbol,price\n"
 
 pub fn date(text: Str) -> Date { Date.parse(text) else panic("a test's date is valid") }
 
-pub fn history_of(ledger_rows: Str, price_rows: Str, first: Str, last: Str) -> History {
+pub fn history_of(
+  ledger_rows: Str,
+  price_rows: Str,
+  first: Str,
+  last: Str,
+  max_age: Size = 7,
+) -> History {
   entries = ledger.parse(ledger_header + ledger_rows)
   quotes = prices.parse(prices_header + price_rows)
-  history.replay(entries, quotes, date(first), date(last))
+  history.replay(entries, quotes, date(first), date(last), max_age)
 }

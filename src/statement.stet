@@ -7,6 +7,8 @@ pub type Statement {
   pub readonly net_contributions: Cents,
   pub readonly gains: Cents,
   pub readonly closing: Cents,
+  pub readonly is_opening_stale: Bool,
+  pub readonly is_closing_stale: Bool,
 }
   claim @opening + @net_contributions + @gains == @closing
 
@@ -23,5 +25,7 @@ pub fn Statement.of(days: [Day]) -> Statement {
     net_contributions: closing.net_contributions - opening.net_contributions,
     gains: closing.gain - opening.gain,
     closing: closing.value,
+    is_opening_stale: opening.stale is not none,
+    is_closing_stale: closing.stale is not none,
   }
 }
