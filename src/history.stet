@@ -23,6 +23,12 @@ pub data Day {
 
 pub fn Day.stale(self) -> Stale? { @opening.stale else @marked.stale else @closing.stale }
 
+pub fn Day.starts_invested(self) -> Bool { @opening.value > 0 }
+
+pub fn Day.has_money(self) -> Bool {
+  @starts_invested() or @contributed > 0 or @withdrawn > 0 or @closing.value > 0
+}
+
 pub data History { days: List<Day>, opening: Portfolio, closing: Portfolio, max_age: MaxAge }
 
 // The portfolio so far, and the rows that are still to come.

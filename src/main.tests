@@ -45,6 +45,14 @@ test "the whole report" with scenarios {
     2026    10,500.00               0.00  -2,100.00   8,400.00
     Total        0.00          10,000.00  -1,600.00   8,400.00
 
+    RETURNS
+    Period    Time-weighted
+    2024              0.00%
+    2025             50.00%
+    2026            -20.00%
+    Total            20.00%
+    Per year          9.54%
+
     """
   with_files(() => {
     expect returns("--max-price-age 365") == CommandResult { stdout: expected }
@@ -58,6 +66,19 @@ test "the dates and the periods can be chosen, and stale values are marked" with
       2026-Q1  10,500.00               0.00    ~0.00  ~10,500.00
       Total    ~1,000.00           9,000.00  ~500.00  ~10,500.00
       ~ An estimate: a holding has no price within 7 days.
+      """)
+  })
+}
+
+test "returns are withheld for just the periods that need an old price" with scenarios {
+  with_files(() => {
+    expect returns("--to 2025-03-01 --by month --max-price-age 31").stdout.contains("""
+      2024-12          0.00%
+      2025-01          0.00%
+      2025-02       withheld
+      2025-03       withheld
+      Total         withheld
+      withheld: ACME's price from 2024-12-31 is needed more than 31 days later.
       """)
   })
 }

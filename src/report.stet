@@ -2,11 +2,12 @@
 import time { Date }
 import ./freshness { MaxAge }
 import ./history { Day, History }
+import ./returns { Returns }
 import ./statement { Statement }
 
 pub type Interval = year | quarter | month | day
 
-pub data Period { label: Text, statement: Statement }
+pub data Period { label: Text, statement: Statement, portfolio: Returns }
 pub data Report { first: Date, last: Date, max_age: MaxAge, periods: List<Period>, total: Period }
 
 pub fn Report.of(played: History, interval: Interval) -> Report {
@@ -26,7 +27,7 @@ pub fn Report.of(played: History, interval: Interval) -> Report {
 }
 
 fn period(name: Str, days: [Day]) -> Period {
-  Period { label: name, statement: Statement.of(days) }
+  Period { label: name, statement: Statement.of(days), portfolio: returns.of_portfolio(days) }
 }
 
 fn label(date: Date, interval: Interval) -> Text {

@@ -1,0 +1,36 @@
+// A period's returns, which are withheld if they'd rest on a stale price.
+import ./freshness { Stale }
+import ./growth { Growth, Undefined }
+import ./history { Day }
+import ./time_weighted
+
+pub type Return = known(Growth) | withheld(Stale) | undefined(Undefined)
+
+pub data Returns { time_weighted: Return }
+
+spec fn has_fresh_prices(days: [Day]) -> Bool {
+  every day in days {
+    day.opening.stale is none and day.marked.stale is none and day.closing.stale is none
+  }
+}
+
+fn first_stale(days: [Day]) -> Stale? {
+  claim (result is none) == has_fresh_prices(days)
+
+  for day in days {
+    if day.stale() is some(stale) { return stale }
+  }
+
+  none
+}
+
+pub fn of_portfolio(days: [Day]) -> Returns {
+  claim (result.time_weighted is :withheld(_)) == not has_fresh_prices(days)
+
+  if first_stale(days) is some(stale) { return Returns { time_weighted: :withheld(stale) } }
+  Returns { time_weighted: attempt(() => time_weighted.growth_over(days)) }
+}
+
+fn attempt(measure: fn() -> Growth fails Undefined) -> Return {
+  Return.known(measure()) catch reason { :undefined(reason) }
+}

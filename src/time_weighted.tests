@@ -1,0 +1,36 @@
+import ./samples { date, history_of }
+
+const purchase = "2026-01-05,contribution,,,1000,\n2026-01-05,buy,ACME,10,1000,\n"
+const quotes = "2026-01-05,ACME,100\n2026-01-06,ACME,110\n2026-01-08,ACME,99"
+
+fn factor_for(ledger_rows: Str) -> Text {
+  days = history_of(ledger_rows, quotes, "2026-01-01", "2026-01-09").days
+  growth_over(days).factor.to_fixed(9).without_trailing_zeros()
+}
+
+test "however much is added at the day's price, the return is the holding's" (shares: u16) {
+  cost = (Int(shares) + 1) * 110
+  more = "2026-01-06,contribution,,,{cost},\n2026-01-06,buy,ACME,{Int(shares) + 1},{cost},"
+  expect factor_for(purchase + more) == "0.99"
+}
+
+test "selling out ends the return at the price that was received" {
+  sale = "2026-01-06,sell,ACME,10,1050,\n2026-01-06,withdrawal,,,1050,\n"
+  expect factor_for(purchase + sale) == "1.05"
+
+  // There's no balance for a late dividend to be a percentage of.
+  expect factor_for(purchase + sale + "2026-01-08,dividend,ACME,,5,") fails :gain_on_nothing(_)
+}
+
+test "a commission doesn't fall on the cent that was there before the contribution" {
+  rows = """
+    2026-01-02,contribution,,,0.01,
+    2026-01-08,contribution,,,999.99,
+    2026-01-08,buy,ACME,10,1000,
+    """
+  expect factor_for(rows) == "0.99"
+}
+
+expect factor_for(purchase + "2026-01-08,dividend,ACME,,30,") == "1.02"
+expect factor_for("2026-01-05,contribution,,,5,\n2026-01-07,withdrawal,,,2,") == "1"
+expect factor_for("2026-02-01,contribution,,,5,") fails :nothing_invested
