@@ -4,7 +4,7 @@ import time { Date }
 // What 1 grew to, over the days on which money was invested.
 pub data Growth { factor: F64, days: Int }
 
-pub type Undefined = nothing_invested | gain_on_nothing(Date) | too_large
+pub type Undefined = nothing_invested | gain_on_nothing(Date) | no_rate | too_large
 
 pub fn Growth.of(factor: F64, days: Int) -> Growth {
   if not factor.is_finite() { fail Undefined.too_large }

@@ -46,12 +46,14 @@ test "the whole report" with scenarios {
     Total        0.00          10,000.00  -1,600.00   8,400.00
 
     RETURNS
-    Period    Time-weighted
-    2024              0.00%
-    2025             50.00%
-    2026            -20.00%
-    Total            20.00%
-    Per year          9.54%
+    Period    Time-weighted  Money-weighted  Timing
+    2024              0.00%           0.00%    0.00
+    2025             50.00%          50.00%    0.00
+    2026            -20.00%         -20.00%    0.00
+    Total            20.00%         -27.31%  -47.31
+    Per year          9.54%         -14.74%  -24.28
+    Time-weighted is how the holdings did. Money-weighted is how your money did.
+    Timing is the difference, in points: what the dates of your contributions added.
 
     """
   with_files(() => {
@@ -72,14 +74,14 @@ test "the dates and the periods can be chosen, and stale values are marked" with
 
 test "returns are withheld for just the periods that need an old price" with scenarios {
   with_files(() => {
-    expect returns("--to 2025-03-01 --by month --max-price-age 31").stdout.contains("""
-      2024-12          0.00%
-      2025-01          0.00%
-      2025-02       withheld
-      2025-03       withheld
-      Total         withheld
-      withheld: ACME's price from 2024-12-31 is needed more than 31 days later.
+    output = returns("--to 2025-03-01 --by month --max-price-age 31").stdout
+    expect output.contains("""
+      2025-01          0.00%           0.00%    0.00
+      2025-02       withheld        withheld       -
+      2025-03       withheld        withheld       -
+      Total         withheld        withheld       -
       """)
+    expect output.contains("ACME's price from 2024-12-31 is needed more than 31 days later.")
   })
 }
 

@@ -4,7 +4,7 @@ import unicode
 import ./amounts { Cents, money_text }
 import ./growth { Growth }
 import ./report { Period, Report }
-import ./returns { Return }
+import ./returns { Return, Returns }
 
 pub fn text(figures: Report) -> Text {
   sections: List<Text> = [
@@ -54,28 +54,55 @@ fn footnote(rows: [List<Text>], figures: Report) -> Text {
 fn limit_text(figures: Report) -> Text { figures.max_age.with_noun("day", "days") }
 
 fn returns_section(figures: Report) -> Text {
-  var rows: List<List<Text>> = [["Period", "Time-weighted"]]
+  var rows: List<List<Text>> = [["Period", "Time-weighted", "Money-weighted", "Timing"]]
   var notes = Set<Text>()
   for period in shown_periods(figures) {
-    outcome = period.portfolio.time_weighted
-    rows.push([period.label, percent_text(outcome)])
-    if note(outcome, figures) is some(line) { _ = notes.add(line) }
+    rows.push(returns_row(period.label, period.portfolio))
+    for outcome in [period.portfolio.time_weighted, period.portfolio.money_weighted] {
+      if note(outcome, figures) is some(line) { _ = notes.add(line) }
+    }
   }
 
-  if figures.total.portfolio.time_weighted is :known(total) and total.per_year() is some(yearly) {
-    rows.push(["Per year", percent_text(:known(yearly))])
+  total = figures.total.portfolio
+  if total.has_any() and total.per_year() is some(yearly) {
+    rows.push(returns_row("Per year", yearly))
   }
 
-  section("RETURNS", rows)
-    + notes.keys().map(line => "{printf.replace_control_chars(line)}\n").join("")
+  var output = section("RETURNS", rows) + legend
+  for line in notes { output.add("{printf.replace_control_chars(line)}\n") }
+  output
 }
+
+const legend = """
+  Time-weighted is how the holdings did. Money-weighted is how your money did.
+  Timing is the difference, in points: what the dates of your contributions added.
+
+  """
+
+fn returns_row(label: Str, own: Returns) -> List<Text> {
+  [
+    label,
+    percent_text(own.time_weighted),
+    percent_text(own.money_weighted),
+    lead_text(own.money_weighted, own.time_weighted),
+  ]
+}
+
+// This subtracts the rounded figures, so that it agrees with the ones beside it.
+fn lead_text(ahead: Return, behind: Return) -> Text {
+  (:known(first), :known(second)) = (ahead, behind) else return "-"
+  lead = basis_points(first) - basis_points(second)
+  "{if lead > 0.0 { "+" } else { "" }}{hundredths_text(lead)}"
+}
+
+fn hundredths_text(count: F64) -> Text { (count / 100.0).to_fixed(2).with_commas() }
 
 // A return in hundredths of a percent. Adding 0 turns -0 into 0.
 fn basis_points(earned: Growth) -> F64 { ((earned.factor - 1.0) * 10_000.0).round() + 0.0 }
 
 fn percent_text(outcome: Return) -> Text {
   match outcome {
-    :known(earned) => "{(basis_points(earned) / 100.0).to_fixed(2).with_commas()}%"
+    :known(earned) => "{hundredths_text(basis_points(earned))}%"
     :withheld(_) => "withheld"
     :undefined(_) => "n/a"
   }
@@ -92,6 +119,7 @@ fn note(outcome: Return, figures: Report) -> Text? {
     }
     :undefined(:nothing_invested) => "n/a: nothing was invested."
     :undefined(:gain_on_nothing(date)) => "n/a: there was a gain on {date}, with nothing invested."
+    :undefined(:no_rate) => "n/a: no rate of return fits the money that went in and out."
     :undefined(:too_large) => "n/a: the return is too large to show."
   }
 }
