@@ -1,7 +1,8 @@
 // Plays the ledger and the prices forward, and values the portfolio on every day.
 import time { Date }
-import ./amounts { Cents, money_text, shares_text }
+import ./amounts { Cents, Positive, money_text, shares_text }
 import ./freshness { MaxAge, Stale }
+import ./index { Index, Reading }
 import ./ledger { Entry }
 import ./portfolio { Event, Portfolio, Valuation }
 import ./prices { Quote }
@@ -19,6 +20,8 @@ pub data Day {
   closing: Valuation,
   contributed: Cents,
   withdrawn: Cents,
+  index_opening: Reading,
+  index_closing: Reading,
 }
 
 pub fn Day.stale(self) -> Stale? { @opening.stale else @marked.stale else @closing.stale }
@@ -29,42 +32,44 @@ pub fn Day.has_money(self) -> Bool {
   @starts_invested() or @contributed > 0 or @withdrawn > 0 or @closing.value > 0
 }
 
-pub data History { days: List<Day>, opening: Portfolio, closing: Portfolio, max_age: MaxAge }
+// What the report is to cover.
+pub data Scope { first: Date, last: Date, max_age: MaxAge, index: Text } where first <= last
 
-// The portfolio so far, and the rows that are still to come.
-type Replay { portfolio: Portfolio, entries: [Entry], quotes: [Quote] }
+pub data History { scope: Scope, days: List<Day>, opening: Portfolio, closing: Portfolio }
 
-// Both lists are in order of date. Rows before `first` only build the opening portfolio, and those
-// after `last` aren't played.
-pub fn replay(
-  entries: [Entry],
-  quotes: [Quote],
-  first: Date,
-  last: Date,
-  max_age: MaxAge,
-) -> History {
-  require first <= last
+// The portfolio and the index so far, and the rows that are still to come.
+type Replay { portfolio: Portfolio, index: Index, entries: [Entry], quotes: [Quote] }
 
+// Both lists are in order of date. Rows before the scope only build the opening portfolio, and
+// those after it aren't played.
+pub fn replay(entries: [Entry], quotes: [Quote], scope: Scope) -> History {
   check_symbols(entries, quotes)
-  var state = Replay { portfolio: Portfolio.new(), entries, quotes }
-  while state.next_date() is some(date) and date < first {
+  var state = Replay { portfolio: Portfolio.new(), index: Index.new(scope.index), entries, quotes }
+  while state.next_date() is some(date) and date < scope.first {
     state.mark(date)
     _ = state.trade(date)
   }
 
-  opening_portfolio = state.portfolio
-  eve = first.plus_days(-1) else first  // Nothing can be held before the calendar's first day.
-  var opening = opening_portfolio.valuation(eve, max_age), days = List<Day>()
-  for date in first.through(last) {
-    state.mark(date)
-    marked = state.portfolio.valuation(date, max_age)
-    (contributed, withdrawn) = state.trade(date)
-    closing = state.portfolio.valuation(date, max_age)
-    days.push(Day { date, opening, marked, closing, contributed, withdrawn })
-    opening = closing
+  // Nothing can be held before the calendar's first day.
+  eve = scope.first.plus_days(-1) else scope.first
+  opening = state.portfolio
+  var days = List<Day>()
+  for date in scope.first.through(scope.last) {
+    days.push(state.play(days.last()?.date else eve, date, scope.max_age))
   }
 
-  History { days, opening: opening_portfolio, closing: state.portfolio, max_age }
+  History { scope, days, opening, closing: state.portfolio }
+}
+
+fn Replay.play(edit self, yesterday: Date, date: Date, max_age: MaxAge) -> Day {
+  opening = @portfolio.valuation(yesterday, max_age)
+  index_opening = @index.reading(yesterday, max_age)
+  @mark(date)
+  marked = @portfolio.valuation(date, max_age)
+  (contributed, withdrawn) = @trade(date)
+  closing = @portfolio.valuation(date, max_age)
+  index_closing = @index.reading(date, max_age)
+  Day { date, opening, marked, closing, contributed, withdrawn, index_opening, index_closing }
 }
 
 // A split with a mistyped symbol would do nothing, and the real holding would seem to crash.
@@ -86,6 +91,10 @@ fn in_ledger(entry: Entry, message: Str) -> Conflict {
   :in_ledger(Mistake { line: entry.line, message })
 }
 
+fn in_prices(quote: Quote, message: Str) -> Conflict {
+  :in_prices(Mistake { line: quote.line, message })
+}
+
 fn Replay.next_date(self) -> Date? {
   entry = @entries.first() else return @quotes.first()?.date
   quote = @quotes.first() else return entry.date
@@ -98,12 +107,18 @@ fn is_overnight(event: Event) -> Bool { event is :split(_, _) | :dividend(_, _) 
 fn Replay.mark(edit self, date: Date) {
   while @entries.first() is some(entry) and entry.date == date and is_overnight(entry.event) {
     apply(edit @portfolio, entry)
+    if entry.event is :split(symbol, ratio) and symbol == @index.symbol { @index.split(ratio) }
     @entries = @entries[1..]
   }
 
   while @quotes.first() is some(quote) and quote.date == date {
     @portfolio.set_price(quote.symbol, date, quote.price) catch _ {
-      fail Conflict.in_prices(Mistake { line: quote.line, message: too_large })
+      fail in_prices(quote, too_large)
+    }
+
+    if quote.symbol == @index.symbol {
+      price = Positive.of(quote.price) else fail in_prices(quote, "the index's price can't be 0")
+      @index.set_price(date, price)
     }
 
     @quotes = @quotes[1..]

@@ -49,6 +49,7 @@ test "rows that can't have happened are refused" {
     == "ledger 4: ACEM is never bought, and has no prices"
   expect conflict_in("2026-01-05,buy,ACME,90000000000,0,", "2026-01-06,ACME,90000000000")
     == "prices 2: this makes the holding's value too large to count"
+  expect conflict_in(purchase, "2026-01-06,INDEX,0") == "prices 2: the index's price can't be 0"
 }
 
 fn stale_days(played: History) -> List<Int> {

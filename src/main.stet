@@ -4,7 +4,7 @@ import io
 import system
 import time { Date }
 import ./freshness { MaxAge }
-import ./history
+import ./history { Scope }
 import ./ledger { Entry }
 import ./prices { Quote }
 import ./render
@@ -17,6 +17,8 @@ data Options {
   ledger: cli.File,
   // a CSV file with the columns date, symbol and price
   prices: cli.File,
+  // the symbol in PRICES to compare with
+  index: Text,
   // the first day of the report (default: the ledger's first)
   first: Date?,
   // the last day of the report (default: the latest in either file)
@@ -30,6 +32,7 @@ data Options {
 Options is cli.Cli {
   ledger as "LEDGER",
   prices as "PRICES",
+  index as "--index SYMBOL",
   first as "--from DATE",
   last as "--to DATE",
   interval as "--by PERIOD",
@@ -47,7 +50,7 @@ fn read_text(file: cli.File) -> Text {
   io.read_text(file.path()) catch e { fail Failure { exit_code: 2, message: "{e}" } }
 }
 
-fn dates(options: Options, entries: [Entry], quotes: [Quote]) -> (Date, Date) {
+fn choose_scope(options: Options, entries: [Entry], quotes: [Quote]) -> Scope {
   require entries.size > 0
 
   var latest = entries[entries.size - 1].date
@@ -58,7 +61,12 @@ fn dates(options: Options, entries: [Entry], quotes: [Quote]) -> (Date, Date) {
     fail Failure { exit_code: 2, message: "the report would start on {first}, but end on {last}" }
   }
 
-  (first, last)
+  if not quotes.any(quote => quote.symbol == options.index) {
+    message = "there are no prices for the index, {options.index}"
+    fail mistake_in(options.prices, Mistake { line: none, message })
+  }
+
+  Scope { first, last, max_age: options.max_price_age, index: options.index }
 }
 
 fn run(options: Options) {
@@ -70,8 +78,8 @@ fn run(options: Options) {
     fail mistake_in(options.prices, mistake)
   }
 
-  (first, last) = dates(options, entries, quotes)
-  played = history.replay(entries, quotes, first, last, options.max_price_age) catch conflict {
+  scope = choose_scope(options, entries, quotes)
+  played = history.replay(entries, quotes, scope) catch conflict {
     fail match conflict {
       :in_ledger(mistake) => mistake_in(options.ledger, mistake)
       :in_prices(mistake) => mistake_in(options.prices, mistake)

@@ -17,6 +17,9 @@ const price_rows = """
   2024-12-31,ACME,100
   2025-12-31,ACME,150
   2026-12-31,ACME,39
+  2024-12-31,WORLD,200
+  2025-12-31,WORLD,220
+  2026-12-31,WORLD,231
 
   """
 
@@ -28,7 +31,9 @@ fn with_files(scene: fn()) {
   })
 }
 
-fn returns(options: Str = "") -> CommandResult { run_command("ledger.csv prices.csv {options}") }
+fn returns(options: Str = "") -> CommandResult {
+  run_command("ledger.csv prices.csv --index WORLD {options}")
+}
 
 fn refusal(exit_code: u8, message: Str) -> CommandResult {
   CommandResult { exit_code, stderr: "returns: {message}\n" }
@@ -45,15 +50,15 @@ test "the whole report" with scenarios {
     2026    10,500.00               0.00  -2,100.00   8,400.00
     Total        0.00          10,000.00  -1,600.00   8,400.00
 
-    RETURNS
-    Period    Time-weighted  Money-weighted  Timing
-    2024              0.00%           0.00%    0.00
-    2025             50.00%          50.00%    0.00
-    2026            -20.00%         -20.00%    0.00
-    Total            20.00%         -27.31%  -47.31
-    Per year          9.54%         -14.74%  -24.28
-    Time-weighted is how the holdings did. Money-weighted is how your money did.
-    Timing is the difference, in points: what the dates of your contributions added.
+    RETURNS, with WORLD as the index
+    Period    Time-weighted   Index    Lead  Money-weighted   Index    Lead  Timing
+    2024              0.00%   0.00%    0.00           0.00%   0.00%    0.00    0.00
+    2025             50.00%  10.00%  +40.00          50.00%  10.00%  +40.00    0.00
+    2026            -20.00%   5.00%  -25.00         -20.00%   5.00%  -25.00    0.00
+    Total            20.00%  15.50%   +4.50         -27.31%  11.25%  -38.56  -47.31
+    Per year          9.54%   7.47%   +2.07         -14.74%   5.47%  -20.21  -24.28
+    Time-weighted is how the holdings did, and money-weighted is how your money did.
+    Lead is points ahead of the index. Timing is money-weighted less time-weighted.
 
     """
   with_files(() => {
@@ -76,12 +81,21 @@ test "returns are withheld for just the periods that need an old price" with sce
   with_files(() => {
     output = returns("--to 2025-03-01 --by month --max-price-age 31").stdout
     expect output.contains("""
-      2025-01          0.00%           0.00%    0.00
-      2025-02       withheld        withheld       -
-      2025-03       withheld        withheld       -
-      Total         withheld        withheld       -
+      2025-01          0.00%     0.00%  0.00           0.00%     0.00%  0.00    0.00
+      2025-02       withheld  withheld     -        withheld  withheld     -       -
+      2025-03       withheld  withheld     -        withheld  withheld     -       -
+      Total         withheld  withheld     -        withheld  withheld     -       -
       """)
     expect output.contains("ACME's price from 2024-12-31 is needed more than 31 days later.")
+  })
+}
+
+test "a stale index withholds only the comparison" with scenarios {
+  with_files(() => {
+    write_file("ledger.csv", ledger_header + "2024-12-31,contribution,,,5,")
+    output = returns("--to 2025-01-08").stdout
+    expect output.contains("Total           0.00%  withheld     -           0.00%  withheld     -")
+    expect output.contains("WORLD's price from 2024-12-31 is needed more than 7 days later.")
   })
 }
 
@@ -90,6 +104,8 @@ test "a mistake in a file is named, and nothing is reported" with scenarios {
     write_file("ledger.csv", ledger_header + "2026-01-05,fee,,,1,")
     expect returns()
       == refusal(1, "ledger.csv:2: cash is 1.00 short on 2026-01-05. Is a contribution missing?")
+    write_file("prices.csv", prices_header)
+    expect returns() == refusal(1, "prices.csv: there are no prices for the index, WORLD")
     write_file("prices.csv", "date,symbol,close")
     expect returns() == refusal(1, "prices.csv: the header has no column named price")
   })
@@ -97,7 +113,7 @@ test "a mistake in a file is named, and nothing is reported" with scenarios {
 
 test "a command that can't be followed exits with 2" with scenarios {
   with_files(() => {
-    expect run_command("x prices.csv") == refusal(2, "\"x\": no such file or folder")
+    expect run_command("x prices.csv --index WORLD") == refusal(2, "\"x\": no such file or folder")
     expect returns("--from 2027-01-01")
       == refusal(2, "the report would start on 2027-01-01, but end on 2026-12-31")
     expect returns("--by week").exit_code == 2
@@ -106,7 +122,7 @@ test "a command that can't be followed exits with 2" with scenarios {
 
 test "a reader that goes away ends the tool with 141" with scenarios {
   with_files(() => {
-    process = start_command("ledger.csv prices.csv")
+    process = start_command("ledger.csv prices.csv --index WORLD")
     process.close_output()
     expect process.wait_for_exit(1m) == 141
   })

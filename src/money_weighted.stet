@@ -8,20 +8,25 @@ import ./history { Day }
 data Flow { day: Int, paid_in: F64 = 0.0, paid_out: F64 = 0.0 }
 
 // The opening value counts as paid in, and the closing value as paid out.
+pub type Flows { list: List<Flow>, elapsed: Int = 0 }
+
+pub fn Flows.new(opening: F64) -> Flows { Flows { list: [Flow { day: 0, paid_in: opening }] } }
+
+pub fn Flows.add_day(edit self, day: Day, paid_in: F64, paid_out: F64) {
+  if day.starts_invested() { @elapsed += 1 }
+  if paid_in > 0.0 or paid_out > 0.0 { @list.push(Flow { day: @elapsed, paid_in, paid_out }) }
+}
+
+pub fn Flows.growth_to(self, closing: F64) -> Growth {
+  Growth.of(solve(@list + [Flow { day: @elapsed, paid_out: closing }], @elapsed), @elapsed)
+}
+
 pub fn growth_over(days: [Day]) -> Growth {
   if not days.any(day => day.has_money()) { fail Undefined.nothing_invested }
 
-  var flows: List<Flow> = [Flow { day: 0, paid_in: F64(days[0].opening.value) }]
-  var elapsed = 0
-  for day in days {
-    if day.starts_invested() { elapsed += 1 }
-    if day.contributed > 0 or day.withdrawn > 0 {
-      flows.push(Flow { day: elapsed, paid_in: F64(day.contributed), paid_out: F64(day.withdrawn) })
-    }
-  }
-
-  flows.push(Flow { day: elapsed, paid_out: F64(days[days.size - 1].closing.value) })
-  Growth.of(solve(flows, elapsed), elapsed)
+  var flows = Flows.new(F64(days[0].opening.value))
+  for day in days { flows.add_day(day, F64(day.contributed), F64(day.withdrawn)) }
+  flows.growth_to(F64(days[days.size - 1].closing.value))
 }
 
 // The search is over the logarithm of the growth, which keeps e to this power within an F64.
@@ -32,6 +37,7 @@ const max_log_growth = 600.0
 fn solve(flows: [Flow], span: Int) -> F64 {
   paid_in = flows.sum(flow => flow.paid_in)
   paid_out = flows.sum(flow => flow.paid_out)
+  if not paid_out.is_finite() { fail Undefined.too_large }
   if paid_in == paid_out { return 1.0 }
   if paid_in == 0.0 { fail Undefined.no_rate }
   if span == 0 { return paid_out / paid_in }

@@ -8,7 +8,7 @@ import ./returns { Return, Returns }
 
 pub fn text(figures: Report) -> Text {
   sections: List<Text> = [
-    "Portfolio returns, {figures.first} to {figures.last}\n",
+    "Portfolio returns, {figures.scope.first} to {figures.scope.last}\n",
     value_section(figures),
     returns_section(figures),
   ]
@@ -51,39 +51,41 @@ fn footnote(rows: [List<Text>], figures: Report) -> Text {
   "~ An estimate: a holding has no price within {limit_text(figures)}.\n"
 }
 
-fn limit_text(figures: Report) -> Text { figures.max_age.with_noun("day", "days") }
+fn limit_text(figures: Report) -> Text { figures.scope.max_age.with_noun("day", "days") }
 
 fn returns_section(figures: Report) -> Text {
-  var rows: List<List<Text>> = [["Period", "Time-weighted", "Money-weighted", "Timing"]]
-  var notes = Set<Text>()
+  var rows: List<List<Text>> = [
+    ["Period", "Time-weighted", "Index", "Lead", "Money-weighted", "Index", "Lead", "Timing"],
+  ]
   for period in shown_periods(figures) {
-    rows.push(returns_row(period.label, period.portfolio))
-    for outcome in [period.portfolio.time_weighted, period.portfolio.money_weighted] {
-      if note(outcome, figures) is some(line) { _ = notes.add(line) }
-    }
+    rows.push(returns_row(period.label, period.portfolio, period.index))
   }
 
-  total = figures.total.portfolio
-  if total.has_any() and total.per_year() is some(yearly) {
-    rows.push(returns_row("Per year", yearly))
+  total = figures.total
+  if total.portfolio.has_any()
+      and (total.portfolio.per_year(), total.index.per_year()) is (some(own), some(index)) {
+    rows.push(returns_row("Per year", own, index))
   }
 
-  var output = section("RETURNS", rows) + legend
-  for line in notes { output.add("{printf.replace_control_chars(line)}\n") }
-  output
+  title = "RETURNS, with {printf.replace_control_chars(figures.scope.index)} as the index"
+  section(title, rows) + legend + notes(figures)
 }
 
 const legend = """
-  Time-weighted is how the holdings did. Money-weighted is how your money did.
-  Timing is the difference, in points: what the dates of your contributions added.
+  Time-weighted is how the holdings did, and money-weighted is how your money did.
+  Lead is points ahead of the index. Timing is money-weighted less time-weighted.
 
   """
 
-fn returns_row(label: Str, own: Returns) -> List<Text> {
+fn returns_row(label: Str, own: Returns, index: Returns) -> List<Text> {
   [
     label,
     percent_text(own.time_weighted),
+    percent_text(index.time_weighted),
+    lead_text(own.time_weighted, index.time_weighted),
     percent_text(own.money_weighted),
+    percent_text(index.money_weighted),
+    lead_text(own.money_weighted, index.money_weighted),
     lead_text(own.money_weighted, own.time_weighted),
   ]
 }
@@ -108,7 +110,20 @@ fn percent_text(outcome: Return) -> Text {
   }
 }
 
-// Says why a return isn't shown.
+// Says why any returns aren't shown, giving each reason once.
+fn notes(figures: Report) -> Text {
+  var lines = Set<Text>()
+  for period in shown_periods(figures) {
+    for pair in [period.portfolio, period.index] {
+      for outcome in [pair.time_weighted, pair.money_weighted] {
+        if note(outcome, figures) is some(line) { _ = lines.add(line) }
+      }
+    }
+  }
+
+  lines.map(line => "{printf.replace_control_chars(line)}\n").join("")
+}
+
 fn note(outcome: Return, figures: Report) -> Text? {
   match outcome {
     :known(_) => none

@@ -1,14 +1,13 @@
 // Divides a history into periods, and works out each one's figures.
 import time { Date }
-import ./freshness { MaxAge }
-import ./history { Day, History }
+import ./history { Day, History, Scope }
 import ./returns { Returns }
 import ./statement { Statement }
 
 pub type Interval = year | quarter | month | day
 
-pub data Period { label: Text, statement: Statement, portfolio: Returns }
-pub data Report { first: Date, last: Date, max_age: MaxAge, periods: List<Period>, total: Period }
+pub data Period { label: Text, statement: Statement, portfolio: Returns, index: Returns }
+pub data Report { scope: Scope, periods: List<Period>, total: Period }
 
 pub fn Report.of(played: History, interval: Interval) -> Report {
   days = played.days
@@ -17,17 +16,16 @@ pub fn Report.of(played: History, interval: Interval) -> Report {
     periods.push(period(label(part[0].date, interval), part))
   }
 
-  Report {
-    first: days[0].date,
-    last: days[days.size - 1].date,
-    max_age: played.max_age,
-    periods,
-    total: period("Total", days),
-  }
+  Report { scope: played.scope, periods, total: period("Total", days) }
 }
 
 fn period(name: Str, days: [Day]) -> Period {
-  Period { label: name, statement: Statement.of(days), portfolio: returns.of_portfolio(days) }
+  Period {
+    label: name,
+    statement: Statement.of(days),
+    portfolio: returns.of_portfolio(days),
+    index: returns.of_index(days),
+  }
 }
 
 fn label(date: Date, interval: Interval) -> Text {

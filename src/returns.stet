@@ -1,4 +1,5 @@
 // A period's returns, which are withheld if they'd rest on a stale price.
+import ./benchmark
 import ./freshness { Stale }
 import ./growth { Growth, Undefined }
 import ./history { Day }
@@ -33,6 +34,38 @@ pub fn of_portfolio(days: [Day]) -> Returns {
   Returns {
     time_weighted: attempt(() => time_weighted.growth_over(days)),
     money_weighted: attempt(() => money_weighted.growth_over(days)),
+  }
+}
+
+// The index is only needed on the days that begin with money invested.
+spec fn has_fresh_index(days: [Day]) -> Bool {
+  every day in days {
+    day.opening.value <= 0 or (day.index_opening is :fresh(_) and day.index_closing is :fresh(_))
+  }
+}
+
+fn first_stale_index(days: [Day]) -> Stale? {
+  claim (result is none) == has_fresh_index(days)
+
+  for day in days {
+    if not day.starts_invested() { continue }
+    if day.index_opening is :stale(stale) { return stale }
+    if day.index_closing is :stale(stale) { return stale }
+  }
+
+  none
+}
+
+// These rest on the holdings' prices too, which say how much money there was to put in the index.
+pub fn of_index(days: [Day]) -> Returns {
+  spec is_priced = has_fresh_prices(days) and has_fresh_index(days)
+  claim (result.time_weighted is :withheld(_)) == not is_priced
+  claim (result.money_weighted is :withheld(_)) == not is_priced
+
+  if (first_stale_index(days) else first_stale(days)) is some(stale) { return withheld(stale) }
+  Returns {
+    time_weighted: attempt(() => benchmark.time_weighted(days)),
+    money_weighted: attempt(() => benchmark.money_weighted(days)),
   }
 }
 

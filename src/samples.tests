@@ -1,6 +1,6 @@
 // Builds histories for the tests, from rows with no header.
 import time { Date }
-import ./history { History }
+import ./history { History, Scope }
 import ./ledger
 import ./prices
 
@@ -18,5 +18,6 @@ pub fn history_of(
 ) -> History {
   entries = ledger.parse(ledger_header + ledger_rows)
   quotes = prices.parse(prices_header + price_rows)
-  history.replay(entries, quotes, date(first), date(last), max_age)
+  scope = Scope { first: date(first), last: date(last), max_age, index: "INDEX" }
+  history.replay(entries, quotes, scope)
 }

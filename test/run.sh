@@ -20,10 +20,10 @@ expect_text() {
 
 printf 'date,type,amount\n2026-01-05,contribution,1234.5\n' > ledger.csv
 printf 'date,symbol,price\n2026-01-05,INDEX,100\n' > prices.csv
-expect_exit 0 "$PROGRAM" ledger.csv prices.csv
+expect_exit 0 "$PROGRAM" ledger.csv prices.csv --index INDEX
 expect_text out '1,234.50'
 
-expect_exit 2 "$PROGRAM" missing prices.csv
+expect_exit 2 "$PROGRAM" missing prices.csv --index INDEX
 expect_text err 'no such file or folder'
 
 expect_exit 0 "$PROGRAM" --help

@@ -1,0 +1,31 @@
+// Follows the level of the index that the portfolio is compared with.
+import time { Date }
+import ./amounts { Positive, Ratio }
+import ./freshness { MaxAge, Stale }
+
+// The level is the price of what began as one share, so a fund that splits can serve as the index.
+pub type Index {
+  pub readonly symbol: Text,
+  pub readonly priced_on: Date? = none,
+  shares: F64 = 1.0,
+  level: F64 = 0.0,
+}
+
+pub type Reading = fresh(level: F64) | stale(Stale)
+
+pub fn Index.new(symbol: Str) -> Index { Index { symbol } }
+
+pub fn Index.split(edit self, ratio: Ratio) {
+  @shares *= F64(ratio.new_shares) / F64(ratio.old_shares)
+}
+
+pub fn Index.set_price(edit self, date: Date, price: Positive) {
+  (@level, @priced_on) = (F64(price) * @shares, date)
+}
+
+pub fn Index.reading(self, today: Date, max_age: MaxAge) -> Reading {
+  claim (result is :fresh(_)) == freshness.is_within(@priced_on, today, max_age)
+
+  if freshness.is_fresh(@priced_on, today, max_age) { return :fresh(@level) }
+  :stale(Stale { symbol: @symbol, priced_on: @priced_on })
+}
