@@ -35,6 +35,9 @@ pub fn Day.has_money(self) -> Bool {
 // What the report is to cover.
 pub data Scope { first: Date, last: Date, max_age: MaxAge, index: Text } where first <= last
 
+// The day whose close opens the report. Nothing can be held before the calendar's first day.
+pub fn Scope.eve(self) -> Date { @first.plus_days(-1) else @first }
+
 pub data History { scope: Scope, days: List<Day>, opening: Portfolio, closing: Portfolio }
 
 // The portfolio and the index so far, and the rows that are still to come.
@@ -50,12 +53,10 @@ pub fn replay(entries: [Entry], quotes: [Quote], scope: Scope) -> History {
     _ = state.trade(date)
   }
 
-  // Nothing can be held before the calendar's first day.
-  eve = scope.first.plus_days(-1) else scope.first
   opening = state.portfolio
   var days = List<Day>()
   for date in scope.first.through(scope.last) {
-    days.push(state.play(days.last()?.date else eve, date, scope.max_age))
+    days.push(state.play(days.last()?.date else scope.eve(), date, scope.max_age))
   }
 
   History { scope, days, opening, closing: state.portfolio }

@@ -60,6 +60,11 @@ test "the whole report" with scenarios {
     Time-weighted is how the holdings did, and money-weighted is how your money did.
     Lead is points ahead of the index. Timing is money-weighted less time-weighted.
 
+    HOLDINGS, ranked by gain
+    Holding  Shares  Opening  Net purchases   Closing  Dividends       Gain
+    1. ACME     210     0.00      10,000.00  8,190.00     210.00  -1,600.00
+    Total                                                         -1,600.00
+
     """
   with_files(() => {
     expect returns("--max-price-age 365") == CommandResult { stdout: expected }

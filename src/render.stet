@@ -1,16 +1,18 @@
 // Lays a report out as plain text.
 import printf
 import unicode
-import ./amounts { Cents, money_text }
+import ./amounts { Cents, money_text, shares_text }
 import ./growth { Growth }
 import ./report { Period, Report }
 import ./returns { Return, Returns }
+import ./statement { Statement }
 
 pub fn text(figures: Report) -> Text {
   sections: List<Text> = [
     "Portfolio returns, {figures.scope.first} to {figures.scope.last}\n",
     value_section(figures),
     returns_section(figures),
+    holdings_section(figures),
   ]
   sections.join("\n")
 }
@@ -34,12 +36,16 @@ fn value_section(figures: Report) -> Text {
       period.label,
       marked(statement.opening, statement.is_opening_stale),
       money_text(statement.net_contributions),
-      marked(statement.gains, statement.is_opening_stale or statement.is_closing_stale),
+      gains_text(statement),
       marked(statement.closing, statement.is_closing_stale),
     ])
   }
 
   section("VALUE", rows) + footnote(rows, figures)
+}
+
+fn gains_text(statement: Statement) -> Text {
+  marked(statement.gains, statement.is_opening_stale or statement.is_closing_stale)
 }
 
 fn marked(cents: Cents, is_stale: Bool) -> Text {
@@ -137,4 +143,29 @@ fn note(outcome: Return, figures: Report) -> Text? {
     :undefined(:no_rate) => "n/a: no rate of return fits the money that went in and out."
     :undefined(:too_large) => "n/a: the return is too large to show."
   }
+}
+
+fn holdings_section(figures: Report) -> Text {
+  var rows: List<List<Text>> = [
+    ["Holding", "Shares", "Opening", "Net purchases", "Closing", "Dividends", "Gain"],
+  ]
+  for at, standing in figures.ranking.standings {
+    rows.push([
+      "{at + 1}. {standing.symbol}",
+      shares_text(standing.shares),
+      marked(standing.opening, standing.is_opening_stale),
+      money_text(standing.net_purchases),
+      marked(standing.closing, standing.is_closing_stale),
+      money_text(standing.dividends),
+      marked(standing.gain, standing.is_opening_stale or standing.is_closing_stale),
+    ])
+  }
+
+  other = figures.ranking.interest_less_fees
+  if other != 0 {
+    rows.push(["Interest less fees", "", "", "", "", "", money_text(other)])
+  }
+
+  rows.push(["Total", "", "", "", "", "", gains_text(figures.total.statement)])
+  section("HOLDINGS, ranked by gain", rows) + footnote(rows, figures)
 }

@@ -1,13 +1,14 @@
 // Divides a history into periods, and works out each one's figures.
 import time { Date }
 import ./history { Day, History, Scope }
+import ./ranking { Ranking }
 import ./returns { Returns }
 import ./statement { Statement }
 
 pub type Interval = year | quarter | month | day
 
 pub data Period { label: Text, statement: Statement, portfolio: Returns, index: Returns }
-pub data Report { scope: Scope, periods: List<Period>, total: Period }
+pub data Report { scope: Scope, periods: List<Period>, total: Period, ranking: Ranking }
 
 pub fn Report.of(played: History, interval: Interval) -> Report {
   days = played.days
@@ -16,7 +17,7 @@ pub fn Report.of(played: History, interval: Interval) -> Report {
     periods.push(period(label(part[0].date, interval), part))
   }
 
-  Report { scope: played.scope, periods, total: period("Total", days) }
+  Report { scope: played.scope, periods, total: period("Total", days), ranking: Ranking.of(played) }
 }
 
 fn period(name: Str, days: [Day]) -> Period {

@@ -1,0 +1,74 @@
+// Ranks the holdings by what they gained over a history.
+import big { Nat }
+import ./amounts { Cents }
+import ./history { History }
+import ./portfolio { gain_of }
+
+pub data Standing {
+  symbol: Text,
+  shares: Nat = Nat.zero(),  // at the close, in steps
+  opening: Cents = 0,
+  net_purchases: Cents = 0,
+  dividends: Cents = 0,
+  closing: Cents = 0,
+  gain: Cents = 0,
+  was_held: Bool = false,
+  is_opening_stale: Bool = false,
+  is_closing_stale: Bool = false,
+}
+
+pub data Ranking { standings: List<Standing>, interest_less_fees: Cents }
+
+// Holdings with equal gains are in order of symbol.
+pub fn Ranking.of(played: History) -> Ranking {
+  claim every at in 1..result.standings.size {
+    result.standings[at - 1].gain >= result.standings[at].gain
+  }
+
+  // No gain is left out or counted twice.
+  claim result.standings.sum(standing => standing.gain) + result.interest_less_fees
+    == played.closing.total_gain() - played.opening.total_gain()
+
+  var standings = by_symbol(played).values()
+  standings.retain(standing => standing.is_active())
+  standings.sort_by(standing => (-standing.gain, standing.symbol[..]))
+  Ranking {
+    standings,
+    interest_less_fees: played.closing.interest_less_fees - played.opening.interest_less_fees,
+  }
+}
+
+// This leaves out a security that only has prices, or that was sold before the report begins.
+fn Standing.is_active(self) -> Bool { @was_held or @gain != 0 or @dividends != 0 }
+
+// A position's totals run from the start of the ledger, so the opening ones are taken off.
+fn by_symbol(played: History) -> Map<Text, Standing> {
+  claim result.values().sum(standing => standing.gain)
+    == played.closing.positions.values().sum(position => gain_of(position))
+      - played.opening.positions.values().sum(position => gain_of(position))
+
+  scope = played.scope
+  var standings = Map<Text, Standing>()
+  for symbol, position in played.opening.positions {
+    edit standing = standings.get_or_insert(symbol, Standing { symbol })
+    standing.opening = position.holding.value
+    standing.net_purchases -= position.net_purchases
+    standing.dividends -= position.dividends
+    standing.gain -= position.gain()
+    standing.was_held = position.holding.is_held()
+    standing.is_opening_stale = position.is_stale(scope.eve(), scope.max_age)
+  }
+
+  for symbol, position in played.closing.positions {
+    edit standing = standings.get_or_insert(symbol, Standing { symbol })
+    standing.shares = position.holding.share_steps()
+    standing.closing = position.holding.value
+    standing.net_purchases += position.net_purchases
+    standing.dividends += position.dividends
+    standing.gain += position.gain()
+    standing.was_held = standing.was_held or position.holding.is_held()
+    standing.is_closing_stale = position.is_stale(scope.last, scope.max_age)
+  }
+
+  standings
+}

@@ -1,0 +1,28 @@
+import ./samples { history_of }
+
+const rows = """
+  2026-01-01,contribution,,,1000,
+  2026-01-01,buy,GONE,1,100,
+  2026-01-01,buy,SOLD,1,100,
+  2026-01-01,buy,DOWN,1,100,
+  2026-01-02,sell,GONE,1,500,
+  2026-01-02,dividend,DOWN,,50,
+  2026-01-02,fee,,,7,
+  2026-01-05,sell,SOLD,1,130,
+  2026-01-05,buy,PAID,1,100,
+  2026-01-06,dividend,PAID,,10,
+  2026-01-06,fee,,,2,
+  """
+
+const quotes = "2026-01-02,SOLD,120\n2026-01-02,DOWN,100\n2026-01-06,DOWN,60\n2026-01-06,NEVER,5"
+
+test "only the report's own gains are ranked, with dividends and sales, and ties by symbol" {
+  ranked = Ranking.of(history_of(rows, quotes, "2026-01-03", "2026-01-06"))
+  expect ranked.standings.map(standing => "{standing.symbol} {standing.gain}").join(", ")
+    == "PAID 1000, SOLD 1000, DOWN -4000"
+  expect ranked.interest_less_fees == -200
+
+  sold = ranked.standings[1]
+  expect (sold.opening, sold.net_purchases, sold.dividends, sold.closing) == (12_000, -13_000, 0, 0)
+  expect ranked.standings.map(standing => standing.is_closing_stale) == [true, false, false]
+}
