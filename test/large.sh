@@ -1,0 +1,34 @@
+#!/bin/sh
+# Runs 40 years of daily prices for 100 funds, with 200 ledger rows a month, through $PROGRAM.
+# Every fund tracks the index, so the right answers are known.
+set -eu
+
+awk 'BEGIN {
+  print "date,symbol,price" > "prices.csv"
+  print "date,type,symbol,shares,amount,ratio" > "ledger.csv"
+  cents = 10000
+  for (year = 1987; year <= 2026; year++) for (month = 1; month <= 12; month++) {
+    for (day = 1; day <= 28; day++) {
+      date = sprintf("%d-%02d-%02d", year, month, day)
+      price = sprintf("%d.%02d", cents / 100, cents % 100)
+      for (fund = 0; fund < 100; fund++) {
+        print date ",F" fund "," price > "prices.csv"
+        if (day != 1) continue
+        print date ",contribution,,," price "," > "ledger.csv"
+        print date ",buy,F" fund ",1," price "," > "ledger.csv"
+      }
+      cents++
+    }
+  }
+}'
+
+"$PROGRAM" ledger.csv prices.csv --index F0 --by month > out
+
+expect_line() {
+  tr -s ' ' < out | grep -qx -- "$1" || { echo "no line matches '$1'"; grep Total out; exit 1; }
+}
+
+# 48,000 shares were bought at an average of 167.06, and the price rose from 100.00 to 234.39.
+expect_line 'Total 0.00 8,018,880.00 3,231,840.00 11,250,720.00'
+expect_line 'Total 134.39% 134.39% 0.00 \([0-9.]*%\) \1 0.00 .*'
+expect_line '100. F99 480 0.00 80,188.80 112,507.20 0.00 32,318.40'
