@@ -5,6 +5,10 @@
   period's ends and the days when money moved. Since holdings are valued day by day, we take the
   safer reading: an old price on any day of the period withholds its returns.
 - **What is the allowed limit?** The spec gives none. It's 7 days unless the user sets another.
+- **Are prices adjusted for splits?** We take them to be as traded. The program can't tell if they
+  aren't, or if a split is missing from the ledger.
+- **When is a dividend earned?** On its date in the ledger. One that's dated after most of the money
+  has left is a large percentage of what remains, so README.md asks for the ex-dividend day.
 
 ## Rules that must always hold
 1. My opening value, net contributions and gains add up to my closing value, to the cent.
@@ -13,4 +17,29 @@
    next price comes days later.
 4. I'm never shown a return that rests on a price older than my limit.
 5. The ranking lists my holdings from the largest gain down, and accounts for all of my gains.
-6. A mistake in my files is pointed out to me, and isn't turned into a plausible report.
+6. A row that's malformed, or that can't have happened, is pointed out to me, and there's no report.
+
+## Other rules
+- Within a day, the order is splits, dividends and interest, the closing prices, contributions,
+  buys, sells, fees, and withdrawals.
+- Cash is part of the portfolio, and can't be below 0 at the end of a day. Shares can't be sold short.
+- A report opens at the close of the day before its first. Rows after its last day are checked for
+  their form and symbols, but aren't played.
+- Amounts have up to 2 decimal places, and shares and prices up to 8. An amount, and a holding's
+  value, must fit in 63 bits of cents. Each holding is rounded to the cent, with a half going up.
+- Symbols are compared exactly. A split or a dividend is refused if its symbol is never bought and
+  has no prices. So are two splits of one symbol on one day, and two different prices.
+- A trade doesn't set a price. Until a holding has any price, it's valued at the average cost of its
+  purchases, and counts as stale.
+- A split keeps fractions of a share exactly. Selling the number that the report shows clears the
+  holding. Cash in place of a fraction is a `sell`.
+- A holding's price may be 0, but the index's may not. A split of the index goes in the ledger.
+- Money moves at the day's close. A contribution has no share in that day's price moves, but does
+  share in its fees and in any gap between a trade's price and the close.
+- Days that begin with an empty account don't count toward any return, the index's included.
+- There's no time-weighted return for a period in which income reaches an empty account.
+- If several money-weighted rates fit, the search takes the first that it meets, going up from 0%
+  after a gain, or down after a loss. If none fits, the report says so.
+- In the index's money-weighted return, a withdrawal takes the same fraction as it did of the portfolio.
+- A stale index withholds only the index's returns. A stale holding withholds those too.
+- The ranking is by money gained over the whole report, with dividends and sales. Ties go by symbol.
