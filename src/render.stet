@@ -134,7 +134,8 @@ fn note(outcome: Return, figures: Report) -> Text? {
   match outcome {
     :known(_) => none
     :withheld(stale) => if stale.priced_on is some(date) {
-      "withheld: {stale.symbol}'s price from {date} is needed more than {limit_text(figures)} later."
+      limit = limit_text(figures)
+      "withheld: {stale.symbol}'s price from {date} is needed more than {limit} later."
     } else {
       "withheld: {stale.symbol} has to be valued before it has any price."
     }
