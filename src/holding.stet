@@ -27,6 +27,35 @@ pub type Holding {
   // The value is always the shares times the price, to the nearest cent.
   claim is_worth(@units.value(), @lot_cents.value(), @lot_units.value(), @value)
 
+// An exact number of shares, or an exact price.
+pub spec data Fraction { top: Int, bottom: Int }
+
+pub spec fn Fraction.is_scaled(self, before: Fraction, times: Int, over: Int) -> Bool {
+  @top * before.bottom * over == before.top * @bottom * times
+}
+
+pub spec fn Fraction.plus(self, n: Int) -> Fraction {
+  Fraction { top: @top + n * @bottom, bottom: @bottom }
+}
+
+// Whether this is what a sale leaves. Selling the number that a report shows leaves nothing.
+pub spec fn Fraction.is_left_after(self, before: Fraction, sold: Int) -> Bool {
+  if is_nearest(sold, before.top, before.bottom) { @top == 0 } else { self == before.plus(-sold) }
+}
+
+// The shares, in steps.
+pub spec fn Holding.shares(self) -> Fraction {
+  Fraction { top: @units.value(), bottom: @units_per_step.value() }
+}
+
+// The price that's carried for one of today's shares, in steps.
+spec fn Holding.price(self) -> Fraction {
+  Fraction {
+    top: @lot_cents.value() * @units_per_step.value() * steps_per_lot,
+    bottom: @lot_units.value(),
+  }
+}
+
 spec fn is_worth(units: Int, lot_cents: Int, lot_units: Int, value: Int) -> Bool {
   if lot_units == 0 { value == 0 } else { is_nearest(value, units * lot_cents, lot_units) }
 }
@@ -34,6 +63,11 @@ spec fn is_worth(units: Int, lot_cents: Int, lot_units: Int, value: Int) -> Bool
 // Whether `n` is the whole number nearest to `top / bottom`, with a half rounded up.
 spec fn is_nearest(n: Int, top: Int, bottom: Int) -> Bool {
   2 * n * bottom - bottom <= 2 * top < 2 * n * bottom + bottom
+}
+
+proof fn nearest_is_unique(a: Int, b: Int, top: Int, bottom: Int) {
+  require bottom > 0
+  claim if is_nearest(a, top, bottom) and is_nearest(b, top, bottom) { a == b }
 }
 
 fn nearest(top: Nat, bottom: Nat) -> Nat {
@@ -62,7 +96,8 @@ fn nat(n: Int) -> Nat {
 }
 
 pub fn Holding.new() -> Holding {
-  claim result.value == 0 and result.units.value() == 0
+  claim result.value == 0 and result.shares() == Fraction { top: 0, bottom: 1 }
+  claim result.priced_on is none
 
   Holding {
     units: nat(0),
@@ -80,7 +115,12 @@ pub fn Holding.is_held(self) -> Bool { not @units.is_zero() }
 pub fn Holding.share_steps(self) -> Nat { nearest(@units, @units_per_step) }
 
 pub fn Holding.set_price(edit self, date: Date, price: PriceSteps) {
-  claim if succeeds { @priced_on == date }
+  claim if succeeds {
+    @priced_on == date and @price().top == price * @price().bottom
+  }
+
+  claim if fails { identical(self, old self) }
+  claim @shares() == (old self).shares()
 
   lot_cents = nat(price)
   lot_units = @units_per_step.mul(Nat.from_u64(steps_per_lot))
@@ -89,7 +129,11 @@ pub fn Holding.set_price(edit self, date: Date, price: PriceSteps) {
 }
 
 pub fn Holding.buy(edit self, shares: ShareSteps, cost: Amount) {
+  claim if succeeds { @shares() == (old self).shares().plus(shares) }
+
+  // A trade doesn't set a price.
   claim @priced_on == old @priced_on
+  claim if @priced_on is not none { @price() == (old self).price() }
 
   bought = @units_per_step.mul(nat(shares))
   units = @units.add(bought)
@@ -107,9 +151,12 @@ pub fn Holding.buy(edit self, shares: ShareSteps, cost: Amount) {
 
 // Selling all the shares that `share_steps` shows also clears a fraction too small to write.
 pub fn Holding.sell(edit self, shares: ShareSteps) {
-  claim @priced_on == old @priced_on
+  claim if succeeds { @shares().is_left_after((old self).shares(), shares) }
+  claim @priced_on == old @priced_on and @price() == (old self).price()
 
   held = @share_steps()
+  proof nearest_is_unique(held.value(), shares, @units.value(), @units_per_step.value())
+  proof held.equals_by_value(nat(shares))
   if held == nat(shares) {
     (@units, @value) = (nat(0), 0)
     return
@@ -125,9 +172,9 @@ pub fn Holding.sell(edit self, shares: ShareSteps) {
 pub fn Holding.split(edit self, ratio: Ratio) {
   claim @value == old @value and @priced_on == old @priced_on
 
-  // The shares are multiplied by exactly the ratio.
-  claim @units.value() * (old @units_per_step.value()) * ratio.old_shares
-    == (old @units.value()) * @units_per_step.value() * ratio.new_shares
+  // The shares are multiplied by exactly the ratio, and the price is divided by it.
+  claim @shares().is_scaled((old self).shares(), ratio.new_shares, ratio.old_shares)
+  claim @price().is_scaled((old self).price(), ratio.old_shares, ratio.new_shares)
 
   @units = @units.mul(nat(ratio.new_shares))
   @lot_units = @lot_units.mul(nat(ratio.new_shares))

@@ -2,7 +2,7 @@
 import time { Date }
 import ./amounts { Amount, Cents, PriceSteps, Ratio, ShareSteps }
 import ./freshness { MaxAge, Stale }
-import ./holding { Holding }
+import ./holding { Fraction, Holding }
 
 pub data Trade { symbol: Text, shares: ShareSteps, amount: Amount }
 
@@ -56,6 +56,19 @@ spec fn money_added_by(event: Event) -> Int {
   }
 }
 
+spec fn is_about(event: Event, symbol: Str) -> Bool {
+  match event {
+    :split(named, _) | :dividend(named, _) => named == symbol
+    :buy(trade) | :sell(trade) => trade.symbol == symbol
+    :interest(_) | :contribution(_) | :fee(_) | :withdrawal(_) => false
+  }
+}
+
+pub spec fn Portfolio.shares(self, symbol: Str) -> Fraction {
+  position = @positions.get(symbol) else return Fraction { top: 0, bottom: 1 }
+  position.holding.shares()
+}
+
 pub fn Portfolio.apply(edit self, event: Event) {
   // Neither moving money nor splitting shares is a gain or a loss.
   claim if event is :contribution(_) | :withdrawal(_) | :split(_, _) {
@@ -64,6 +77,23 @@ pub fn Portfolio.apply(edit self, event: Event) {
 
   // Nothing else is ever counted as the owner's money.
   claim @net_contributions == old @net_contributions + money_added_by(event)
+
+  // An event does just what it says to its own security's shares, and nothing to any other.
+  claim if succeeds {
+    match event {
+      :split(symbol, ratio) =>
+        @shares(symbol).is_scaled((old self).shares(symbol), ratio.new_shares, ratio.old_shares)
+      :dividend(symbol, _) => @shares(symbol) == (old self).shares(symbol)
+      :buy(trade) => @shares(trade.symbol) == (old self).shares(trade.symbol).plus(trade.shares)
+      :sell(trade) =>
+        @shares(trade.symbol).is_left_after((old self).shares(trade.symbol), trade.shares)
+      else => true
+    }
+  }
+
+  claim every symbol: Text {
+    is_about(event, symbol) or identical(@positions.get(symbol), (old @positions).get(symbol))
+  }
 
   match event {
     :contribution(amount) => {
@@ -106,7 +136,11 @@ pub fn Portfolio.apply(edit self, event: Event) {
 
 // The price is kept even if no shares are held, since they may be bought before the next one.
 pub fn Portfolio.set_price(edit self, symbol: Str, date: Date, price: PriceSteps) {
-  claim @net_contributions == old @net_contributions
+  claim @net_contributions == old @net_contributions and @cash == old @cash
+  claim @shares(symbol) == (old self).shares(symbol)
+  claim every other: Text {
+    other == symbol or identical(@positions.get(other), (old @positions).get(other))
+  }
 
   @positions.get_or_insert_by(symbol, () => Position.new()).holding.set_price(date, price)
 }

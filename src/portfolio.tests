@@ -26,3 +26,15 @@ test "gains come from prices, trades, dividends, interest and fees" {
   portfolio.apply(:withdrawal(40_000))
   expect totals(portfolio) == (69_919, 60_000, 9919)
 }
+
+test "a split changes its own holding's shares, and no other's" {
+  var portfolio = Portfolio.new()
+  for symbol in ["ACME", "BOLT"] {
+    portfolio.apply(:buy(Trade { symbol, shares: 10 * one, amount: 0 }))
+  }
+
+  portfolio.apply(:split("ACME", Ratio { new_shares: 3, old_shares: 2 }))
+  portfolio.apply(:split("CORE", Ratio { new_shares: 5, old_shares: 1 }))
+  shares = portfolio.positions.map((_, held) => amounts.shares_text(held.holding.share_steps()))
+  expect shares == ["15", "10", "0"]
+}
