@@ -13,13 +13,22 @@ pub type Index {
 
 pub type Reading = fresh(level: F64) | stale(Stale)
 
-pub fn Index.new(symbol: Str) -> Index { Index { symbol } }
+pub fn Index.new(symbol: Str) -> Index {
+  claim result.symbol == symbol and result.priced_on is none
+
+  Index { symbol }
+}
 
 pub fn Index.split(edit self, ratio: Ratio) {
+  // A split leaves the level, and the date of its price, as they were.
+  claim identical(self, Index { ..old self, shares: @shares })
+
   @shares *= F64(ratio.new_shares) / F64(ratio.old_shares)
 }
 
 pub fn Index.set_price(edit self, date: Date, price: Positive) {
+  claim @priced_on == date and @symbol == old @symbol
+
   (@level, @priced_on) = (F64(price) * @shares, date)
 }
 

@@ -38,7 +38,11 @@ pub type Portfolio {
       + @interest_less_fees
       + @positions.values().sum(position => position.dividends - position.net_purchases)
 
-pub fn Portfolio.new() -> Portfolio { Portfolio {} }
+pub fn Portfolio.new() -> Portfolio {
+  claim result.positions.is_empty() and result.cash == 0 and result.net_contributions == 0
+
+  Portfolio {}
+}
 
 pub spec fn Portfolio.total_gain(self) -> Int {
   @interest_less_fees + @positions.values().sum(position => gain_of(position))
@@ -69,6 +73,11 @@ pub spec fn Portfolio.shares(self, symbol: Str) -> Fraction {
   position.holding.shares()
 }
 
+pub spec fn Portfolio.priced_on(self, symbol: Str) -> Date? {
+  position = try @positions.get(symbol)
+  position.holding.priced_on
+}
+
 pub fn Portfolio.apply(edit self, event: Event) {
   // Neither moving money nor splitting shares is a gain or a loss.
   claim if event is :contribution(_) | :withdrawal(_) | :split(_, _) {
@@ -94,6 +103,9 @@ pub fn Portfolio.apply(edit self, event: Event) {
   claim every symbol: Text {
     is_about(event, symbol) or identical(@positions.get(symbol), (old @positions).get(symbol))
   }
+
+  // No split, trade or dividend makes a price seem fresher or older than it is.
+  claim every symbol: Text { @priced_on(symbol) == (old self).priced_on(symbol) }
 
   match event {
     :contribution(amount) => {
@@ -137,6 +149,7 @@ pub fn Portfolio.apply(edit self, event: Event) {
 // The price is kept even if no shares are held, since they may be bought before the next one.
 pub fn Portfolio.set_price(edit self, symbol: Str, date: Date, price: PriceSteps) {
   claim @net_contributions == old @net_contributions and @cash == old @cash
+  claim @priced_on(symbol) == if succeeds { date } else { (old self).priced_on(symbol) }
   claim @shares(symbol) == (old self).shares(symbol)
   claim every other: Text {
     other == symbol or identical(@positions.get(other), (old @positions).get(other))

@@ -79,6 +79,12 @@ fn attempt(measure: fn() -> Growth fails Undefined) -> Return {
 
 // The same returns as yearly rates. Returns none if one of them covers less than a year.
 pub fn Returns.per_year(self) -> Returns? {
+  // A return that's withheld stays withheld, and no other is.
+  claim if result is some(yearly) {
+    (yearly.time_weighted is :withheld(_)) == (@time_weighted is :withheld(_))
+      and (yearly.money_weighted is :withheld(_)) == (@money_weighted is :withheld(_))
+  }
+
   Returns {
     time_weighted: try @time_weighted.per_year(),
     money_weighted: try @money_weighted.per_year(),
