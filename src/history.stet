@@ -13,15 +13,27 @@ pub type Conflict = in_ledger(Mistake) | in_prices(Mistake)
 
 // A day has two parts. First, what was held overnight is split, gets the day's prices and earns its
 // income, which gives `marked`. Then the owner moves money and trades, which gives `closing`.
-pub data Day {
-  date: Date,
-  opening: Valuation,
-  marked: Valuation,
-  closing: Valuation,
-  contributed: Cents,
-  withdrawn: Cents,
-  index_opening: Reading,
-  index_closing: Reading,
+pub type Day {
+  pub readonly date: Date,
+  pub readonly opening: Valuation,
+  pub readonly marked: Valuation,
+  pub readonly closing: Valuation,
+  pub readonly contributed: Cents,
+  pub readonly withdrawn: Cents,
+  pub readonly index_opening: Reading,
+  pub readonly index_closing: Reading,
+}
+  // The money that the returns count is the money that the statement does, and none of it moves in
+  // the first part of the day, where it would pass for growth.
+  claim @marked.net_contributions == @opening.net_contributions
+  claim @closing.net_contributions == @opening.net_contributions + @contributed - @withdrawn
+
+// Whether each day opens where the last one closed.
+pub spec fn is_unbroken(days: [Day]) -> Bool {
+  every at in 1..days.size {
+    days[at].opening.gain == days[at - 1].closing.gain
+      and days[at].opening.net_contributions == days[at - 1].closing.net_contributions
+  }
 }
 
 pub fn Day.stale(self) -> Stale? { @opening.stale else @marked.stale else @closing.stale }
@@ -38,7 +50,15 @@ pub data Scope { first: Date, last: Date, max_age: MaxAge, index: Text } where f
 // The day whose close opens the report. Nothing can be held before the calendar's first day.
 pub fn Scope.eve(self) -> Date { @first.plus_days(-1) else @first }
 
-pub data History { scope: Scope, days: List<Day>, opening: Portfolio, closing: Portfolio }
+pub type History {
+  pub readonly scope: Scope,
+  pub readonly days: List<Day>,
+  pub readonly opening: Portfolio,
+  pub readonly closing: Portfolio,
+}
+  // The days lead from the opening portfolio to the closing one.
+  claim @days.size > 0 and is_unbroken(@days)
+  claim @days[0].opening.is_of(@opening) and @days[@days.size - 1].closing.is_of(@closing)
 
 // The portfolio and the index so far, and the rows that are still to come.
 type Replay { portfolio: Portfolio, index: Index, entries: [Entry], quotes: [Quote] }
@@ -55,7 +75,14 @@ pub fn replay(entries: [Entry], quotes: [Quote], scope: Scope) -> History {
 
   opening = state.portfolio
   var days = List<Day>()
-  for date in scope.first.through(scope.last) {
+  for at, date in scope.first.through(scope.last) {
+    invariant days.size == at and is_unbroken(days)
+    invariant if at == 0 {
+      identical(state.portfolio, opening)
+    } else {
+      days[0].opening.is_of(opening) and days[at - 1].closing.is_of(state.portfolio)
+    }
+
     days.push(state.play(days.last()?.date else scope.eve(), date, scope.max_age))
   }
 
@@ -63,6 +90,10 @@ pub fn replay(entries: [Entry], quotes: [Quote], scope: Scope) -> History {
 }
 
 fn Replay.play(edit self, yesterday: Date, date: Date, max_age: MaxAge) -> Day {
+  claim if succeeds {
+    result.opening.is_of(old @portfolio) and result.closing.is_of(@portfolio)
+  }
+
   opening = @portfolio.valuation(yesterday, max_age)
   index_opening = @index.reading(yesterday, max_age)
   @mark(date)
@@ -106,6 +137,8 @@ fn is_overnight(event: Event) -> Bool { event is :split(_, _) | :dividend(_, _) 
 
 // Splits come before prices, since the price on the day of a split is that of a new share.
 fn Replay.mark(edit self, date: Date) {
+  claim @portfolio.net_contributions == old @portfolio.net_contributions
+
   while @entries.first() is some(entry) and entry.date == date and is_overnight(entry.event) {
     apply(edit @portfolio, entry)
     if entry.event is :split(symbol, ratio) and symbol == @index.symbol { @index.split(ratio) }
@@ -128,6 +161,10 @@ fn Replay.mark(edit self, date: Date) {
 
 // Returns the money that was contributed, and the money that was withdrawn.
 fn Replay.trade(edit self, date: Date) -> (Cents, Cents) {
+  claim if succeeds {
+    @portfolio.net_contributions == old @portfolio.net_contributions + result.0 - result.1
+  }
+
   var contributed: Cents = 0, withdrawn: Cents = 0
   while @entries.first() is some(entry) and entry.date == date {
     apply(edit @portfolio, entry)

@@ -52,7 +52,7 @@ pub spec fn gain_of(position: Position) -> Int {
   position.holding.value + position.dividends - position.net_purchases
 }
 
-spec fn money_added_by(event: Event) -> Int {
+pub spec fn money_added_by(event: Event) -> Int {
   match event {
     :contribution(amount) => amount
     :withdrawal(amount) => -amount
@@ -185,6 +185,10 @@ pub type Valuation {
   pub readonly stale: Stale?,
 }
   claim @value == @net_contributions + @gain
+
+pub spec fn Valuation.is_of(self, portfolio: Portfolio) -> Bool {
+  @gain == portfolio.total_gain() and @net_contributions == portfolio.net_contributions
+}
 
 // The gain is added up holding by holding, and isn't what's left over from the value.
 pub fn Portfolio.valuation(self, today: Date, max_age: MaxAge) -> Valuation {

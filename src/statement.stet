@@ -1,6 +1,6 @@
 // How a period's opening value became its closing value.
 import ./amounts { Cents }
-import ./history { Day }
+import ./history { Day, is_unbroken }
 
 pub type Statement {
   pub readonly opening: Cents,
@@ -17,6 +17,11 @@ pub fn Statement.of(days: [Day]) -> Statement {
   claim result.opening == days[0].opening.value
   claim result.closing == days[days.size - 1].closing.value
   claim result.gains == days[days.size - 1].closing.gain - days[0].opening.gain
+
+  // These are the same contributions and withdrawals that the returns are worked out from.
+  claim if is_unbroken(days) {
+    result.net_contributions == days.sum(day => day.contributed - day.withdrawn)
+  }
 
   opening = days[0].opening
   closing = days[days.size - 1].closing
