@@ -10,7 +10,12 @@ pub type Return = known(Growth) | withheld(Stale) | undefined(Undefined)
 
 pub data Returns { time_weighted: Return, money_weighted: Return }
 
-spec fn has_fresh_prices(days: [Day]) -> Bool {
+pub spec fn Returns.is_withheld_unless(self, is_priced: Bool) -> Bool {
+  (@time_weighted is :withheld(_)) == not is_priced
+    and (@money_weighted is :withheld(_)) == not is_priced
+}
+
+pub spec fn has_fresh_prices(days: [Day]) -> Bool {
   every day in days {
     day.opening.stale is none and day.marked.stale is none and day.closing.stale is none
   }
@@ -38,7 +43,7 @@ pub fn of_portfolio(days: [Day]) -> Returns {
 }
 
 // The index is only needed on the days that begin with money invested.
-spec fn has_fresh_index(days: [Day]) -> Bool {
+pub spec fn has_fresh_index(days: [Day]) -> Bool {
   every day in days {
     day.opening.value <= 0 or (day.index_opening is :fresh(_) and day.index_closing is :fresh(_))
   }
