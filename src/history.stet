@@ -1,11 +1,13 @@
 // Plays the ledger and the prices forward, and values the portfolio on every day.
+part history_proofs
+
 import time { Date }
-import ./amounts { Cents, Positive, money_text, shares_text }
+import ./amounts { Cents, money_text, shares_text }
 import ./freshness { MaxAge, Stale }
 import ./index { Index, Reading }
 import ./ledger { Entry }
 import ./portfolio { Event, Portfolio, Valuation }
-import ./prices { Quote }
+import ./prices { Quote, has_price }
 import ./rows { Mistake }
 
 // A mistake that only shows when the two files are put together.
@@ -60,15 +62,56 @@ pub type History {
   claim @days.size > 0 and is_unbroken(@days)
   claim @days[0].opening.is_of(@opening) and @days[@days.size - 1].closing.is_of(@closing)
 
-// The portfolio and the index so far, and the rows that are still to come.
-type Replay { portfolio: Portfolio, index: Index, entries: [Entry], quotes: [Quote] }
+// The portfolio and the index, after the first so many rows of each file.
+type Replay {
+  portfolio: Portfolio,
+  index: Index,
+  entries: [Entry],
+  quotes: [Quote],
+  entries_played: Size = 0,
+  quotes_played: Size = 0,
+}
+  claim @entries_played <= @entries.size and @quotes_played <= @quotes.size
+  claim prices.is_by_date(@quotes)
+
+  // The date of each price, the index's included, is that of the last row played for its symbol.
+  claim every symbol: Text {
+    @portfolio.priced_on(symbol) == last_priced(@quotes, @quotes_played, symbol)
+  }
+  claim @index.priced_on == last_priced(@quotes, @quotes_played, @index.symbol)
+
+// Whether the index is read as fresh just when the file has a price for it within the limit.
+pub spec fn Day.has_index_from(self, quotes: [Quote], index: Str, max_age: Int) -> Bool {
+  today = @date.day_number()
+  (@index_opening is :fresh(_)) == has_price(quotes, index, today - 1, max_age)
+    and (@index_closing is :fresh(_)) == has_price(quotes, index, today, max_age)
+}
 
 // Both lists are in order of date. Rows before the scope only build the opening portfolio, and
 // those after it aren't played.
 pub fn replay(entries: [Entry], quotes: [Quote], scope: Scope) -> History {
+  proved require prices.is_by_date(quotes)
+
+  // Every date in the scope has a day, which is checked with that date and the scope's limit.
+  claim if succeeds {
+    result.scope == scope and result.days.size == scope.first.through(scope.last).size
+  }
+
+  claim if succeeds {
+    every at, day in result.days {
+      day.date.day_number() == scope.first.day_number() + at
+        and day.has_index_from(quotes, scope.index, scope.max_age)
+    }
+  }
+
   check_symbols(entries, quotes)
   var state = Replay { portfolio: Portfolio.new(), index: Index.new(scope.index), entries, quotes }
   while state.next_date() is some(date) and date < scope.first {
+    invariant state.is_playing(entries, quotes, scope.index)
+    invariant every at in 0..state.quotes_played {
+      quotes[at].date.day_number() < scope.first.day_number()
+    }
+
     state.mark(date)
     _ = state.trade(date)
   }
@@ -76,7 +119,14 @@ pub fn replay(entries: [Entry], quotes: [Quote], scope: Scope) -> History {
   opening = state.portfolio
   var days = List<Day>()
   for at, date in scope.first.through(scope.last) {
+    invariant state.is_playing(entries, quotes, scope.index)
+    invariant state.has_prices_through(scope.first.day_number() + at - 1)
     invariant days.size == at and is_unbroken(days)
+    invariant every earlier, day in days {
+      day.date.day_number() == scope.first.day_number() + earlier
+        and day.has_index_from(quotes, scope.index, scope.max_age)
+    }
+
     invariant if at == 0 {
       identical(state.portfolio, opening)
     } else {
@@ -90,17 +140,24 @@ pub fn replay(entries: [Entry], quotes: [Quote], scope: Scope) -> History {
 }
 
 fn Replay.play(edit self, yesterday: Date, date: Date, max_age: MaxAge) -> Day {
+  spec today = date.day_number()
+  proved require @has_prices_through(today - 1) and is_eve(yesterday, date)
+  claim @is_playing(old @entries, old @quotes, old @index.symbol)
+  claim if succeeds { result.date == date and @has_prices_through(today) }
+  claim if succeeds { result.has_index_from(@quotes, @index.symbol, max_age) }
   claim if succeeds {
     result.opening.is_of(old @portfolio) and result.closing.is_of(@portfolio)
   }
 
   opening = @portfolio.valuation(yesterday, max_age)
   index_opening = @index.reading(yesterday, max_age)
+  proof last_price_decides(@quotes, @quotes_played, @index.symbol, today - 1, max_age)
   @mark(date)
   marked = @portfolio.valuation(date, max_age)
   (contributed, withdrawn) = @trade(date)
   closing = @portfolio.valuation(date, max_age)
   index_closing = @index.reading(date, max_age)
+  proof last_price_decides(@quotes, @quotes_played, @index.symbol, today, max_age)
   Day { date, opening, marked, closing, contributed, withdrawn, index_opening, index_closing }
 }
 
@@ -128,8 +185,8 @@ fn in_prices(quote: Quote, message: Str) -> Conflict {
 }
 
 fn Replay.next_date(self) -> Date? {
-  entry = @entries.first() else return @quotes.first()?.date
-  quote = @quotes.first() else return entry.date
+  entry = @entries.get(@entries_played) else return @quotes.get(@quotes_played)?.date
+  quote = @quotes.get(@quotes_played) else return entry.date
   if quote.date < entry.date { quote.date } else { entry.date }
 }
 
@@ -138,24 +195,30 @@ fn is_overnight(event: Event) -> Bool { event is :split(_, _) | :dividend(_, _) 
 // Splits come before prices, since the price on the day of a split is that of a new share.
 fn Replay.mark(edit self, date: Date) {
   claim @portfolio.net_contributions == old @portfolio.net_contributions
-
-  while @entries.first() is some(entry) and entry.date == date and is_overnight(entry.event) {
-    apply(edit @portfolio, entry)
-    if entry.event is :split(symbol, ratio) and symbol == @index.symbol { @index.split(ratio) }
-    @entries = @entries[1..]
+  claim @is_playing(old @entries, old @quotes, old @index.symbol)
+  claim @quotes_played >= old @quotes_played
+  claim every at in old @quotes_played..@quotes_played { @quotes[at].date == date }
+  claim if succeeds {
+    @quotes_played == @quotes.size or @quotes[@quotes_played].date != date
   }
 
-  while @quotes.first() is some(quote) and quote.date == date {
+  while @entries.get(@entries_played) is some(entry)
+      and entry.date == date
+      and is_overnight(entry.event) {
+    apply(edit @portfolio, entry)
+    if entry.event is :split(symbol, ratio) and symbol == @index.symbol { @index.split(ratio) }
+    @entries_played += 1
+  }
+
+  while @quotes.get(@quotes_played) is some(quote) and quote.date == date {
+    is_index = quote.symbol == @index.symbol
+    if is_index and quote.price == 0 { fail in_prices(quote, "the index's price can't be 0") }
     @portfolio.set_price(quote.symbol, date, quote.price) catch _ {
       fail in_prices(quote, too_large)
     }
 
-    if quote.symbol == @index.symbol {
-      price = Positive.of(quote.price) else fail in_prices(quote, "the index's price can't be 0")
-      @index.set_price(date, price)
-    }
-
-    @quotes = @quotes[1..]
+    if is_index { @index.set_price(date, quote.price) }
+    @quotes_played += 1
   }
 }
 
@@ -165,15 +228,18 @@ fn Replay.trade(edit self, date: Date) -> (Cents, Cents) {
     @portfolio.net_contributions == old @portfolio.net_contributions + result.0 - result.1
   }
 
+  claim @is_playing(old @entries, old @quotes, old @index.symbol)
+  claim @quotes_played == old @quotes_played
+
   var contributed: Cents = 0, withdrawn: Cents = 0
-  while @entries.first() is some(entry) and entry.date == date {
+  while @entries.get(@entries_played) is some(entry) and entry.date == date {
     apply(edit @portfolio, entry)
     if entry.event is :contribution(amount) { contributed += amount }
     if entry.event is :withdrawal(amount) { withdrawn += amount }
-    @entries = @entries[1..]
+    @entries_played += 1
 
     // A purchase may be paid for by a sale later in the day.
-    if @portfolio.cash < 0 and @entries.first()?.date != date {
+    if @portfolio.cash < 0 and @entries.get(@entries_played)?.date != date {
       shortfall = money_text(-@portfolio.cash)
       fail in_ledger(entry, "cash is {shortfall} short on {date}. Is a contribution missing?")
     }

@@ -5,9 +5,26 @@ import ./rows { Mistake, Row }
 
 pub data Quote { date: Date, symbol: Text, price: PriceSteps, line: Int }
 
+pub spec fn is_by_date(quotes: [Quote]) -> Bool {
+  every later in 0..quotes.size {
+    every earlier in 0..later {
+      quotes[earlier].date.day_number() <= quotes[later].date.day_number()
+    }
+  }
+}
+
+// Whether the file has a price that may be relied on, on the day with this number.
+pub spec fn has_price(quotes: [Quote], symbol: Str, day: Int, max_age: Int) -> Bool {
+  any quote in quotes {
+    quote.symbol == symbol and day - max_age <= quote.date.day_number() <= day
+  }
+}
+
 // Returns the quotes in order of date. A repeated row is harmless, as when two downloads overlap,
 // but there's no choosing between two different prices.
 pub fn parse(text: Str) -> List<Quote> {
+  claim if succeeds { is_by_date(result) }
+
   var quotes = List<Quote>()
   rows.each_row(text, ["date", "symbol", "price"], row => {
     quotes.push(Quote {
