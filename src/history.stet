@@ -4,6 +4,7 @@ part history_proofs
 import time { Date }
 import ./amounts { Cents, money_text, shares_text }
 import ./freshness { MaxAge, Stale }
+import ./holding { Fraction }
 import ./index { Index, Reading }
 import ./ledger { Entry }
 import ./portfolio { Event, Portfolio, Valuation }
@@ -72,13 +73,31 @@ type Replay {
   quotes_played: Size = 0,
 }
   claim @entries_played <= @entries.size and @quotes_played <= @quotes.size
-  claim prices.is_by_date(@quotes)
+  claim ledger.is_by_date(@entries) and prices.is_by_date(@quotes)
+  claim every symbol: Text {
+    @portfolio.shares(symbol) == shares_played(@entries, @entries_played, symbol)
+  }
 
   // The date of each price, the index's included, is that of the last row played for its symbol.
   claim every symbol: Text {
     @portfolio.priced_on(symbol) == last_priced(@quotes, @quotes_played, symbol)
   }
   claim @index.priced_on == last_priced(@quotes, @quotes_played, @index.symbol)
+
+// Whether all that the ledger holds at the close of one day has a price that's good on another.
+spec fn is_priced(entries: [Entry], held_on: Int, quotes: [Quote], day: Int, max_age: Int) -> Bool {
+  every symbol: Text {
+    ledger.shares_held(entries, symbol, held_on).top == 0 or has_price(quotes, symbol, day, max_age)
+  }
+}
+
+// Whether each valuation is stale just when the files leave a holding with no price in the limit.
+spec fn Day.has_marks_from(self, entries: [Entry], quotes: [Quote], max_age: Int) -> Bool {
+  today = @date.day_number()
+  (@opening.stale is none) == is_priced(entries, today - 1, quotes, today - 1, max_age)
+    and (@marked.stale is none) == is_priced(entries, today - 1, quotes, today, max_age)
+    and (@closing.stale is none) == is_priced(entries, today, quotes, today, max_age)
+}
 
 // Whether the index is read as fresh just when the file has a price for it within the limit.
 pub spec fn Day.has_index_from(self, quotes: [Quote], index: Str, max_age: Int) -> Bool {
@@ -90,7 +109,7 @@ pub spec fn Day.has_index_from(self, quotes: [Quote], index: Str, max_age: Int) 
 // Both lists are in order of date. Rows before the scope only build the opening portfolio, and
 // those after it aren't played.
 pub fn replay(entries: [Entry], quotes: [Quote], scope: Scope) -> History {
-  proved require prices.is_by_date(quotes)
+  proved require ledger.is_by_date(entries) and prices.is_by_date(quotes)
 
   // Every date in the scope has a day, which is checked with that date and the scope's limit.
   claim if succeeds {
@@ -100,6 +119,7 @@ pub fn replay(entries: [Entry], quotes: [Quote], scope: Scope) -> History {
   claim if succeeds {
     every at, day in result.days {
       day.date.day_number() == scope.first.day_number() + at
+        and day.has_marks_from(entries, quotes, scope.max_age)
         and day.has_index_from(quotes, scope.index, scope.max_age)
     }
   }
@@ -108,6 +128,10 @@ pub fn replay(entries: [Entry], quotes: [Quote], scope: Scope) -> History {
   var state = Replay { portfolio: Portfolio.new(), index: Index.new(scope.index), entries, quotes }
   while state.next_date() is some(date) and date < scope.first {
     invariant state.is_playing(entries, quotes, scope.index)
+    invariant every at in 0..state.entries_played {
+      entries[at].date.day_number() < scope.first.day_number()
+    }
+
     invariant every at in 0..state.quotes_played {
       quotes[at].date.day_number() < scope.first.day_number()
     }
@@ -121,9 +145,11 @@ pub fn replay(entries: [Entry], quotes: [Quote], scope: Scope) -> History {
   for at, date in scope.first.through(scope.last) {
     invariant state.is_playing(entries, quotes, scope.index)
     invariant state.has_prices_through(scope.first.day_number() + at - 1)
+    invariant state.has_entries_through(scope.first.day_number() + at - 1)
     invariant days.size == at and is_unbroken(days)
     invariant every earlier, day in days {
       day.date.day_number() == scope.first.day_number() + earlier
+        and day.has_marks_from(entries, quotes, scope.max_age)
         and day.has_index_from(quotes, scope.index, scope.max_age)
     }
 
@@ -141,9 +167,15 @@ pub fn replay(entries: [Entry], quotes: [Quote], scope: Scope) -> History {
 
 fn Replay.play(edit self, yesterday: Date, date: Date, max_age: MaxAge) -> Day {
   spec today = date.day_number()
-  proved require @has_prices_through(today - 1) and is_eve(yesterday, date)
+  proved require @has_entries_through(today - 1)
+    and @has_prices_through(today - 1)
+    and is_eve(yesterday, date)
   claim @is_playing(old @entries, old @quotes, old @index.symbol)
-  claim if succeeds { result.date == date and @has_prices_through(today) }
+  claim if succeeds {
+    result.date == date and @has_entries_through(today) and @has_prices_through(today)
+  }
+
+  claim if succeeds { result.has_marks_from(@entries, @quotes, max_age) }
   claim if succeeds { result.has_index_from(@quotes, @index.symbol, max_age) }
   claim if succeeds {
     result.opening.is_of(old @portfolio) and result.closing.is_of(@portfolio)
@@ -152,11 +184,16 @@ fn Replay.play(edit self, yesterday: Date, date: Date, max_age: MaxAge) -> Day {
   opening = @portfolio.valuation(yesterday, max_age)
   index_opening = @index.reading(yesterday, max_age)
   proof last_price_decides(@quotes, @quotes_played, @index.symbol, today - 1, max_age)
+  proof holds_the_ledgers_shares(self, today - 1)
+  proof files_decide(self, today - 1, yesterday, today - 1, max_age)
   @mark(date)
   marked = @portfolio.valuation(date, max_age)
+  proof files_decide(self, today - 1, date, today, max_age)
   (contributed, withdrawn) = @trade(date)
   closing = @portfolio.valuation(date, max_age)
   index_closing = @index.reading(date, max_age)
+  proof holds_the_ledgers_shares(self, today)
+  proof files_decide(self, today, date, today, max_age)
   proof last_price_decides(@quotes, @quotes_played, @index.symbol, today, max_age)
   Day { date, opening, marked, closing, contributed, withdrawn, index_opening, index_closing }
 }
@@ -196,7 +233,12 @@ fn is_overnight(event: Event) -> Bool { event is :split(_, _) | :dividend(_, _) 
 fn Replay.mark(edit self, date: Date) {
   claim @portfolio.net_contributions == old @portfolio.net_contributions
   claim @is_playing(old @entries, old @quotes, old @index.symbol)
-  claim @quotes_played >= old @quotes_played
+  claim every symbol: Text {
+    (@portfolio.shares(symbol).top == 0) == ((old @portfolio).shares(symbol).top == 0)
+  }
+
+  claim @entries_played >= old @entries_played and @quotes_played >= old @quotes_played
+  claim every at in old @entries_played..@entries_played { @entries[at].date == date }
   claim every at in old @quotes_played..@quotes_played { @quotes[at].date == date }
   claim if succeeds {
     @quotes_played == @quotes.size or @quotes[@quotes_played].date != date
@@ -229,7 +271,11 @@ fn Replay.trade(edit self, date: Date) -> (Cents, Cents) {
   }
 
   claim @is_playing(old @entries, old @quotes, old @index.symbol)
-  claim @quotes_played == old @quotes_played
+  claim @entries_played >= old @entries_played and @quotes_played == old @quotes_played
+  claim every at in old @entries_played..@entries_played { @entries[at].date == date }
+  claim if succeeds {
+    @entries_played == @entries.size or @entries[@entries_played].date != date
+  }
 
   var contributed: Cents = 0, withdrawn: Cents = 0
   while @entries.get(@entries_played) is some(entry) and entry.date == date {

@@ -5,6 +5,10 @@ spec fn Replay.is_playing(self, entries: [Entry], quotes: [Quote], index: Str) -
   identical(@entries, entries) and identical(@quotes, quotes) and @index.symbol == index
 }
 
+spec fn Replay.has_entries_through(self, day: Int) -> Bool {
+  every at, entry in @entries { (at < @entries_played) == (entry.date.day_number() <= day) }
+}
+
 spec fn Replay.has_prices_through(self, day: Int) -> Bool {
   every at, quote in @quotes { (at < @quotes_played) == (quote.date.day_number() <= day) }
 }
@@ -39,4 +43,56 @@ proof fn last_price_decides(quotes: [Quote], count: Int, symbol: Str, day: Int, 
     == has_price(quotes, symbol, day, max_age)
 
   last_price_is_latest(quotes, count, symbol, day - max_age)
+}
+
+// The shares that the first `count` entries leave.
+spec fn shares_played(entries: [Entry], count: Int, symbol: Str) -> Fraction {
+  if not (0 < count <= entries.size) { return Fraction { top: 0, bottom: 1 } }
+  portfolio.shares_after(
+    entries[count - 1].event,
+    symbol,
+    shares_played(entries, count - 1, symbol),
+  )
+}
+
+proof fn later_entries_are_skipped(entries: [Entry], size: Int, count: Int, symbol: Str, day: Int) {
+  require 0 <= size <= entries.size, 0 <= count
+  require every at, entry in entries { (at < count) == (entry.date.day_number() <= day) }
+  claim ledger.shares_held(entries[..size], symbol, day)
+    == shares_played(entries, min(size, count), symbol)
+
+  if size > 0 {
+    later_entries_are_skipped(entries, size - 1, count, symbol, day)
+  }
+}
+
+spec fn Replay.holds_those_of(self, day: Int) -> Bool {
+  every symbol: Text {
+    (@portfolio.shares(symbol).top == 0) == (ledger.shares_held(@entries, symbol, day).top == 0)
+  }
+}
+
+proof fn holds_the_ledgers_shares(state: Replay, day: Int) {
+  require state.has_entries_through(day)
+  claim state.holds_those_of(day)
+
+  prove every symbol: Text {
+    state.portfolio.shares(symbol) == ledger.shares_held(state.entries, symbol, day)
+  } by {
+    later_entries_are_skipped(state.entries, state.entries.size, state.entries_played, symbol, day)
+  }
+}
+
+proof fn files_decide(state: Replay, held_on: Int, date: Date, day: Int, max_age: Int) {
+  require state.holds_those_of(held_on), state.has_prices_through(day)
+  require date.day_number() == max(day, -719_528)
+  claim state.portfolio.is_priced(date, max_age)
+    == is_priced(state.entries, held_on, state.quotes, day, max_age)
+
+  prove every symbol: Text {
+    freshness.is_within(state.portfolio.priced_on(symbol), date, max_age)
+      == has_price(state.quotes, symbol, day, max_age)
+  } by {
+    last_price_decides(state.quotes, state.quotes_played, symbol, day, max_age)
+  }
 }

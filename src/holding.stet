@@ -30,7 +30,7 @@ pub type Holding {
 // An exact number of shares, or an exact price.
 pub spec data Fraction { top: Int, bottom: Int }
 
-pub spec fn Fraction.is_scaled(self, before: Fraction, times: Int, over: Int) -> Bool {
+spec fn Fraction.is_scaled(self, before: Fraction, times: Int, over: Int) -> Bool {
   @top * before.bottom * over == before.top * @bottom * times
 }
 
@@ -38,9 +38,13 @@ pub spec fn Fraction.plus(self, n: Int) -> Fraction {
   Fraction { top: @top + n * @bottom, bottom: @bottom }
 }
 
-// Whether this is what a sale leaves. Selling the number that a report shows leaves nothing.
-pub spec fn Fraction.is_left_after(self, before: Fraction, sold: Int) -> Bool {
-  if is_nearest(sold, before.top, before.bottom) { @top == 0 } else { self == before.plus(-sold) }
+pub spec fn Fraction.times(self, ratio: Ratio) -> Fraction {
+  Fraction { top: @top * ratio.new_shares, bottom: @bottom * ratio.old_shares }
+}
+
+// Selling the number that a report shows leaves nothing.
+pub spec fn Fraction.after_selling(self, sold: Int) -> Fraction {
+  if is_nearest(sold, @top, @bottom) { Fraction { ..self, top: 0 } } else { @plus(-sold) }
 }
 
 // The shares, in steps.
@@ -130,6 +134,7 @@ pub fn Holding.set_price(edit self, date: Date, price: PriceSteps) {
 
 pub fn Holding.buy(edit self, shares: ShareSteps, cost: Amount) {
   claim if succeeds { @shares() == (old self).shares().plus(shares) }
+  claim if fails { identical(self, old self) }
 
   // A trade doesn't set a price.
   claim @priced_on == old @priced_on
@@ -151,7 +156,8 @@ pub fn Holding.buy(edit self, shares: ShareSteps, cost: Amount) {
 
 // Selling all the shares that `share_steps` shows also clears a fraction too small to write.
 pub fn Holding.sell(edit self, shares: ShareSteps) {
-  claim if succeeds { @shares().is_left_after((old self).shares(), shares) }
+  claim if succeeds { @shares() == (old self).shares().after_selling(shares) }
+  claim if fails { identical(self, old self) }
   claim @priced_on == old @priced_on and @price() == (old self).price()
 
   held = @share_steps()
@@ -173,7 +179,7 @@ pub fn Holding.split(edit self, ratio: Ratio) {
   claim @value == old @value and @priced_on == old @priced_on
 
   // The shares are multiplied by exactly the ratio, and the price is divided by it.
-  claim @shares().is_scaled((old self).shares(), ratio.new_shares, ratio.old_shares)
+  claim @shares() == (old self).shares().times(ratio)
   claim @price().is_scaled((old self).price(), ratio.old_shares, ratio.new_shares)
 
   @units = @units.mul(nat(ratio.new_shares))

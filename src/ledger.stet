@@ -2,10 +2,30 @@
 import decimal
 import time { Date }
 import ./amounts { Amount, Positive, Ratio, ShareSteps }
+import ./holding { Fraction }
 import ./portfolio { Event, Trade }
 import ./rows { Mistake, Row }
 
 pub data Entry { date: Date, line: Int, event: Event }
+
+pub spec fn is_by_date(entries: [Entry]) -> Bool {
+  every later in 0..entries.size {
+    every earlier in 0..later {
+      entries[earlier].date.day_number() <= entries[later].date.day_number()
+    }
+  }
+}
+
+// The shares that the ledger leaves at the close of the day with this number.
+pub spec fn shares_held(entries: [Entry], symbol: Str, day: Int) -> Fraction {
+  last = entries.last() else return Fraction { top: 0, bottom: 1 }
+  before = shares_held(entries[..entries.size - 1], symbol, day)
+  if last.date.day_number() > day {
+    before
+  } else {
+    portfolio.shares_after(last.event, symbol, before)
+  }
+}
 
 // The types of row, in the order that they take effect within a day, and the cells that each has.
 table Kind     | has_symbol: Bool | has_shares: Bool | has_amount: Bool | has_ratio: Bool {
@@ -21,6 +41,8 @@ table Kind     | has_symbol: Bool | has_shares: Bool | has_amount: Bool | has_ra
 
 // Returns at least one entry, in the order that they take effect.
 pub fn parse(text: Str) -> List<Entry> {
+  claim if succeeds { result.size > 0 and is_by_date(result) }
+
   var entries = List<(Kind, Entry)>()
   var splits = Set<(Date, Text)>()
   rows.each_row(text, ["date", "type", "amount"], row => {

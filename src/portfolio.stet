@@ -68,6 +68,16 @@ spec fn is_about(event: Event, symbol: Str) -> Bool {
   }
 }
 
+pub spec fn shares_after(event: Event, symbol: Str, before: Fraction) -> Fraction {
+  if not is_about(event, symbol) { return before }
+  match event {
+    :split(_, ratio) => before.times(ratio)
+    :buy(trade) => before.plus(trade.shares)
+    :sell(trade) => before.after_selling(trade.shares)
+    else => before
+  }
+}
+
 pub spec fn Portfolio.shares(self, symbol: Str) -> Fraction {
   position = @positions.get(symbol) else return Fraction { top: 0, bottom: 1 }
   position.holding.shares()
@@ -89,19 +99,17 @@ pub fn Portfolio.apply(edit self, event: Event) {
 
   // An event does just what it says to its own security's shares, and nothing to any other.
   claim if succeeds {
-    match event {
-      :split(symbol, ratio) =>
-        @shares(symbol).is_scaled((old self).shares(symbol), ratio.new_shares, ratio.old_shares)
-      :dividend(symbol, _) => @shares(symbol) == (old self).shares(symbol)
-      :buy(trade) => @shares(trade.symbol) == (old self).shares(trade.symbol).plus(trade.shares)
-      :sell(trade) =>
-        @shares(trade.symbol).is_left_after((old self).shares(trade.symbol), trade.shares)
-      else => true
+    every symbol: Text {
+      @shares(symbol) == shares_after(event, symbol, (old self).shares(symbol))
     }
   }
 
   claim every symbol: Text {
     is_about(event, symbol) or identical(@positions.get(symbol), (old @positions).get(symbol))
+  }
+
+  claim if fails {
+    every symbol: Text { @shares(symbol) == (old self).shares(symbol) }
   }
 
   // No split, trade or dividend makes a price seem fresher or older than it is.
@@ -150,7 +158,7 @@ pub fn Portfolio.apply(edit self, event: Event) {
 pub fn Portfolio.set_price(edit self, symbol: Str, date: Date, price: PriceSteps) {
   claim @net_contributions == old @net_contributions and @cash == old @cash
   claim @priced_on(symbol) == if succeeds { date } else { (old self).priced_on(symbol) }
-  claim @shares(symbol) == (old self).shares(symbol)
+  claim every any_symbol: Text { @shares(any_symbol) == (old self).shares(any_symbol) }
   claim every other: Text {
     other == symbol or identical(@positions.get(other), (old @positions).get(other))
   }
