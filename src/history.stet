@@ -99,6 +99,13 @@ spec fn Day.has_marks_from(self, entries: [Entry], quotes: [Quote], max_age: Int
     and (@closing.stale is none) == is_priced(entries, today, quotes, today, max_age)
 }
 
+// Whether the day's money is that of the ledger's rows with its date.
+spec fn Day.has_money_from(self, entries: [Entry]) -> Bool {
+  todays = entries.filter(entry => entry.date == @date)
+  @contributed == todays.sum(entry => entry.paid_in())
+    and @withdrawn == todays.sum(entry => entry.paid_out())
+}
+
 // Whether the index is read as fresh just when the file has a price for it within the limit.
 pub spec fn Day.has_index_from(self, quotes: [Quote], index: Str, max_age: Int) -> Bool {
   today = @date.day_number()
@@ -119,6 +126,7 @@ pub fn replay(entries: [Entry], quotes: [Quote], scope: Scope) -> History {
   claim if succeeds {
     every at, day in result.days {
       day.date.day_number() == scope.first.day_number() + at
+        and day.has_money_from(entries)
         and day.has_marks_from(entries, quotes, scope.max_age)
         and day.has_index_from(quotes, scope.index, scope.max_age)
     }
@@ -149,6 +157,7 @@ pub fn replay(entries: [Entry], quotes: [Quote], scope: Scope) -> History {
     invariant days.size == at and is_unbroken(days)
     invariant every earlier, day in days {
       day.date.day_number() == scope.first.day_number() + earlier
+        and day.has_money_from(entries)
         and day.has_marks_from(entries, quotes, scope.max_age)
         and day.has_index_from(quotes, scope.index, scope.max_age)
     }
@@ -175,7 +184,10 @@ fn Replay.play(edit self, yesterday: Date, date: Date, max_age: MaxAge) -> Day {
     result.date == date and @has_entries_through(today) and @has_prices_through(today)
   }
 
-  claim if succeeds { result.has_marks_from(@entries, @quotes, max_age) }
+  claim if succeeds {
+    result.has_money_from(@entries) and result.has_marks_from(@entries, @quotes, max_age)
+  }
+
   claim if succeeds { result.has_index_from(@quotes, @index.symbol, max_age) }
   claim if succeeds {
     result.opening.is_of(old @portfolio) and result.closing.is_of(@portfolio)
@@ -189,7 +201,19 @@ fn Replay.play(edit self, yesterday: Date, date: Date, max_age: MaxAge) -> Day {
   @mark(date)
   marked = @portfolio.valuation(date, max_age)
   proof files_decide(self, today - 1, date, today, max_age)
+  spec overnight_end = @entries_played
   (contributed, withdrawn) = @trade(date)
+  proof filter_is_slice(@entries, date, old @entries_played, @entries_played)
+  proof sum_join(
+    @entries[old @entries_played..overnight_end],
+    @entries[overnight_end..@entries_played],
+    entry => entry.paid_in(),
+  )
+  proof sum_join(
+    @entries[old @entries_played..overnight_end],
+    @entries[overnight_end..@entries_played],
+    entry => entry.paid_out(),
+  )
   closing = @portfolio.valuation(date, max_age)
   index_closing = @index.reading(date, max_age)
   proof holds_the_ledgers_shares(self, today)
@@ -238,7 +262,10 @@ fn Replay.mark(edit self, date: Date) {
   }
 
   claim @entries_played >= old @entries_played and @quotes_played >= old @quotes_played
-  claim every at in old @entries_played..@entries_played { @entries[at].date == date }
+  claim every at in old @entries_played..@entries_played {
+    @entries[at].date == date and is_overnight(@entries[at].event)
+  }
+
   claim every at in old @quotes_played..@quotes_played { @quotes[at].date == date }
   claim if succeeds {
     @quotes_played == @quotes.size or @quotes[@quotes_played].date != date
@@ -275,6 +302,12 @@ fn Replay.trade(edit self, date: Date) -> (Cents, Cents) {
   claim every at in old @entries_played..@entries_played { @entries[at].date == date }
   claim if succeeds {
     @entries_played == @entries.size or @entries[@entries_played].date != date
+  }
+
+  claim if succeeds {
+    played = @entries[old @entries_played..@entries_played]
+    result.0 == played.sum(entry => entry.paid_in())
+      and result.1 == played.sum(entry => entry.paid_out())
   }
 
   var contributed: Cents = 0, withdrawn: Cents = 0

@@ -96,3 +96,9 @@ proof fn files_decide(state: Replay, held_on: Int, date: Date, day: Int, max_age
     last_price_decides(state.quotes, state.quotes_played, symbol, day, max_age)
   }
 }
+
+proof fn filter_is_slice(entries: [Entry], date: Date, start: Int, end: Int) {
+  require 0 <= start <= end <= entries.size
+  require every at, entry in entries { (start <= at < end) == (entry.date == date) }
+  claim identical(entries.filter(entry => entry.date == date), entries[start..end])
+}

@@ -27,6 +27,14 @@ pub spec fn shares_held(entries: [Entry], symbol: Str, day: Int) -> Fraction {
   }
 }
 
+pub spec fn Entry.paid_in(self) -> Int {
+  if @event is :contribution(amount) { amount } else { 0 }
+}
+
+pub spec fn Entry.paid_out(self) -> Int {
+  if @event is :withdrawal(amount) { amount } else { 0 }
+}
+
 // The types of row, in the order that they take effect within a day, and the cells that each has.
 table Kind     | has_symbol: Bool | has_shares: Bool | has_amount: Bool | has_ratio: Bool {
   split        | true             | false            | false            | true
