@@ -70,6 +70,16 @@ fn choose_scope(options: Options, entries: [Entry], quotes: [Quote]) -> Scope {
 }
 
 fn run(options: Options) {
+  // The days are checked with the user's own limit, and compared with the user's own index.
+  claim before history.replay(_, _, scope) {
+    scope.max_age == options.max_price_age and scope.index == options.index
+  }
+
+  // There's no report if a mistake was found.
+  claim before io.with_stdout(_) {
+    ledger.parse returned _ and prices.parse returned _ and history.replay returned _
+  }
+
   entries = ledger.parse(read_text(options.ledger)) catch Mistake(mistake) {
     fail mistake_in(options.ledger, mistake)
   }

@@ -104,6 +104,18 @@ test "a stale index withholds only the comparison" with scenarios {
   })
 }
 
+test "a withheld total is withheld per year too" with scenarios {
+  with_files(() => {
+    expect not returns().stdout.contains("Per year")
+
+    write_file("ledger.csv", ledger_header + "2024-12-31,contribution,,,5,")
+    expect returns().stdout.contains("""
+      Total             0.00%  withheld     -           0.00%  withheld     -    0.00
+      Per year          0.00%  withheld     -           0.00%  withheld     -    0.00
+      """)
+  })
+}
+
 test "a mistake in a file is named, and nothing is reported" with scenarios {
   with_files(() => {
     write_file("ledger.csv", ledger_header + "2026-01-05,fee,,,1,")

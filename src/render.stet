@@ -60,6 +60,32 @@ fn footnote(rows: [List<Text>], figures: Report) -> Text {
 fn limit_text(figures: Report) -> Text { figures.scope.max_age.with_noun("day", "days") }
 
 fn returns_section(figures: Report) -> Text {
+  title = "RETURNS, with {printf.replace_control_chars(figures.scope.index)} as the index"
+  section(title, returns_rows(figures)) + legend + notes(figures)
+}
+
+// Whether a row shows no withheld return, and no difference that would give one away.
+spec fn withholds(row: [Text], own: Returns, index: Returns) -> Bool {
+  row.size == 8
+    and hides(own.time_weighted, row[1], [row[3], row[7]])
+    and hides(index.time_weighted, row[2], [row[3]])
+    and hides(own.money_weighted, row[4], [row[6], row[7]])
+    and hides(index.money_weighted, row[5], [row[6]])
+}
+
+spec fn hides(outcome: Return, cell: Str, leads: [Text]) -> Bool {
+  outcome is not :withheld(_) or (cell == "withheld" and every lead in leads { lead == "-" })
+}
+
+fn returns_rows(figures: Report) -> List<List<Text>> {
+  // The periods come after the heading. Every row after them, "Per year" too, is about the total.
+  spec listed = if figures.periods.size == 1 { 0 } else { figures.periods.size }
+  claim result.size >= listed + 2
+  claim every at in 1..result.size {
+    period = if at <= listed { figures.periods[at - 1] } else { figures.total }
+    withholds(result[at], period.portfolio, period.index)
+  }
+
   var rows: List<List<Text>> = [
     ["Period", "Time-weighted", "Index", "Lead", "Money-weighted", "Index", "Lead", "Timing"],
   ]
@@ -73,8 +99,7 @@ fn returns_section(figures: Report) -> Text {
     rows.push(returns_row("Per year", own, index))
   }
 
-  title = "RETURNS, with {printf.replace_control_chars(figures.scope.index)} as the index"
-  section(title, rows) + legend + notes(figures)
+  rows
 }
 
 const legend = """
@@ -84,6 +109,8 @@ const legend = """
   """
 
 fn returns_row(label: Str, own: Returns, index: Returns) -> List<Text> {
+  claim withholds(result, own, index)
+
   [
     label,
     percent_text(own.time_weighted),
