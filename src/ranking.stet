@@ -2,7 +2,7 @@
 import big { Nat }
 import ./amounts { Cents }
 import ./history { History }
-import ./portfolio { gain_of }
+import ./portfolio { Portfolio, gain_of }
 
 pub data Standing {
   symbol: Text,
@@ -19,6 +19,14 @@ pub data Standing {
 
 pub data Ranking { standings: List<Standing>, interest_less_fees: Cents }
 
+spec fn gain_so_far(held: Portfolio, symbol: Str) -> Int {
+  if held.positions.get(symbol) is some(position) { gain_of(position) } else { 0 }
+}
+
+spec fn gain_over(played: History, symbol: Str) -> Int {
+  gain_so_far(played.closing, symbol) - gain_so_far(played.opening, symbol)
+}
+
 // Holdings with equal gains are in order of symbol.
 pub fn Ranking.of(played: History) -> Ranking {
   claim every at in 1..result.standings.size {
@@ -29,6 +37,11 @@ pub fn Ranking.of(played: History) -> Ranking {
   claim result.standings.sum(standing => standing.gain) + result.interest_less_fees
     == played.closing.total_gain() - played.opening.total_gain()
 
+  // Each gain is shown under its own holding, whose other columns add up to it.
+  claim every standing in result.standings {
+    standing.gain == gain_over(played, standing.symbol) and standing.adds_up()
+  }
+
   var standings = by_symbol(played).values()
   standings.retain(standing => standing.is_active())
   standings.sort_by(standing => (-standing.gain, standing.symbol[..]))
@@ -36,6 +49,10 @@ pub fn Ranking.of(played: History) -> Ranking {
     standings,
     interest_less_fees: played.closing.interest_less_fees - played.opening.interest_less_fees,
   }
+}
+
+spec fn Standing.adds_up(self) -> Bool {
+  @gain == @closing + @dividends - @opening - @net_purchases
 }
 
 // This leaves out a security that only has prices, or that was sold before the report begins.
@@ -46,10 +63,24 @@ fn by_symbol(played: History) -> Map<Text, Standing> {
   claim result.values().sum(standing => standing.gain)
     == played.closing.positions.values().sum(position => gain_of(position))
       - played.opening.positions.values().sum(position => gain_of(position))
+  claim every symbol, standing in result {
+    standing.symbol == symbol and standing.gain == gain_over(played, symbol) and standing.adds_up()
+  }
 
   scope = played.scope
   var standings = Map<Text, Standing>()
   for symbol, position in played.opening.positions {
+    invariant every key: Text {
+      standings.has(key) == (played.opening.positions.has(key) and not _rest.has(key))
+    }
+
+    invariant every key, standing in standings {
+      standing.symbol == key
+        and standing.gain == -gain_so_far(played.opening, key)
+        and standing.adds_up()
+        and standing.closing == 0
+    }
+
     edit standing = standings.get_or_insert(symbol, Standing { symbol })
     standing.opening = position.holding.value
     standing.net_purchases -= position.net_purchases
@@ -60,6 +91,17 @@ fn by_symbol(played: History) -> Map<Text, Standing> {
   }
 
   for symbol, position in played.closing.positions {
+    invariant every key: Text { standings.has(key) or not played.opening.positions.has(key) }
+    invariant every key, standing in standings {
+      standing.symbol == key
+        and standing.adds_up()
+        and if _rest.has(key) {
+          standing.closing == 0 and standing.gain == -gain_so_far(played.opening, key)
+        } else {
+          standing.gain == gain_over(played, key)
+        }
+    }
+
     edit standing = standings.get_or_insert(symbol, Standing { symbol })
     standing.shares = position.holding.share_steps()
     standing.closing = position.holding.value
