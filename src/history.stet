@@ -62,6 +62,7 @@ pub type History {
   // The days lead from the opening portfolio to the closing one.
   claim @days.size > 0 and is_unbroken(@days)
   claim @days[0].opening.is_of(@opening) and @days[@days.size - 1].closing.is_of(@closing)
+  claim @opening.cash >= 0 and @closing.cash >= 0
 
 // The portfolio and the index, after the first so many rows of each file.
 type Replay {
@@ -135,7 +136,7 @@ pub fn replay(entries: [Entry], quotes: [Quote], scope: Scope) -> History {
   check_symbols(entries, quotes)
   var state = Replay { portfolio: Portfolio.new(), index: Index.new(scope.index), entries, quotes }
   while state.next_date() is some(date) and date < scope.first {
-    invariant state.is_playing(entries, quotes, scope.index)
+    invariant state.is_playing(entries, quotes, scope.index) and state.portfolio.cash >= 0
     invariant every at in 0..state.entries_played {
       entries[at].date.day_number() < scope.first.day_number()
     }
@@ -151,7 +152,7 @@ pub fn replay(entries: [Entry], quotes: [Quote], scope: Scope) -> History {
   opening = state.portfolio
   var days = List<Day>()
   for at, date in scope.first.through(scope.last) {
-    invariant state.is_playing(entries, quotes, scope.index)
+    invariant state.is_playing(entries, quotes, scope.index) and state.portfolio.cash >= 0
     invariant state.has_prices_through(scope.first.day_number() + at - 1)
     invariant state.has_entries_through(scope.first.day_number() + at - 1)
     invariant days.size == at and is_unbroken(days)
@@ -192,6 +193,8 @@ fn Replay.play(edit self, yesterday: Date, date: Date, max_age: MaxAge) -> Day {
   claim if succeeds {
     result.opening.is_of(old @portfolio) and result.closing.is_of(@portfolio)
   }
+
+  claim if succeeds and old @portfolio.cash >= 0 { @portfolio.cash >= 0 }
 
   opening = @portfolio.valuation(yesterday, max_age)
   index_opening = @index.reading(yesterday, max_age)
@@ -256,6 +259,7 @@ fn is_overnight(event: Event) -> Bool { event is :split(_, _) | :dividend(_, _) 
 // Splits come before prices, since the price on the day of a split is that of a new share.
 fn Replay.mark(edit self, date: Date) {
   claim @portfolio.net_contributions == old @portfolio.net_contributions
+  claim @portfolio.cash >= old @portfolio.cash
   claim @is_playing(old @entries, old @quotes, old @index.symbol)
   claim every symbol: Text {
     (@portfolio.shares(symbol).top == 0) == ((old @portfolio).shares(symbol).top == 0)
@@ -293,6 +297,8 @@ fn Replay.mark(edit self, date: Date) {
 
 // Returns the money that was contributed, and the money that was withdrawn.
 fn Replay.trade(edit self, date: Date) -> (Cents, Cents) {
+  // A day that would end overdrawn is refused.
+  claim if succeeds and old @portfolio.cash >= 0 { @portfolio.cash >= 0 }
   claim if succeeds {
     @portfolio.net_contributions == old @portfolio.net_contributions + result.0 - result.1
   }

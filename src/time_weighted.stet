@@ -8,10 +8,16 @@ import ./history { Day }
 // which would dilute them. It does share in the day's trading costs, which would otherwise all fall
 // on what little was there before it.
 pub fn growth_over(days: [Day]) -> Growth {
+  // Moving money can't make a return: with no gain or loss, it's exactly 0%.
+  spec is_flat = every day in days { day.opening.gain == day.marked.gain == day.closing.gain }
+  claim if is_flat and days.any(day => day.has_money()) { succeeds and result.factor == 1.0 }
+
   if not days.any(day => day.has_money()) { fail Undefined.nothing_invested }
 
   var factor = 1.0
   for day in days {
+    invariant if is_flat { identical(factor, 1.0) }
+
     factor *= change(day.opening.value, day.marked.value, day.date)
     factor *= change(
       day.marked.value + day.contributed,
