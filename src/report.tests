@@ -1,7 +1,7 @@
 // Compares the report with a plain model, which shares none of the program's code.
 import ./samples { history_of }
 
-type Security = acme | bolt
+type Security = acme | bolt | index
 type Few = Int where 1 <= it <= 3
 type Sum = Int where 1 <= it <= 500
 type Plans = List<Plan> where 1 <= it.size <= 12
@@ -12,12 +12,17 @@ data Plan {
   split: (Few, Few)?,
   acme_price: Sum?,
   bolt_price: Sum?,
+  index_price: Sum?,
   dividend: Sum?,
+  interest: Sum?,
   contribution: Sum?,
   buy: (Few, Sum)?,
   sell: (Few, Sum)?,
+  fee: Sum?,
   withdrawal: Sum?,
 }
+
+fn Security.symbol(self) -> Text { @name.upper_ascii() }
 
 // Shares and prices are fractions, and money is in cents.
 data Stock {
@@ -31,20 +36,31 @@ fn Stock.value(self) -> Int {
   (@shares.0 * @price.0).mul_div(1, @shares.1 * @price.1, :half_up) else panic("it's small")
 }
 
-const max_age = 2
+fn Stock.float_price(self) -> F64 { F64(@price.0) / F64(@price.1) }
+
+table Limit | days: Size {
+  same_day  | 0
+  two_days  | 2
+  week      | 7
+  ten_years | 3653
+}
 
 data Model {
-  stocks: [Stock; 2] = [Stock {}, Stock {}],
+  max_age: Int,
+  stocks: [Stock; 3] = [Stock {}, Stock {}, Stock {}],
   cash: Int = 0,
+  interest_less_fees: Int = 0,
   ledger_rows: Text = "2025-12-31,contribution,,,0,\n",
-  price_rows: Text = "2025-12-31,acme,1\n2025-12-31,bolt,1\n",
+  price_rows: Text = "2025-12-31,ACME,1\n2025-12-31,BOLT,1\n2025-12-31,INDEX,1\n",
 }
 
 fn Model.value(self) -> Int { @cash + @stocks.sum(stock => stock.value()) }
 
 fn Model.is_stale(self) -> Bool {
-  @stocks.any(stock => stock.shares.0 > 0 and stock.age > max_age)
+  @stocks.any(stock => stock.shares.0 > 0 and stock.age > @max_age)
 }
+
+fn Model.index(self) -> Stock { @stocks[Int(Security.index)] }
 
 // Rows are written latest first, so that the program has to put them in order.
 fn Model.record(edit self, row: Str, cash_change: Int) {
@@ -52,36 +68,54 @@ fn Model.record(edit self, row: Str, cash_change: Int) {
   @cash += cash_change
 }
 
-fn Model.overnight(edit self, date: Str, plan: Plan) {
+// Returns what the day's price made of 1 that was held in the index.
+fn Model.overnight(edit self, date: Str, plan: Plan) -> F64 {
   at = Int(plan.security)
   if plan.split is some((new, was)) {
-    @record("{date},split,{plan.security.name},,,{new}:{was}", 0)
+    @record("{date},split,{plan.security.symbol()},,,{new}:{was}", 0)
     @stocks[at].shares = (@stocks[at].shares.0 * new, @stocks[at].shares.1 * was)
     @stocks[at].price = (@stocks[at].price.0 * was, @stocks[at].price.1 * new)
   }
 
-  for which, quoted in [plan.acme_price, plan.bolt_price] {
+  index_before = @index().float_price()
+  for which, quoted in [plan.acme_price, plan.bolt_price, plan.index_price] {
     @stocks[which].age += 1
     price = quoted else continue
-    @price_rows = "{date},{Security.all[which].name},{price}e-2\n{@price_rows}"
+    @price_rows = "{date},{Security.all[which].symbol()},{price}e-2\n{@price_rows}"
     (@stocks[which].price, @stocks[which].age) = ((price, 1), 0)
   }
 
   if plan.dividend is some(amount) and @value() > 0 {
-    @record("{date},dividend,{plan.security.name},,{amount}e-2,", amount)
+    @record("{date},dividend,{plan.security.symbol()},,{amount}e-2,", amount)
     @stocks[at].cash_earned += amount
   }
+
+  if plan.interest is some(amount) {
+    @record("{date},interest,,,{amount}e-2,", amount)
+    @interest_less_fees += amount
+  }
+
+  @index().float_price() / index_before
 }
 
 fn Model.trade(edit self, date: Str, kind: Str, security: Security, shares: Int, cost: Int) {
   (top, bottom) = @stocks[Int(security)].shares
   if cost > @cash or top + shares * bottom < 0 { return }
-  @record("{date},{kind},{security.name},{shares.abs()},{cost.abs()}e-2,", -cost)
+  @record("{date},{kind},{security.symbol()},{shares.abs()},{cost.abs()}e-2,", -cost)
   @stocks[Int(security)].shares = (top + shares * bottom, bottom)
   @stocks[Int(security)].cash_earned -= cost
 }
 
-data Expected { opening: Int, added: Int, closing: Int, is_stale: Bool, factor: F64 }
+data Expected {
+  opening: Int,
+  added: Int,
+  removed: Int,
+  closing: Int,
+  is_stale: Bool,
+  factor: F64,
+  is_index_stale: Bool,
+  index_factor: F64,
+}
 
 fn ratio(after: Int, before: Int) -> F64 {
   if after == before { 1.0 } else { F64(after) / F64(before) }
@@ -89,83 +123,160 @@ fn ratio(after: Int, before: Int) -> F64 {
 
 fn Model.play(edit self, date: Str, plan: Plan) -> Expected {
   (opening, was_stale) = (@value(), @is_stale())
-  @overnight(date, plan)
+  was_index_stale = @index().age > @max_age
+  index_factor = @overnight(date, plan)
   (marked, is_marked_stale) = (@value(), @is_stale())
 
   added = plan.contribution else 0
   @record("{date},contribution,,,{added}e-2,", added)
   if plan.buy is some((shares, cost)) { @trade(date, "buy", plan.security, shares, cost) }
   if plan.sell is some((shares, cost)) { @trade(date, "sell", plan.security, -shares, -cost) }
+  fee = min(plan.fee else 0, @cash)
+  @record("{date},fee,,,{fee}e-2,", -fee)
+  @interest_less_fees -= fee
   removed = min(plan.withdrawal else 0, @cash)
   @record("{date},withdrawal,,,{removed}e-2,", -removed)
   Expected {
     opening,
-    added: added - removed,
+    added,
+    removed,
     closing: @value(),
     is_stale: was_stale or is_marked_stale or @is_stale(),
     factor: ratio(marked, opening) * ratio(@value() + removed, marked + added),
+    is_index_stale: opening > 0 and (was_index_stale or @index().age > @max_age),
+    index_factor: if opening > 0 { index_factor } else { 1.0 },
   }
 }
 
 fn check_period(found: Period, days: [Expected]) {
   (opening, closing) = (days[0].opening, days[days.size - 1].closing)
-  added = days.sum(day => day.added)
+  added = days.sum(day => day.added - day.removed)
   gains = closing - opening - added
   expect (found.statement.opening, found.statement.closing) == (i128(opening), i128(closing))
   expect (found.statement.net_contributions, found.statement.gains) == (i128(added), i128(gains))
 
   is_stale = days.any(day => day.is_stale)
-  expect (found.portfolio.time_weighted is :withheld(_)) == is_stale
-  expect (found.portfolio.money_weighted is :withheld(_)) == is_stale
-  if is_stale { return }
-
-  var factor = 1.0
-  for day in days { factor *= day.factor }
-  match found.portfolio.time_weighted {
-    :known(earned) => expect (earned.factor - factor).abs() <= 1e-9 * factor
-    :undefined(:nothing_invested) => expect opening == 0 and closing == 0 and added == 0
-    else => expect not factor.is_finite()
-  }
-
+  check_returns(found.portfolio, days, is_stale, days.map(day => day.factor), own_account(days))
   if found.portfolio.money_weighted is :known(earned) {
     expect (earned.factor > 1.0, earned.factor < 1.0) == (gains > 0, gains < 0)
-    check_savings_account(earned.factor, days)
+  }
+
+  is_index_stale = is_stale or days.any(day => day.is_index_stale)
+  check_returns(
+    found.index,
+    days,
+    is_index_stale,
+    days.map(day => day.index_factor),
+    index_account(days),
+  )
+}
+
+// The money that went into an investment, less what came out, on each day. A day only earns a
+// return if it starts with money invested.
+data Account { opening: F64, days: List<(Bool, F64)>, closing: F64 }
+
+fn own_account(days: [Expected]) -> Account {
+  Account {
+    opening: F64(days[0].opening),
+    days: days.map(day => (day.opening > 0, F64(day.added - day.removed))),
+    closing: F64(days[days.size - 1].closing),
   }
 }
 
-// A savings account that paid the money-weighted rate would end with the same balance.
-fn check_savings_account(factor: F64, days: [Expected]) {
-  nights = days.count(day => day.opening > 0)
-  if nights == 0 { return }
-  var balance = F64(days[0].opening), largest = 1.0
+// The owner buys units of an index fund, and sells the share of them that she did of her portfolio.
+fn index_account(days: [Expected]) -> Account {
+  var units = F64(days[0].opening), price = 1.0, moves = List<(Bool, F64)>()
   for day in days {
-    if day.opening > 0 { balance *= factor.pow(1.0 / F64(nights)) }
-    balance += F64(day.added)
+    price *= day.index_factor
+    units += F64(day.added) / price
+    kept = units * ratio(day.closing, day.closing + day.removed)
+    moves.push((day.opening > 0, F64(day.added) - (units - kept) * price))
+    units = kept
+  }
+
+  Account { opening: F64(days[0].opening), days: moves, closing: units * price }
+}
+
+// What a savings account that grew steadily by `factor` would have beyond the closing balance, and
+// the most that it would ever hold or owe.
+fn Account.excess_at(self, factor: F64) -> (F64, F64) {
+  nights = @days.count(day => day.0)
+  var balance = @opening, largest = 1.0
+  for (earns, added) in @days {
+    if earns { balance *= factor.pow(1.0 / F64(nights)) }
+    balance += added
     largest = max(largest, balance.abs())
   }
 
-  error = (balance - F64(days[days.size - 1].closing)).abs()
-  expect error <= 1e-9 * largest * max(factor, 1.0)
+  (balance - @closing, largest)
 }
 
-test "every figure agrees with the model's" (plans: Plans, skipped: u8) {
+fn check_returns(
+  found: Returns,
+  days: [Expected],
+  is_stale: Bool,
+  factors: [F64],
+  account: Account,
+) {
+  expect (found.time_weighted is :withheld(_)) == is_stale
+  expect (found.money_weighted is :withheld(_)) == is_stale
+  if is_stale { return }
+
+  is_empty = days.all(day => day.opening + day.added + day.removed + day.closing == 0)
+  expect (found.time_weighted is :undefined(:nothing_invested)) == is_empty
+  expect (found.money_weighted is :undefined(:nothing_invested)) == is_empty
+  if is_empty { return }
+
+  nights = days.count(day => day.opening > 0)
+  var factor = 1.0
+  for each_factor in factors { factor *= each_factor }
+  if found.time_weighted is :known(earned) {
+    expect factor.is_finite() and (earned.factor - factor).abs() <= 1e-9 * factor
+    expect earned.days == nights
+  } else {
+    expect not factor.is_finite()
+  }
+
+  if found.money_weighted is :known(earned) {
+    // A savings account that paid the money-weighted rate would end with the same balance.
+    (excess, largest) = account.excess_at(earned.factor)
+    expect nights == 0 or excess.abs() <= 1e-9 * largest * max(earned.factor, 1.0)
+    expect earned.days == nights
+  } else {
+    // There's no rate only if a gain is beyond any rate, or a loss is beyond -100%.
+    (excess, largest) = account.excess_at(1.0)
+    expect excess.abs() > 1e-9 * largest
+    expect if excess < 0.0 {
+      account.excess_at(1e260).0 < 0.0
+    } else {
+      account.excess_at(0.0).0 > 0.0
+    }
+  }
+}
+
+test "every figure agrees with the model's" (plans: Plans, skipped: u8, limit: Limit) {
   first = Int(skipped) % plans.size
-  var model = Model {}, expected = List<Expected>(), opening = model.stocks
+  var model = Model { max_age: limit.days }, expected = List<Expected>(), opening = model
   for at, plan in plans {
-    if at == first { opening = model.stocks }
+    if at == first { opening = model }
     expected.push(model.play(day_text(at), plan))
   }
 
   last = day_text(plans.size - 1)
-  figures =
-    Report.of(history_of(model.ledger_rows, model.price_rows, day_text(first), last, max_age), :day)
+  figures = Report.of(
+    history_of(model.ledger_rows, model.price_rows, day_text(first), last, limit.days),
+    :day,
+  )
   expect figures.periods.size == plans.size - first
   for at, found in figures.periods { check_period(found, expected[first + at..first + at + 1]) }
   check_period(figures.total, expected[first..])
 
+  expect figures.ranking.interest_less_fees == model.interest_less_fees - opening.interest_less_fees
   for at, stock in model.stocks {
-    gain = stock.value() + stock.cash_earned - opening[at].value() - opening[at].cash_earned
-    found = figures.ranking.standings.filter(standing => standing.symbol == Security.all[at].name)
+    before = opening.stocks[at]
+    gain = stock.value() + stock.cash_earned - before.value() - before.cash_earned
+    found =
+      figures.ranking.standings.filter(standing => standing.symbol == Security.all[at].symbol())
     expect found.sum(standing => standing.gain) == gain
     expect found.sum(row => row.closing + row.dividends - row.opening - row.net_purchases) == gain
   }
