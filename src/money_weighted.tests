@@ -48,3 +48,8 @@ expect factor_for("2024-01-01,contribution 1") fails :nothing_invested
 expect factor_for(
   "2021-01-01,contribution 1;2023-01-01,contribution 100;2023-01-01,fee 5"
 ) fails :no_rate
+
+test "a loss so sudden that its steady rate is below any float is -100%" {
+  rows = "2021-01-01,contribution 100;2022-12-31,contribution 100;2023-01-01,fee 198"
+  expect factor_for(rows) == "0"
+}

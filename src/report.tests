@@ -6,20 +6,31 @@ type Few = Int where 1 <= it <= 3
 type Sum = Int where 1 <= it <= 500
 type Plans = List<Plan> where 1 <= it.size <= 12
 
-// What happens on one day. The model leaves out whatever couldn't be paid for or delivered.
+// What happens on one day, and how long it's then quiet for. The model leaves out whatever couldn't
+// be paid for or delivered.
 data Plan {
-  security: Security,
-  split: (Few, Few)?,
-  acme_price: Sum?,
-  bolt_price: Sum?,
-  index_price: Sum?,
-  dividend: Sum?,
-  interest: Sum?,
-  contribution: Sum?,
-  buy: (Few, Sum)?,
-  sell: (Few, Sum)?,
-  fee: Sum?,
-  withdrawal: Sum?,
+  security: Security = :acme,
+  split: (Few, Few)? = none,
+  acme_price: Sum? = none,
+  bolt_price: Sum? = none,
+  index_price: Sum? = none,
+  dividend: Sum? = none,
+  interest: Sum? = none,
+  contribution: Sum? = none,
+  buy: (Few, Sum)? = none,
+  sell: (Few, Sum)? = none,
+  fee: Sum? = none,
+  withdrawal: Sum? = none,
+  pause: Pause? = none,
+}
+
+table Pause | days: Size {
+  day       | 1
+  weekend   | 2
+  week      | 7
+  month     | 26
+  quarter   | 87
+  year      | 362
 }
 
 fn Security.symbol(self) -> Text { @name.upper_ascii() }
@@ -36,6 +47,7 @@ fn Stock.value(self) -> Int {
   (@shares.0 * @price.0).mul_div(1, @shares.1 * @price.1, :half_up) else panic("it's small")
 }
 
+fn Stock.is_stale(self, max_age: Int) -> Bool { @shares.0 > 0 and @age > max_age }
 fn Stock.float_price(self) -> F64 { F64(@price.0) / F64(@price.1) }
 
 table Limit | days: Size {
@@ -47,18 +59,34 @@ table Limit | days: Size {
 
 data Model {
   max_age: Int,
+  today: Date,
   stocks: [Stock; 3] = [Stock {}, Stock {}, Stock {}],
   cash: Int = 0,
   interest_less_fees: Int = 0,
-  ledger_rows: Text = "2025-12-31,contribution,,,0,\n",
-  price_rows: Text = "2025-12-31,ACME,1\n2025-12-31,BOLT,1\n2025-12-31,INDEX,1\n",
+  ledger_rows: Text,
+  price_rows: Text,
+}
+
+// The first plans may fall on both sides of the end of a quarter, a year or a leap February.
+table Start | eve: Str {
+  new_year  | "2025-12-31"
+  march     | "2026-03-28"
+  december  | "2026-12-27"
+  leap      | "2028-02-25"
+}
+
+fn Model.new(start: Start, max_age: Int) -> Model {
+  Model {
+    max_age,
+    today: samples.date(start.eve).plus_days(1) else panic("it's long before the year 9999"),
+    ledger_rows: "{start.eve},contribution,,,0,\n",
+    price_rows: Security.all.map(security => "{start.eve},{security.symbol()},1\n").join(""),
+  }
 }
 
 fn Model.value(self) -> Int { @cash + @stocks.sum(stock => stock.value()) }
 
-fn Model.is_stale(self) -> Bool {
-  @stocks.any(stock => stock.shares.0 > 0 and stock.age > @max_age)
-}
+fn Model.is_stale(self) -> Bool { @stocks.any(stock => stock.is_stale(@max_age)) }
 
 fn Model.index(self) -> Stock { @stocks[Int(Security.index)] }
 
@@ -107,6 +135,7 @@ fn Model.trade(edit self, date: Str, kind: Str, security: Security, shares: Int,
 }
 
 data Expected {
+  date: Date,
   opening: Int,
   added: Int,
   removed: Int,
@@ -121,22 +150,26 @@ fn ratio(after: Int, before: Int) -> F64 {
   if after == before { 1.0 } else { F64(after) / F64(before) }
 }
 
-fn Model.play(edit self, date: Str, plan: Plan) -> Expected {
+fn Model.play(edit self, plan: Plan) -> Expected {
+  today = @today
+  date = "{today}"
+  @today = today.plus_days(1) else panic("it's long before the year 9999")
   (opening, was_stale) = (@value(), @is_stale())
   was_index_stale = @index().age > @max_age
   index_factor = @overnight(date, plan)
   (marked, is_marked_stale) = (@value(), @is_stale())
 
   added = plan.contribution else 0
-  @record("{date},contribution,,,{added}e-2,", added)
+  if plan.contribution is not none { @record("{date},contribution,,,{added}e-2,", added) }
   if plan.buy is some((shares, cost)) { @trade(date, "buy", plan.security, shares, cost) }
   if plan.sell is some((shares, cost)) { @trade(date, "sell", plan.security, -shares, -cost) }
   fee = min(plan.fee else 0, @cash)
-  @record("{date},fee,,,{fee}e-2,", -fee)
+  if plan.fee is not none { @record("{date},fee,,,{fee}e-2,", -fee) }
   @interest_less_fees -= fee
   removed = min(plan.withdrawal else 0, @cash)
-  @record("{date},withdrawal,,,{removed}e-2,", -removed)
+  if plan.withdrawal is not none { @record("{date},withdrawal,,,{removed}e-2,", -removed) }
   Expected {
+    date: today,
     opening,
     added,
     removed,
@@ -240,8 +273,13 @@ fn check_returns(
   if found.money_weighted is :known(earned) {
     // A savings account that paid the money-weighted rate would end with the same balance.
     (excess, largest) = account.excess_at(earned.factor)
-    expect nights == 0 or excess.abs() <= 1e-9 * largest * max(earned.factor, 1.0)
+    tolerance = 1e-9 * largest * max(earned.factor, 1.0)
     expect earned.days == nights
+    if nights == 0 { return }
+
+    // A factor that's too small to search for is given as 0, and the true one lies between.
+    reach = if earned.factor == 0.0 { account.excess_at(1e-260).0 } else { excess }
+    expect excess <= tolerance and reach >= -tolerance
   } else {
     // There's no rate only if a gain is beyond any rate, or a loss is beyond -100%.
     (excess, largest) = account.excess_at(1.0)
@@ -254,32 +292,73 @@ fn check_returns(
   }
 }
 
-test "every figure agrees with the model's" (plans: Plans, skipped: u8, limit: Limit) {
-  first = Int(skipped) % plans.size
-  var model = Model { max_age: limit.days }, expected = List<Expected>(), opening = model
-  for at, plan in plans {
-    if at == first { opening = model }
-    expected.push(model.play(day_text(at), plan))
-  }
-
-  last = day_text(plans.size - 1)
-  figures = Report.of(
-    history_of(model.ledger_rows, model.price_rows, day_text(first), last, limit.days),
-    :day,
-  )
-  expect figures.periods.size == plans.size - first
-  for at, found in figures.periods { check_period(found, expected[first + at..first + at + 1]) }
-  check_period(figures.total, expected[first..])
-
-  expect figures.ranking.interest_less_fees == model.interest_less_fees - opening.interest_less_fees
-  for at, stock in model.stocks {
-    before = opening.stocks[at]
-    gain = stock.value() + stock.cash_earned - before.value() - before.cash_earned
-    found =
-      figures.ranking.standings.filter(standing => standing.symbol == Security.all[at].symbol())
-    expect found.sum(standing => standing.gain) == gain
-    expect found.sum(row => row.closing + row.dividends - row.opening - row.net_purchases) == gain
+fn name_of_period(date: Date, interval: Interval) -> Text {
+  text = "{date}"
+  match interval {
+    :year => text[..4]
+    :quarter => "{text[..4]}-Q{[1, 1, 1, 2, 2, 2, 3, 3, 3, 4, 4, 4][date.month - 1]}"
+    :month => text[..7]
+    :day => text
   }
 }
 
-fn day_text(at: Int) -> Text { "2026-01-{(at + 1).zero_pad(2)}" }
+fn check_periods(figures: Report, days: [Expected], interval: Interval) {
+  groups = days.group_by(day => name_of_period(day.date, interval))
+  expect figures.periods.map(found => found.label) == groups.keys()
+  for at, group in groups.values() { check_period(figures.periods[at], group) }
+  check_period(figures.total, days)
+}
+
+fn check_ranking(found: Ranking, opening: Model, closing: Model) {
+  expect found.interest_less_fees == closing.interest_less_fees - opening.interest_less_fees
+  for at, after in closing.stocks {
+    before = opening.stocks[at]
+    gain = after.value() + after.cash_earned - before.value() - before.cash_earned
+    rows = found.standings.filter(standing => standing.symbol == Security.all[at].symbol())
+    expect rows.sum(standing => standing.gain) == gain
+    expect rows.sum(row => row.closing + row.dividends - row.opening - row.net_purchases) == gain
+    expect rows.sum(row => row.opening) == before.value()
+    expect rows.sum(row => row.closing) == after.value()
+    expect rows.any(row => row.is_opening_stale) == before.is_stale(opening.max_age)
+    expect rows.any(row => row.is_closing_stale) == after.is_stale(closing.max_age)
+    if before.shares.0 > 0 or after.shares.0 > 0 {
+      steps = after.shares.0.mul_div(100_000_000, after.shares.1, :half_up) else panic("it's small")
+      expect rows.map(row => row.shares.decimal()) == ["{steps}"]
+    }
+  }
+}
+
+// The report leaves out `skipped` plans at the start, and may leave out `cut` days at the end.
+test "every figure agrees with the model's" (
+  plans: Plans,
+  skipped: u8,
+  cut: u8?,
+  start: Start,
+  limit: Limit,
+) {
+  var days = List<Plan>(), first = 0
+  for at, plan in plans {
+    if at == Int(skipped) % plans.size { first = days.size }
+    days.push(plan)
+    days.grow_by(plan.pause?.days else 0, Plan {})
+  }
+
+  last = days.size - 1 - Int(cut else 0) % (days.size - first)
+  var model = Model(start, limit.days)
+  var expected = List<Expected>()
+  var opening = model
+  var closing = model
+  for at, plan in days {
+    if at == first { opening = model }
+    expected.push(model.play(plan))
+    if at == last { closing = model }
+  }
+
+  (first_date, last_date) = ("{expected[first].date}", "{expected[last].date}")
+  played = history_of(model.ledger_rows, model.price_rows, first_date, last_date, limit.days)
+  for interval in Interval.all {
+    figures = Report.of(played, interval)
+    check_periods(figures, expected[first..last + 1], interval)
+    check_ranking(figures.ranking, opening, closing)
+  }
+}
