@@ -66,3 +66,9 @@ test "a holding needs a price from its first day to its last, and no longer" {
   rows = purchase + "2026-01-08,sell,ACME,10,900,"
   expect stale_days(history_of(rows, "2026-01-07,ACME,90", "2026-01-01", "2026-01-31")) == [5, 6]
 }
+
+test "the calendar's first and last days can be reported" {
+  day = each("0000-01-01", "9999-12-31")
+  played = history_of("{day},contribution,,,9,\n{day},buy,ACME,1,9,", "{day},ACME,10", day, day, 0)
+  expect closing_values(played) == "10.00" and played.days[0].stale() is none
+}

@@ -60,4 +60,6 @@ test "more shares than are held can't be sold" {
   expect holding.sell(one + 1) fails :too_few_shares(_)
 }
 
+// This is 10^19 cents, which fits in 64 bits but not in 63.
+expect holding_of(10_000_000_000 * one, 10_000_000 * one) fails :too_large
 expect holding_of(Int.max_value(), Int.max_value()) fails :too_large

@@ -128,6 +128,53 @@ test "a mistake in a file is named, and nothing is reported" with scenarios {
   })
 }
 
+test "a mistake is blamed on its own file and line, even outside the report's dates"
+    with scenarios {
+  (ledger_row, price_row, message) = each(
+    (
+      "2030-01-01,fee,ACME,,1,",
+      "",
+      `ledger.csv:8: symbol is "ACME", but should be empty when the type is fee`,
+    ),
+    ("2030-01-01,dividend,ACEM,,1,", "", "ledger.csv:8: ACEM is never bought, and has no prices"),
+    (
+      "2025-01-01,sell,BOLT,1,1,",
+      "",
+      "ledger.csv:8: this sells more shares than the 0 that are held",
+    ),
+    (
+      "2025-01-01,withdrawal,,,0.01,",
+      "",
+      "ledger.csv:8: cash is 0.01 short on 2025-01-01. Is a contribution missing?",
+    ),
+    (
+      "2025-01-01,buy,BOLT,90000000000,0,",
+      "2024-01-01,BOLT,90000000000",
+      "ledger.csv:8: this makes the holding's value too large to count",
+    ),
+    ("", "2025-01-01,WORLD,0", "prices.csv:8: the index's price can't be 0"),
+    (
+      "",
+      "2024-12-31,WORLD,201",
+      "prices.csv:8: WORLD has a different price for 2024-12-31 on line 5",
+    ),
+  )
+  with_files(() => {
+    write_file("ledger.csv", ledger_header + ledger_rows + ledger_row)
+    write_file("prices.csv", prices_header + price_rows + price_row)
+    expect returns("--from 2026-01-01 --to 2026-12-31") == refusal(1, message)
+  })
+}
+
+test "the report ends on the latest date in either file" with scenarios {
+  with_files(() => {
+    write_file("prices.csv", prices_header + price_rows + "2027-01-02,ACME,40")
+    expect returns().stdout.starts_with("Portfolio returns, 2024-12-31 to 2027-01-02\n")
+    write_file("ledger.csv", ledger_header + ledger_rows + "2027-01-03,fee,,,1,")
+    expect returns().stdout.starts_with("Portfolio returns, 2024-12-31 to 2027-01-03\n")
+  })
+}
+
 test "a command that can't be followed exits with 2" with scenarios {
   with_files(() => {
     expect run_command("x prices.csv --index WORLD") == refusal(2, "\"x\": no such file or folder")
