@@ -1,5 +1,5 @@
 // Plays the ledger and the prices forward, and values the portfolio on every day.
-part history_proofs
+part history_rules, history_proofs
 
 import time { Date }
 import ./amounts { Cents, money_text, shares_text }
@@ -85,35 +85,6 @@ type Replay {
   }
   claim @index.priced_on == last_priced(@quotes, @quotes_played, @index.symbol)
 
-// Whether all that the ledger holds at the close of one day has a price that's good on another.
-spec fn is_priced(entries: [Entry], held_on: Int, quotes: [Quote], day: Int, max_age: Int) -> Bool {
-  every symbol: Text {
-    ledger.shares_held(entries, symbol, held_on).top == 0 or has_price(quotes, symbol, day, max_age)
-  }
-}
-
-// Whether each valuation is stale just when the files leave a holding with no price in the limit.
-spec fn Day.has_marks_from(self, entries: [Entry], quotes: [Quote], max_age: Int) -> Bool {
-  today = @date.day_number()
-  (@opening.stale is none) == is_priced(entries, today - 1, quotes, today - 1, max_age)
-    and (@marked.stale is none) == is_priced(entries, today - 1, quotes, today, max_age)
-    and (@closing.stale is none) == is_priced(entries, today, quotes, today, max_age)
-}
-
-// Whether the day's money is that of the ledger's rows with its date.
-spec fn Day.has_money_from(self, entries: [Entry]) -> Bool {
-  todays = entries.filter(entry => entry.date == @date)
-  @contributed == todays.sum(entry => entry.paid_in())
-    and @withdrawn == todays.sum(entry => entry.paid_out())
-}
-
-// Whether the index is read as fresh just when the file has a price for it within the limit.
-pub spec fn Day.has_index_from(self, quotes: [Quote], index: Str, max_age: Int) -> Bool {
-  today = @date.day_number()
-  (@index_opening is :fresh(_)) == has_price(quotes, index, today - 1, max_age)
-    and (@index_closing is :fresh(_)) == has_price(quotes, index, today, max_age)
-}
-
 // Both lists are in order of date. Rows before the scope only build the opening portfolio, and
 // those after it aren't played.
 pub fn replay(entries: [Entry], quotes: [Quote], scope: Scope) -> History {
@@ -127,9 +98,7 @@ pub fn replay(entries: [Entry], quotes: [Quote], scope: Scope) -> History {
   claim if succeeds {
     every at, day in result.days {
       day.date.day_number() == scope.first.day_number() + at
-        and day.has_money_from(entries)
-        and day.has_marks_from(entries, quotes, scope.max_age)
-        and day.has_index_from(quotes, scope.index, scope.max_age)
+        and day.follows(entries, quotes, scope.index, scope.max_age)
     }
   }
 
@@ -137,13 +106,7 @@ pub fn replay(entries: [Entry], quotes: [Quote], scope: Scope) -> History {
   var state = Replay { portfolio: Portfolio.new(), index: Index.new(scope.index), entries, quotes }
   while state.next_date() is some(date) and date < scope.first {
     invariant state.is_playing(entries, quotes, scope.index) and state.portfolio.cash >= 0
-    invariant every at in 0..state.entries_played {
-      entries[at].date.day_number() < scope.first.day_number()
-    }
-
-    invariant every at in 0..state.quotes_played {
-      quotes[at].date.day_number() < scope.first.day_number()
-    }
+    invariant state.is_before(scope.first.day_number())
 
     state.mark(date)
     _ = state.trade(date)
@@ -152,15 +115,12 @@ pub fn replay(entries: [Entry], quotes: [Quote], scope: Scope) -> History {
   opening = state.portfolio
   var days = List<Day>()
   for at, date in scope.first.through(scope.last) {
-    invariant state.is_playing(entries, quotes, scope.index) and state.portfolio.cash >= 0
-    invariant state.has_prices_through(scope.first.day_number() + at - 1)
-    invariant state.has_entries_through(scope.first.day_number() + at - 1)
+    invariant state.is_playing(entries, quotes, scope.index)
+    invariant state.is_at_close_of(scope.first.day_number() + at - 1)
     invariant days.size == at and is_unbroken(days)
     invariant every earlier, day in days {
       day.date.day_number() == scope.first.day_number() + earlier
-        and day.has_money_from(entries)
-        and day.has_marks_from(entries, quotes, scope.max_age)
-        and day.has_index_from(quotes, scope.index, scope.max_age)
+        and day.follows(entries, quotes, scope.index, scope.max_age)
     }
 
     invariant if at == 0 {
@@ -177,51 +137,31 @@ pub fn replay(entries: [Entry], quotes: [Quote], scope: Scope) -> History {
 
 fn Replay.play(edit self, yesterday: Date, date: Date, max_age: MaxAge) -> Day {
   spec today = date.day_number()
-  proved require @has_entries_through(today - 1)
-    and @has_prices_through(today - 1)
-    and is_eve(yesterday, date)
+  proved require @is_at_close_of(today - 1) and is_eve(yesterday, date)
   claim @is_playing(old @entries, old @quotes, old @index.symbol)
   claim if succeeds {
-    result.date == date and @has_entries_through(today) and @has_prices_through(today)
+    result.date == date
+      and result.follows(@entries, @quotes, @index.symbol, max_age)
+      and result.opening.is_of(old @portfolio)
+      and result.closing.is_of(@portfolio)
+      and @is_at_close_of(today)
   }
-
-  claim if succeeds {
-    result.has_money_from(@entries) and result.has_marks_from(@entries, @quotes, max_age)
-  }
-
-  claim if succeeds { result.has_index_from(@quotes, @index.symbol, max_age) }
-  claim if succeeds {
-    result.opening.is_of(old @portfolio) and result.closing.is_of(@portfolio)
-  }
-
-  claim if succeeds and old @portfolio.cash >= 0 { @portfolio.cash >= 0 }
 
   opening = @portfolio.valuation(yesterday, max_age)
   index_opening = @index.reading(yesterday, max_age)
-  proof last_price_decides(@quotes, @quotes_played, @index.symbol, today - 1, max_age)
-  proof holds_the_ledgers_shares(self, today - 1)
-  proof files_decide(self, today - 1, yesterday, today - 1, max_age)
+  proof files_decide_at_close(self, yesterday, today - 1, max_age)
+
   @mark(date)
   marked = @portfolio.valuation(date, max_age)
   proof files_decide(self, today - 1, date, today, max_age)
   spec overnight_end = @entries_played
+
   (contributed, withdrawn) = @trade(date)
-  proof filter_is_slice(@entries, date, old @entries_played, @entries_played)
-  proof sum_join(
-    @entries[old @entries_played..overnight_end],
-    @entries[overnight_end..@entries_played],
-    entry => entry.paid_in(),
-  )
-  proof sum_join(
-    @entries[old @entries_played..overnight_end],
-    @entries[overnight_end..@entries_played],
-    entry => entry.paid_out(),
-  )
   closing = @portfolio.valuation(date, max_age)
   index_closing = @index.reading(date, max_age)
-  proof holds_the_ledgers_shares(self, today)
-  proof files_decide(self, today, date, today, max_age)
-  proof last_price_decides(@quotes, @quotes_played, @index.symbol, today, max_age)
+  proof files_decide_at_close(self, date, today, max_age)
+  proof trading_moves_the_money(@entries, date, old @entries_played, overnight_end, @entries_played)
+
   Day { date, opening, marked, closing, contributed, withdrawn, index_opening, index_closing }
 }
 

@@ -13,9 +13,20 @@ spec fn Replay.has_prices_through(self, day: Int) -> Bool {
   every at, quote in @quotes { (at < @quotes_played) == (quote.date.day_number() <= day) }
 }
 
-// The calendar's first day is its own eve.
+spec fn Replay.is_before(self, day: Int) -> Bool {
+  (every at in 0..@entries_played { @entries[at].date.day_number() < day })
+    and every at in 0..@quotes_played { @quotes[at].date.day_number() < day }
+}
+
+spec fn Replay.is_at_close_of(self, day: Int) -> Bool {
+  @has_entries_through(day) and @has_prices_through(day) and @portfolio.cash >= 0
+}
+
+// The number of 0000-01-01, which is its own eve.
+const first_day = -719_528
+
 spec fn is_eve(yesterday: Date, date: Date) -> Bool {
-  yesterday.day_number() == max(date.day_number() - 1, -719_528)
+  yesterday.day_number() == max(date.day_number() - 1, first_day)
 }
 
 // The date of the last of the first `count` quotes that is for this symbol.
@@ -83,9 +94,10 @@ proof fn holds_the_ledgers_shares(state: Replay, day: Int) {
   }
 }
 
+// The portfolio's own test of its prices gives the answer that the files do.
 proof fn files_decide(state: Replay, held_on: Int, date: Date, day: Int, max_age: Int) {
   require state.holds_those_of(held_on), state.has_prices_through(day)
-  require date.day_number() == max(day, -719_528)
+  require date.day_number() == max(day, first_day)
   claim state.portfolio.is_priced(date, max_age)
     == is_priced(state.entries, held_on, state.quotes, day, max_age)
 
@@ -97,8 +109,36 @@ proof fn files_decide(state: Replay, held_on: Int, date: Date, day: Int, max_age
   }
 }
 
+proof fn files_decide_at_close(state: Replay, date: Date, day: Int, max_age: Int) {
+  require state.is_at_close_of(day), date.day_number() == max(day, first_day)
+  claim state.holds_those_of(day)
+  claim state.portfolio.is_priced(date, max_age)
+    == is_priced(state.entries, day, state.quotes, day, max_age)
+  claim freshness.is_within(state.index.priced_on, date, max_age)
+    == has_price(state.quotes, state.index.symbol, day, max_age)
+
+  holds_the_ledgers_shares(state, day)
+  files_decide(state, day, date, day, max_age)
+  last_price_decides(state.quotes, state.quotes_played, state.index.symbol, day, max_age)
+}
+
 proof fn filter_is_slice(entries: [Entry], date: Date, start: Int, end: Int) {
   require 0 <= start <= end <= entries.size
   require every at, entry in entries { (start <= at < end) == (entry.date == date) }
   claim identical(entries.filter(entry => entry.date == date), entries[start..end])
+}
+
+// A date's entries are `start..end`, and none of those before `middle` moves the owner's money.
+proof fn trading_moves_the_money(entries: [Entry], date: Date, start: Int, middle: Int, end: Int) {
+  require 0 <= start <= middle <= end <= entries.size
+  require every at, entry in entries { (start <= at < end) == (entry.date == date) }
+  require every at in start..middle { is_overnight(entries[at].event) }
+
+  spec todays = entries.filter(entry => entry.date == date)
+  claim todays.sum(entry => entry.paid_in()) == entries[middle..end].sum(entry => entry.paid_in())
+  claim todays.sum(entry => entry.paid_out()) == entries[middle..end].sum(entry => entry.paid_out())
+
+  filter_is_slice(entries, date, start, end)
+  sum_join(entries[start..middle], entries[middle..end], entry => entry.paid_in())
+  sum_join(entries[start..middle], entries[middle..end], entry => entry.paid_out())
 }
