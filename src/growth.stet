@@ -23,4 +23,5 @@ test "two years' growth compounds" {
 }
 
 expect Growth { factor: 1.21, days: 364 }.per_year() is none
+expect Growth { factor: 1.21, days: 365 }.per_year() is not none
 expect Growth.of(F64.infinity(), 1) fails :too_large

@@ -26,3 +26,17 @@ test "only the report's own gains are ranked, with dividends and sales, and ties
   expect (sold.opening, sold.net_purchases, sold.dividends, sold.closing) == (12_000, -13_000, 0, 0)
   expect ranked.standings.map(standing => standing.is_closing_stale) == [true, false, false]
 }
+
+test "a holding that's sold for no gain is still listed, if it was held or paid a dividend" {
+  even_rows = """
+    2026-01-01,contribution,,,200,
+    2026-01-01,buy,HELD,1,100,
+    2026-01-04,sell,HELD,1,100,
+    2026-01-04,buy,PAID,1,100,
+    2026-01-05,dividend,PAID,,10,
+    2026-01-05,sell,PAID,1,90,
+    """
+  ranked = Ranking.of(history_of(even_rows, "", "2026-01-03", "2026-01-06"))
+  expect ranked.standings.map(standing => "{standing.symbol} {standing.gain}").join(", ")
+    == "HELD 0, PAID 0"
+}

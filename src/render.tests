@@ -37,7 +37,7 @@ test "a single period is shown once, and interest less fees has a row in the ran
     """
 }
 
-test "a holding's figures are marked if they rest on an old price, and the note names it" {
+test "a holding's figures are marked if they rest on an old price, and the note names the first" {
   (quotes, row, reason) = each(
     (
       "2026-01-01,ACME,50\n2026-01-03,ACME,60",
@@ -47,6 +47,11 @@ test "a holding's figures are marked if they rest on an old price, and the note 
     (
       "2025-12-29,ACME,50\n2026-01-04,ACME,60",
       "~50.00 0.00 60.00 0.00 ~10.00",
+      "ACME's price from 2025-12-29 is needed more than 2 days later.",
+    ),
+    (
+      "2025-12-29,ACME,50\n2026-01-02,ACME,60",
+      "~50.00 0.00 ~60.00 0.00 ~10.00",
       "ACME's price from 2025-12-29 is needed more than 2 days later.",
     ),
     ("", "~50.00 0.00 ~50.00 0.00 ~0.00", "ACME has to be valued before it has any price."),

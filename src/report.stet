@@ -60,6 +60,8 @@ spec fn Period.covers(self, days: [Day]) -> Bool {
   days.size > 0
     and @statement.opening == days[0].opening.value
     and @statement.closing == days[days.size - 1].closing.value
+    and @statement.is_opening_stale == (days[0].opening.stale is not none)
+    and @statement.is_closing_stale == (days[days.size - 1].closing.stale is not none)
     and @statement.net_contributions == days.sum(day => day.contributed - day.withdrawn)
     and @portfolio.is_withheld_unless(has_fresh_prices(days))
     and @index.is_withheld_unless(has_fresh_prices(days) and has_fresh_index(days))
