@@ -115,7 +115,6 @@ pub fn replay(entries: [Entry], quotes: [Quote], scope: Scope) -> History {
   opening = state.portfolio
   var days = List<Day>()
   for at, date in scope.first.through(scope.last) {
-    invariant state.is_playing(entries, quotes, scope.index)
     invariant state.is_at_close_of(scope.first.day_number() + at - 1)
     invariant days.size == at and is_unbroken(days)
     invariant every earlier, day in days {

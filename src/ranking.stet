@@ -70,6 +70,10 @@ fn by_symbol(played: History) -> Map<Text, Standing> {
   scope = played.scope
   var standings = Map<Text, Standing>()
   for symbol, position in played.opening.positions {
+    // The prover can find this invariant and the next loop's first, but only by a long search.
+    invariant standings.values().sum(standing => standing.gain)
+      == _rest.entry_list().sum(entry => gain_of(entry.value))
+        - played.opening.positions.values().sum(position => gain_of(position))
     invariant every key: Text {
       standings.has(key) == (played.opening.positions.has(key) and not _rest.has(key))
     }
@@ -91,6 +95,11 @@ fn by_symbol(played: History) -> Map<Text, Standing> {
   }
 
   for symbol, position in played.closing.positions {
+    // The gains so far, and those still to come, make up the whole.
+    invariant standings.values().sum(standing => standing.gain)
+        + _rest.entry_list().sum(entry => gain_of(entry.value))
+      == played.closing.positions.values().sum(position => gain_of(position))
+        - played.opening.positions.values().sum(position => gain_of(position))
     invariant every key: Text { standings.has(key) or not played.opening.positions.has(key) }
     invariant every key, standing in standings {
       standing.symbol == key

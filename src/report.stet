@@ -44,15 +44,11 @@ spec fn leads(periods: [Period], opening: Valuation, closing: Valuation) -> Bool
     }
 }
 
-proof fn leads_on(
-  periods: [Period],
-  next: Period,
-  first: Valuation,
-  middle: Valuation,
-  last: Valuation,
-) {
-  require leads(periods, first, middle), leads([next], middle, last)
-  claim leads(periods + [next], first, last)
+proof fn leads_on(periods: [Period], next: Period, days: [Day], start: Int, end: Int) {
+  require is_unbroken(days), 0 < start < end <= days.size
+  require leads(periods, days[0].opening, days[start - 1].closing)
+  require leads([next], days[start].opening, days[end - 1].closing)
+  claim leads(periods + [next], days[0].opening, days[end - 1].closing)
 }
 
 // Whether a period's figures are those of these days.
@@ -85,10 +81,7 @@ pub fn Report.of(played: History, interval: Interval) -> Report {
 
     prove identical(part, days[done..done + part.size])
     next = period(label(part[0].date, interval), part)
-    proof if at > 0 {
-      leads_on(periods, next, days[0].opening, days[done - 1].closing, part[part.size - 1].closing)
-    }
-
+    proof if at > 0 { leads_on(periods, next, days, done, done + part.size) }
     periods.push(next)
     spec done += part.size
   }
