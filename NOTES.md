@@ -43,3 +43,5 @@
 - In the index's money-weighted return, a withdrawal takes the same fraction as it did of the portfolio.
 - A stale index withholds only the index's returns. A stale holding withholds those too.
 - The ranking is by money gained over the whole report, with dividends and sales. Ties go by symbol.
+- The ranking leaves out a security that's held at neither end, and had no gain, loss or dividend.
+- There's no "Per year" row if both of the portfolio's total returns are withheld or n/a.

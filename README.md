@@ -71,18 +71,49 @@ index's price is followed, so choose a total-return series if you want its divid
   price. Amounts are still shown, with `~` if they rest on one.
 
 ## What's proved, and what's tested
-Proved, for every input:
+The proofs start from the rows that were read, and cover every report that's made from them.
+
+**The money adds up.**
 - A period's opening value, net contributions and gains add up to its closing value, to the cent.
   Gains are added up from the holdings, interest and fees, and aren't just what's left over.
-- Applying a contribution, a withdrawal or a split leaves the total gain as it was. A split
-  multiplies the shares by exactly its ratio, and a holding's value is always its shares times the
-  price that it carries, to the nearest cent.
-- A valuation is marked stale exactly when something held has no price within the limit, and so is a
-  reading of the index. A period's returns are withheld exactly when they need one that's marked.
-- The ranking is in order of gain. With interest and fees, it adds up to the change in total gain.
+- Each period opens where the last one closed, and the periods add up to the total.
+- Each day's contributions and withdrawals are those of the ledger's rows with its date. The returns
+  are given those same sums, and a period's net contributions are their total.
+- The ranking is in order of gain. With interest and fees, it adds up to the total's gains. Each gain
+  is under its own holding, whose other amounts add up to it.
 
-Only tested: reading the files, refusing mistakes, applying each row and price on the right day and
-at the right size, dividing days into periods, which holding each gain is shown under, the
-percentages, which use floating point, and the printed layout. The tests compare generated
-portfolios with a plain model, and run 40 years of daily prices for 100 funds, which takes about a
-second.
+**Moving money and splitting shares earn nothing.**
+- A contribution, a withdrawal or a split leaves the total gain as it was. If there's never a gain or
+  a loss in a period, its time-weighted return, where it has one, is exactly 0%.
+- A split multiplies its holding's shares by exactly its ratio, and a trade changes them by the
+  number traded (or clears them, if that's the number shown). No row touches another holding.
+- A holding's value is always its shares times the price that it carries, to the nearest cent.
+
+**Old prices withhold returns.**
+- Every day of the report is checked with its own date and your limit. It's stale exactly when, at
+  its opening, after its prices or at its close, the ledger holds something that has no price in the
+  file within the limit. The same goes for the index, at the opening and the close. So no split,
+  trade or dividend renews a price.
+- A period's returns, and the total's, are withheld exactly when one of its days is stale. The
+  index's are also withheld if the index is stale on a day that begins with money invested.
+- In the table's rows, "Per year" included, such a return is the word `withheld`, and no lead or
+  timing is worked out from it.
+
+**A mistake stops the report.** No day that's played ends overdrawn or sells more than is held, and
+no report is printed once a mistake has been found.
+
+Only tested:
+- Reading the files, finding the other mistakes, and that good files are accepted.
+- The size of each gain: that a holding carries the right price, that each row moves the right cash,
+  and the order of rows within a day.
+- The percentages, which use floating point, and so the index's level.
+- The default dates, which period a date falls in, and handing the rows and figures from one stage
+  to the next in src/main.stet.
+- The printed layout, the notes, the `~` marks, and the ranking's shares and ties.
+
+The tests compare generated portfolios with a plain model. They have splits, income, fees, an index
+and quiet spells of up to a year, and every period of every length is checked, with all four returns.
+A script runs 40 years of daily prices for 100 funds, which takes about a second.
+
+Checked as the program runs: a total that didn't fit in 128 bits, or an index return that was
+measured from a stale price, would stop it with no report.
