@@ -79,12 +79,12 @@ The proofs start from the rows that were read, and cover every report that's mad
 - Each period opens where the last one closed, and the periods add up to the total.
 - Each day's contributions and withdrawals are those of the ledger's rows with its date. The returns
   are given those same sums, and a period's net contributions are their total.
-- The ranking is in order of gain. With interest and fees, it adds up to the total's gains. Each gain
-  is under its own holding, whose other amounts add up to it.
+- The ranking is in order of gain. With interest and fees, it adds up to the total's gains. Each
+  gain is under its own holding, whose other amounts add up to it.
 
 **Moving money and splitting shares earn nothing.**
-- A contribution, a withdrawal or a split leaves the total gain as it was. If there's never a gain or
-  a loss in a period, its time-weighted return, where it has one, is exactly 0%.
+- A contribution, a withdrawal or a split leaves the total gain as it was. If there's never a gain
+  or a loss in a period, its time-weighted return, where it has one, is exactly 0%.
 - A split multiplies its holding's shares by exactly its ratio, and a trade changes them by the
   number traded (or clears them, if that's the number shown). No row touches another holding.
 - A holding's value is always its shares times the price that it carries, to the nearest cent.
@@ -112,8 +112,8 @@ Only tested:
 - The printed layout, the notes, the `~` marks, and the ranking's shares and ties.
 
 The tests compare generated portfolios with a plain model. They have splits, income, fees, an index
-and quiet spells of up to a year, and every period of every length is checked, with all four returns.
-A script runs 40 years of daily prices for 100 funds, which takes about a second.
+and quiet spells of up to a year, and every period of every length is checked, with all four
+returns. A script runs 40 years of daily prices for 100 funds, which takes about a second.
 
 Checked as the program runs: a total that didn't fit in 128 bits, or an index return that was
 measured from a stale price, would stop it with no report.

@@ -80,6 +80,8 @@ fn run(options: Options) {
     ledger.parse returned _ and prices.parse returned _ and history.replay returned _
   }
 
+  claim never uses Stdout except [io.with_stdout]
+
   entries = ledger.parse(read_text(options.ledger)) catch Mistake(mistake) {
     fail mistake_in(options.ledger, mistake)
   }

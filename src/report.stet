@@ -5,6 +5,7 @@ import ./portfolio { Valuation }
 import ./ranking { Ranking }
 import ./returns { Returns, has_fresh_index, has_fresh_prices }
 import ./statement { Statement }
+import ./time_weighted { is_flat }
 
 pub type Interval = year | quarter | month | day
 
@@ -61,6 +62,11 @@ spec fn Period.covers(self, days: [Day]) -> Bool {
     and @statement.net_contributions == days.sum(day => day.contributed - day.withdrawn)
     and @portfolio.is_withheld_unless(has_fresh_prices(days))
     and @index.is_withheld_unless(has_fresh_prices(days) and has_fresh_index(days))
+    and if is_flat(days) and @portfolio.time_weighted is :known(earned) {
+      earned.factor == 1.0
+    } else {
+      true
+    }
 }
 
 pub fn Report.of(played: History, interval: Interval) -> Report {

@@ -4,19 +4,22 @@ import ./amounts { Cents }
 import ./growth { Growth, Undefined }
 import ./history { Day }
 
+pub spec fn is_flat(days: [Day]) -> Bool {
+  every day in days { day.opening.gain == day.marked.gain == day.closing.gain }
+}
+
 // Chains the growth of each part of each day. New money has no share in the day's price moves,
 // which would dilute them. It does share in the day's trading costs, which would otherwise all fall
 // on what little was there before it.
 pub fn growth_over(days: [Day]) -> Growth {
   // Moving money can't make a return: with no gain or loss, it's exactly 0%.
-  spec is_flat = every day in days { day.opening.gain == day.marked.gain == day.closing.gain }
-  claim if is_flat and days.any(day => day.has_money()) { succeeds and result.factor == 1.0 }
+  claim if is_flat(days) and days.any(day => day.has_money()) { succeeds and result.factor == 1.0 }
 
   if not days.any(day => day.has_money()) { fail Undefined.nothing_invested }
 
   var factor = 1.0
   for day in days {
-    invariant if is_flat { identical(factor, 1.0) }
+    invariant if is_flat(days) { identical(factor, 1.0) }
 
     factor *= change(day.opening.value, day.marked.value, day.date)
     factor *= change(
