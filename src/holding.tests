@@ -23,6 +23,15 @@ test "shares that have never had a price are valued at their average cost" {
   expect holding.value == 3000
 }
 
+test "shares that were sold are no part of the average cost" {
+  (sold, value) = each((10, 200_000), (9, 210_000))
+  var holding = Holding.new()
+  holding.buy(10 * one, 100_000)
+  holding.sell(sold * one)
+  holding.buy(10 * one, 200_000)
+  expect holding.value == value
+}
+
 test "a price from before a split values the shares that are traded after it" {
   var holding = holding_of(10 * one, 90 * one)
   holding.split(Ratio { new_shares: 3, old_shares: 1 })
