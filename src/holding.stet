@@ -140,6 +140,9 @@ pub fn Holding.buy(edit self, shares: ShareSteps, cost: Amount) {
   claim @priced_on == old @priced_on
   claim if @priced_on is not none { @price() == (old self).price() }
 
+  // With no price to compare it with, a purchase is neither a gain nor a loss.
+  claim if succeeds and @priced_on is none { @value == old @value + cost }
+
   bought = @units_per_step.mul(nat(shares))
   units = @units.add(bought)
   if @priced_on is not none {
