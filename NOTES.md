@@ -29,8 +29,8 @@
   value, must fit in 63 bits of cents. Each holding is rounded to the cent, with a half going up.
 - Symbols are compared exactly. A split or a dividend is refused if its symbol is never bought and
   has no prices. So are two splits of one symbol on one day, and two different prices.
-- A trade doesn't set a price. Until a holding has any price, it's valued at the average cost of its
-  purchases, and counts as stale.
+- A trade doesn't set a price. Until a holding has any price, it's valued at the average cost of the
+  shares still held, and counts as stale.
 - A split keeps fractions of a share exactly. Selling the number that the report shows clears the
   holding. Cash in place of a fraction is a `sell`.
 - A holding's price may be 0, but the index's may not. A split of the index goes in the ledger.

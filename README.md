@@ -88,6 +88,7 @@ The proofs start from the rows that were read, and cover every report that's mad
 - A split multiplies its holding's shares by exactly its ratio, and a trade changes them by the
   number traded (or clears them, if that's the number shown). No row touches another holding.
 - A holding's value is always its shares times the price that it carries, to the nearest cent.
+  Until it has a price, a purchase adds just its cost.
 
 **Old prices withhold returns.**
 - Every day of the report is checked with its own date and your limit. It's stale exactly when, at

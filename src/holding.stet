@@ -143,15 +143,13 @@ pub fn Holding.buy(edit self, shares: ShareSteps, cost: Amount) {
   // With no price to compare it with, a purchase is neither a gain nor a loss.
   claim if succeeds and @priced_on is none { @value == old @value + cost }
 
-  bought = @units_per_step.mul(nat(shares))
-  units = @units.add(bought)
+  units = @units.add(@units_per_step.mul(nat(shares)))
   if @priced_on is not none {
     @value = worth(units, @lot_cents, @lot_units)
   } else {
-    lot_cents = @lot_cents.add(nat(cost))
-    lot_units = @lot_units.add(bought)
-    @value = worth(units, lot_cents, lot_units)
-    (@lot_cents, @lot_units) = (lot_cents, lot_units)
+    lot_cents = nat(@value).add(nat(cost))
+    @value = worth(units, lot_cents, units)
+    (@lot_cents, @lot_units) = (lot_cents, units)
   }
 
   @units = units
