@@ -40,6 +40,19 @@ test "a sale can pay for a purchase on the same day" {
     == "no conflict"
 }
 
+test "after cash in place of a fraction, a later split leaves whole shares to sell" {
+  (bought, fraction, sold) = each((200, "0.66666667", 132), (100, "0.33333333", 66))
+  rows = """
+    2026-01-05,contribution,,,1000,
+    2026-01-05,buy,ACME,{bought},1000,
+    2026-01-06,split,ACME,,,1:3
+    2026-01-06,sell,ACME,{fraction},10,
+    2026-01-07,split,ACME,,,2:1
+    2026-01-08,sell,ACME,{sold},990,
+    """
+  expect stale_days(history_of(rows, "2026-01-05,ACME,10", "2026-01-05", "2026-01-31")).is_empty()
+}
+
 test "rows that can't have happened are refused" {
   expect conflict_in(purchase + "2026-01-05,withdrawal,,,100.01,\n2026-01-06,contribution,,,5,")
     == "ledger 4: cash is 0.01 short on 2026-01-05. Is a contribution missing?"
