@@ -64,6 +64,26 @@ test "the price that a split implies leaves the value as it was" (
   expect holding.value == before
 }
 
+type Few = Int where 1 <= it <= 12
+type Splits = List<(Few, Few)> where it.size <= 8
+
+test "an owner who takes cash for each fraction has the whole shares that her broker counts" (
+  bought: Small,
+  splits: Splits,
+) {
+  var holding = holding_of(bought * one, 0)
+  var whole: Int = bought
+  for (new_shares, old_shares) in splits {
+    holding.split(Ratio { new_shares, old_shares })
+    fraction =
+      (whole * new_shares % old_shares).mul_div(one, old_shares, :half_up) else panic("it's small")
+    whole = whole * new_shares / old_shares
+    if fraction > 0 { holding.sell(fraction) }
+    expect amounts.shares_text(holding.share_steps()) == "{whole}"
+    expect holding.is_held() == (whole > 0)
+  }
+}
+
 test "more shares than are held can't be sold" {
   var holding = holding_of(one, one)
   expect holding.sell(one + 1) fails :too_few_shares(_)
