@@ -31,8 +31,8 @@
   has no prices. So are two splits of one symbol on one day, and two different prices.
 - A trade doesn't set a price. Until a holding has any price, it's valued at the average cost of the
   shares still held, and counts as stale.
-- A split keeps fractions of a share exactly. Selling the number that the report shows clears the
-  holding. Cash in place of a fraction is a `sell`.
+- A split keeps fractions of a share exactly. Cash in place of a fraction is a `sell`. If a sale
+  leaves a whole number of shares to 8 decimal places, or none, it leaves exactly that.
 - A holding's price may be 0, but the index's may not. A split of the index goes in the ledger.
 - Money moves at the day's close. A contribution has no share in that day's price moves, but does
   share in its fees and in any gap between a trade's price and the close.

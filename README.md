@@ -86,7 +86,8 @@ The proofs start from the rows that were read, and cover every report that's mad
 - A contribution, a withdrawal or a split leaves the total gain as it was. If there's never a gain
   or a loss in a period, its time-weighted return, where it has one, is exactly 0%.
 - A split multiplies its holding's shares by exactly its ratio, and a trade changes them by the
-  number traded (or clears them, if that's the number shown). No row touches another holding.
+  number traded. A sale that leaves whole shares, to 8 decimal places, leaves exactly those. No row
+  touches another holding.
 - A holding's value is always its shares times the price that it carries, to the nearest cent.
   Until it has a price, a purchase adds just its cost.
 

@@ -6,6 +6,8 @@ import big { Nat }
 import time { Date }
 import ./amounts { Amount, PriceSteps, Ratio, ShareSteps }
 
+const steps_per_share = 100_000_000
+
 // A million shares, in steps. They cost as many cents as one share's price has steps.
 const steps_per_lot: u64 = 100_000_000_000_000
 
@@ -42,9 +44,14 @@ pub spec fn Fraction.times(self, ratio: Ratio) -> Fraction {
   Fraction { top: @top * ratio.new_shares, bottom: @bottom * ratio.old_shares }
 }
 
-// Selling the number that a report shows leaves nothing.
+// If what's left would be shown as a whole number of shares, or as none, it's exactly that.
 pub spec fn Fraction.after_selling(self, sold: Int) -> Fraction {
-  if is_nearest(sold, @top, @bottom) { Fraction { ..self, top: 0 } } else { @plus(-sold) }
+  shown = (2 * @top + @bottom) / (2 * @bottom) - sold
+  if shown % steps_per_share == 0 {
+    Fraction { ..self, top: shown * @bottom }
+  } else {
+    @plus(-sold)
+  }
 }
 
 // The shares, in steps.
@@ -67,11 +74,6 @@ spec fn is_worth(units: Int, lot_cents: Int, lot_units: Int, value: Int) -> Bool
 // Whether `n` is the whole number nearest to `top / bottom`, with a half rounded up.
 spec fn is_nearest(n: Int, top: Int, bottom: Int) -> Bool {
   2 * n * bottom - bottom <= 2 * top < 2 * n * bottom + bottom
-}
-
-proof fn nearest_is_unique(a: Int, b: Int, top: Int, bottom: Int) {
-  require bottom > 0
-  claim if is_nearest(a, top, bottom) and is_nearest(b, top, bottom) { a == b }
 }
 
 fn nearest(top: Nat, bottom: Nat) -> Nat {
@@ -155,22 +157,23 @@ pub fn Holding.buy(edit self, shares: ShareSteps, cost: Amount) {
   @units = units
 }
 
-// Selling all the shares that `share_steps` shows also clears a fraction too small to write.
+// A sale that leaves a whole number of shares also clears a fraction too small to write, which a
+// later split would magnify. Returns none if there aren't enough shares.
+fn Holding.units_after_selling(self, sold: Nat) -> Nat? {
+  claim if result is some(units) { units.value() == @shares().after_selling(sold.value()).top }
+
+  shown = try @share_steps().checked_sub(sold)
+  shares = shown.div_rem(nat(steps_per_share)) else panic("a share has steps")
+  if shares.remainder.is_zero() { return @units_per_step.mul(shown) }
+  @units.checked_sub(@units_per_step.mul(sold))
+}
+
 pub fn Holding.sell(edit self, shares: ShareSteps) {
   claim if succeeds { @shares() == (old self).shares().after_selling(shares) }
   claim if fails { identical(self, old self) }
   claim @priced_on == old @priced_on and @price() == (old self).price()
 
-  held = @share_steps()
-  proof nearest_is_unique(held.value(), shares, @units.value(), @units_per_step.value())
-  proof held.equals_by_value(nat(shares))
-  if held == nat(shares) {
-    (@units, @value) = (nat(0), 0)
-    return
-  }
-
-  units =
-    @units.checked_sub(@units_per_step.mul(nat(shares))) else fail Refusal.too_few_shares(held)
+  units = @units_after_selling(nat(shares)) else fail Refusal.too_few_shares(@share_steps())
   @value = worth(units, @lot_cents, @lot_units)
   @units = units
 }
