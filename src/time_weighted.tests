@@ -22,6 +22,18 @@ test "selling out ends the return at the price that was received" {
   expect factor_for(purchase + sale + "2026-01-08,dividend,ACME,,5,") fails :gain_on_nothing(_)
 }
 
+test "a contribution doesn't turn a sale at cost into a gain or a loss" {
+  // The closes are 110 and 99, but she sold at 100.
+  day = each("2026-01-06", "2026-01-08")
+  expect factor_for(purchase + "{day},sell,ACME,10,1000,\n{day},contribution,,,10000,") == "1"
+}
+
+test "shares that were sold before they became worthless return what they fetched" {
+  rows = purchase + "2026-01-06,sell,ACME,10,500,"
+  days = history_of(rows, "2026-01-05,ACME,100\n2026-01-06,ACME,0", "2026-01-05", "2026-01-06").days
+  expect growth_over(days).factor == 0.5
+}
+
 test "a commission doesn't fall on the cent that was there before the contribution" {
   rows = """
     2026-01-02,contribution,,,0.01,
