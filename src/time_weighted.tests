@@ -34,6 +34,32 @@ test "shares that were sold before they became worthless return what they fetche
   expect growth_over(days).factor == 0.5
 }
 
+type Dollars = Int where 0 <= it <= 20_000
+type Lot = Int where 1 <= it <= 5
+type Sales = List<(Lot, Dollars)> where it.size <= 2
+
+test "whatever is contributed on the day, shares held overnight return just what they earned" (
+  sales: Sales,
+  close: u8?,
+  dividend: u8,
+  added: Dollars,
+  is_invested_at_close: Bool,
+  is_withdrawn: Bool,
+) {
+  var rows = purchase + "2026-01-06,dividend,ACME,,{dividend},\n"
+  var prices = "2026-01-05,ACME,100\n2026-01-06,BOLT,{added}\n"
+  if close is some(price) { prices.add("2026-01-06,ACME,{price}") }
+  for (shares, amount) in sales { rows.add("2026-01-06,sell,ACME,{shares},{amount},\n") }
+  cash = Int(dividend) + sales.sum(sale => sale.1)
+  rows.add("2026-01-06,contribution,,,{added},\n")
+  if is_invested_at_close { rows.add("2026-01-06,buy,BOLT,1,{added},\n") }
+  if is_withdrawn { rows.add("2026-01-06,withdrawal,,,{cash},\n") }
+
+  ended_with = cash + (10 - sales.sum(sale => sale.0)) * Int(close else 100)
+  days = history_of(rows, prices, "2026-01-06", "2026-01-06").days
+  expect growth_over(days).factor.is_near(F64(ended_with) / 1000.0, 1e-12)
+}
+
 test "a commission doesn't fall on the cent that was there before the contribution" {
   rows = """
     2026-01-02,contribution,,,0.01,
