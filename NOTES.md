@@ -34,8 +34,10 @@
 - A split keeps fractions of a share exactly. Cash in place of a fraction is a `sell`. If a sale
   leaves a whole number of shares to 8 decimal places, or none, it leaves exactly that.
 - A holding's price may be 0, but the index's may not. A split of the index goes in the ledger.
-- Money moves at the day's close. A contribution has no share in that day's price moves, but does
-  share in its fees and in any gap between a trade's price and the close.
+- Money moves at the day's close. A contribution has no share in what the shares held overnight did
+  that day, up to their sale or the close. It does share in the day's fees, and in any gap between a
+  purchase's price and the close. As far as those cancel a sale's gap, neither counts.
+- If a day's sales are of both old and new shares, the old ones fetch the sales' average price.
 - Days that begin with an empty account don't count toward any return, the index's included.
 - There's no time-weighted return for a period in which income reaches an empty account.
 - If several money-weighted rates fit, the search takes the first that it meets, going up from 0%

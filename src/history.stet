@@ -7,7 +7,7 @@ import ./freshness { MaxAge, Stale }
 import ./holding { Fraction }
 import ./index { Index, Reading }
 import ./ledger { Entry }
-import ./portfolio { Event, Portfolio, Valuation }
+import ./portfolio { Event, Portfolio, Trade, Valuation }
 import ./prices { Quote, has_price }
 import ./rows { Mistake }
 
@@ -23,6 +23,7 @@ pub type Day {
   pub readonly closing: Valuation,
   pub readonly contributed: Cents,
   pub readonly withdrawn: Cents,
+  pub readonly sale_gain: Cents,  // what the overnight shares were sold for, beyond `marked`
   pub readonly index_opening: Reading,
   pub readonly index_closing: Reading,
 }
@@ -154,6 +155,7 @@ fn Replay.play(edit self, yesterday: Date, date: Date, max_age: MaxAge) -> Day {
   marked = @portfolio.valuation(date, max_age)
   proof files_decide(self, today - 1, date, today, max_age)
   spec overnight_end = @entries_played
+  sale_gain = @portfolio.gain_on_selling(@sales_to_come(date))
 
   (contributed, withdrawn) = @trade(date)
   closing = @portfolio.valuation(date, max_age)
@@ -161,7 +163,17 @@ fn Replay.play(edit self, yesterday: Date, date: Date, max_age: MaxAge) -> Day {
   proof files_decide_at_close(self, date, today, max_age)
   proof trading_moves_the_money(@entries, date, old @entries_played, overnight_end, @entries_played)
 
-  Day { date, opening, marked, closing, contributed, withdrawn, index_opening, index_closing }
+  Day {
+    date,
+    opening,
+    marked,
+    closing,
+    contributed,
+    withdrawn,
+    sale_gain,
+    index_opening,
+    index_closing,
+  }
 }
 
 // A split with a mistyped symbol would do nothing, and the real holding would seem to crash.
@@ -191,6 +203,16 @@ fn Replay.next_date(self) -> Date? {
   entry = @entries.get(@entries_played) else return @quotes.get(@quotes_played)?.date
   quote = @quotes.get(@quotes_played) else return entry.date
   if quote.date < entry.date { quote.date } else { entry.date }
+}
+
+fn Replay.sales_to_come(self, date: Date) -> List<Trade> {
+  var sales = List<Trade>()
+  for entry in @entries[@entries_played..] {
+    if entry.date != date { break }
+    if entry.event is :sell(trade) { sales.push(trade) }
+  }
+
+  sales
 }
 
 fn is_overnight(event: Event) -> Bool { event is :split(_, _) | :dividend(_, _) | :interest(_) }

@@ -4,7 +4,7 @@
 // leaves 33 1/3 of them, and nothing is rounded until the value is put in cents.
 import big { Nat }
 import time { Date }
-import ./amounts { Amount, PriceSteps, Ratio, ShareSteps }
+import ./amounts { Amount, Cents, PriceSteps, Ratio, ShareSteps }
 
 const steps_per_share = 100_000_000
 
@@ -160,7 +160,8 @@ pub fn Holding.buy(edit self, shares: ShareSteps, cost: Amount) {
 // A sale that leaves a whole number of shares also clears a fraction too small to write, which a
 // later split would magnify. Returns none if there aren't enough shares.
 fn Holding.units_after_selling(self, sold: Nat) -> Nat? {
-  claim if result is some(units) { units.value() == @shares().after_selling(sold.value()).top }
+  spec left = @shares().after_selling(sold.value()).top
+  claim if result is some(units) { units.value() == left } else { left < 0 }
 
   shown = try @share_steps().checked_sub(sold)
   shares = shown.div_rem(nat(steps_per_share)) else panic("a share has steps")
@@ -176,6 +177,27 @@ pub fn Holding.sell(edit self, shares: ShareSteps) {
   units = @units_after_selling(nat(shares)) else fail Refusal.too_few_shares(@share_steps())
   @value = worth(units, @lot_cents, @lot_units)
   @units = units
+}
+
+// What a day's sales would gain on the shares that are held now. If more are sold than these, as
+// after a purchase, these fetch the sales' average price.
+pub fn Holding.gain_on_selling(self, sales: [(ShareSteps, Amount)]) -> Cents {
+  if not @is_held() { return 0 }
+
+  var sold = nat(0)
+  for (shares, _) in sales { sold = sold.add(nat(shares)) }
+  if @units_after_selling(sold) is some(units) {
+    kept = worth(units, @lot_cents, @lot_units) catch _ { panic("fewer shares are worth no more") }
+    return sales.sum(((_, amount)) => i128(amount)) + kept - @value
+  }
+
+  var fetched: Cents = 0
+  for (_, amount) in sales {
+    fetched += nearest(nat(amount).mul(@share_steps()), sold).to_u64()
+      else panic("it's a part of the amount")
+  }
+
+  fetched - @value
 }
 
 // The last price is carried across the split, and gets no fresher by it.

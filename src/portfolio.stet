@@ -166,6 +166,17 @@ pub fn Portfolio.set_price(edit self, symbol: Str, date: Date, price: PriceSteps
   @positions.get_or_insert_by(symbol, () => Position.new()).holding.set_price(date, price)
 }
 
+// What a day's sales would gain on the shares that are held now, leaving out any bought since.
+pub fn Portfolio.gain_on_selling(self, sales: [Trade]) -> Cents {
+  var gain: Cents = 0
+  for symbol, trades in sales.group_by(trade => trade.symbol) {
+    position = @positions.get(symbol) else continue
+    gain += position.holding.gain_on_selling(trades.map(trade => (trade.shares, trade.amount)))
+  }
+
+  gain
+}
+
 pub spec fn Portfolio.is_priced(self, today: Date, max_age: Int) -> Bool {
   every _, position in @positions {
     position.holding.units.value() == 0

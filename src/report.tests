@@ -126,12 +126,32 @@ fn Model.overnight(edit self, date: Str, plan: Plan) -> F64 {
   @index().float_price() / index_before
 }
 
-fn Model.trade(edit self, date: Str, kind: Str, security: Security, shares: Int, cost: Int) {
+// Returns whether the trade could be made.
+fn Model.trade(
+  edit self,
+  date: Str,
+  kind: Str,
+  security: Security,
+  shares: Int,
+  cost: Int,
+) -> Bool {
   (top, bottom) = @stocks[Int(security)].shares
-  if cost > @cash or top + shares * bottom < 0 { return }
+  if cost > @cash or top + shares * bottom < 0 { return false }
   @record("{date},{kind},{security.symbol()},{shares.abs()},{cost.abs()}e-2,", -cost)
   @stocks[Int(security)].shares = (top + shares * bottom, bottom)
   @stocks[Int(security)].cash_earned -= cost
+  true
+}
+
+// What these shares come to, if they're the first to go in a sale.
+fn Stock.value_with_sale(self, sold: Int, proceeds: Int) -> Int {
+  (top, bottom) = @shares
+  if top >= sold * bottom {
+    return proceeds + Stock { ..self, shares: (top - sold * bottom, bottom) }.value()
+  }
+
+  steps = top.mul_div(100_000_000, bottom, :half_up) else panic("it's small")
+  proceeds.mul_div(steps, sold * 100_000_000, :half_up) else panic("it's small")
 }
 
 data Expected {
@@ -161,13 +181,21 @@ fn Model.play(edit self, plan: Plan) -> Expected {
 
   added = plan.contribution else 0
   if plan.contribution is not none { @record("{date},contribution,,,{added}e-2,", added) }
-  if plan.buy is some((shares, cost)) { @trade(date, "buy", plan.security, shares, cost) }
-  if plan.sell is some((shares, cost)) { @trade(date, "sell", plan.security, -shares, -cost) }
+  held = @stocks[Int(plan.security)]
+  var with_sale = marked
+  if plan.buy is some((shares, cost)) { _ = @trade(date, "buy", plan.security, shares, cost) }
+  if plan.sell is some((shares, cost)) and @trade(date, "sell", plan.security, -shares, -cost) {
+    with_sale += held.value_with_sale(shares, cost) - held.value()
+  }
+
   fee = min(plan.fee else 0, @cash)
   if plan.fee is not none { @record("{date},fee,,,{fee}e-2,", -fee) }
   @interest_less_fees -= fee
   removed = min(plan.withdrawal else 0, @cash)
   if plan.withdrawal is not none { @record("{date},withdrawal,,,{removed}e-2,", -removed) }
+
+  // The old money has its sale's gain or loss, as far as the whole day's trading does.
+  old_money = [marked, with_sale, @value() + removed - added].sorted()[1]
   Expected {
     date: today,
     opening,
@@ -175,7 +203,7 @@ fn Model.play(edit self, plan: Plan) -> Expected {
     removed,
     closing: @value(),
     is_stale: was_stale or is_marked_stale or @is_stale(),
-    factor: ratio(marked, opening) * ratio(@value() + removed, marked + added),
+    factor: ratio(old_money, opening) * ratio(@value() + removed, old_money + added),
     is_index_stale: opening > 0 and (was_index_stale or @index().age > @max_age),
     index_factor: if opening > 0 { index_factor } else { 1.0 },
   }

@@ -8,9 +8,9 @@ pub spec fn is_flat(days: [Day]) -> Bool {
   every day in days { day.opening.gain == day.marked.gain == day.closing.gain }
 }
 
-// Chains the growth of each part of each day. New money has no share in the day's price moves,
-// which would dilute them. It does share in the day's trading costs, which would otherwise all fall
-// on what little was there before it.
+// Chains the growth of each part of each day. New money has no share in what the overnight shares
+// did, which it would dilute. It does share in the day's other trading costs, which would otherwise
+// all fall on what little was there before it.
 pub fn growth_over(days: [Day]) -> Growth {
   // Moving money can't make a return: with no gain or loss, it's exactly 0%.
   claim if is_flat(days) and days.any(day => day.has_money()) { succeeds and result.factor == 1.0 }
@@ -21,15 +21,20 @@ pub fn growth_over(days: [Day]) -> Growth {
   for day in days {
     invariant if is_flat(days) { identical(factor, 1.0) }
 
-    factor *= change(day.opening.value, day.marked.value, day.date)
-    factor *= change(
-      day.marked.value + day.contributed,
-      day.closing.value + day.withdrawn,
-      day.date,
-    )
+    old_money = value_before_contributions(day)
+    factor *= change(day.opening.value, old_money, day.date)
+    factor *= change(old_money + day.contributed, day.closing.value + day.withdrawn, day.date)
   }
 
   Growth.of(factor, days.count(day => day.starts_invested()))
+}
+
+// Shares that were sold count at what they fetched, and not at the close. But as far as the rest of
+// the day's trading cancels that gap, as in a switch of funds, the two are left together. Apart,
+// the new money would dilute just one of them.
+fn value_before_contributions(day: Day) -> Cents {
+  trading_gain = day.closing.gain - day.marked.gain
+  day.marked.value + day.sale_gain.clamp(min(trading_gain, 0), max(trading_gain, 0))
 }
 
 fn change(before: Cents, after: Cents, date: Date) -> F64 {

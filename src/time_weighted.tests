@@ -60,6 +60,27 @@ test "whatever is contributed on the day, shares held overnight return just what
   expect growth_over(days).factor.is_near(F64(ended_with) / 1000.0, 1e-12)
 }
 
+test "a switch at any price gains nothing, even on the day of a contribution" (amount: Dollars) {
+  rows = """
+    2026-01-06,sell,ACME,10,{amount},
+    2026-01-06,buy,BOLT,1,{amount},
+    2026-01-06,contribution,,,{each(0, 10_000)},
+    """
+  prices = "2026-01-05,ACME,100\n2026-01-06,BOLT,1000"
+  days = history_of(purchase + rows, prices, "2026-01-05", "2026-01-06").days
+  expect growth_over(days).factor == 1.0
+}
+
+test "the gain on shares that are bought and sold in a day isn't put down to the old ones" {
+  // Her old shares and her new ones go at an average of 110, whichever sale is written first.
+  sales: List<Text> = ["2026-01-07,sell,ACME,10,2100,\n", "2026-01-07,sell,ACME,100,10000,\n"]
+  rows = purchase
+    + "2026-01-07,contribution,,,10000,\n2026-01-07,buy,ACME,100,10000,\n"
+    + each(sales, sales.reversed()).join("")
+  days = history_of(rows, "2026-01-05,ACME,100", "2026-01-05", "2026-01-07").days
+  expect growth_over(days).factor.is_near(1.1 * 12_100.0 / 11_100.0, 1e-12)
+}
+
 test "a commission doesn't fall on the cent that was there before the contribution" {
   rows = """
     2026-01-02,contribution,,,0.01,
