@@ -34,6 +34,9 @@ fn first_stale(days: [Day]) -> Stale? {
 pub fn of_portfolio(days: [Day]) -> Returns {
   claim (result.time_weighted is :withheld(_)) == not has_fresh_prices(days)
   claim (result.money_weighted is :withheld(_)) == not has_fresh_prices(days)
+  claim if time_weighted.is_flat(days) and result.time_weighted is :known(earned) {
+    earned.factor == 1.0
+  }
 
   if first_stale(days) is some(stale) { return withheld(stale) }
   Returns {

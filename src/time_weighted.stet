@@ -13,7 +13,8 @@ pub spec fn is_flat(days: [Day]) -> Bool {
 // all fall on what little was there before it.
 pub fn growth_over(days: [Day]) -> Growth {
   // Moving money can't make a return: with no gain or loss, it's exactly 0%.
-  claim if is_flat(days) and days.any(day => day.has_money()) { succeeds and result.factor == 1.0 }
+  claim if is_flat(days) and days.any(day => day.has_money()) { succeeds }
+  claim if is_flat(days) and succeeds { result.factor == 1.0 }
 
   if not days.any(day => day.has_money()) { fail Undefined.nothing_invested }
 
