@@ -65,6 +65,11 @@ test "rows that can't have happened are refused" {
   expect conflict_in(purchase, "2026-01-06,INDEX,0") == "prices 2: the index's price can't be 0"
 }
 
+test "a dividend from a security that she never owned is refused, though it has prices" {
+  expect conflict_in(purchase + "2026-01-07,dividend,INDEX,,20,", "2026-01-05,INDEX,100")
+    == "ledger 4: this dividend comes before any purchase of INDEX"
+}
+
 fn stale_days(played: History) -> List<Int> {
   played.days.filter(day => day.closing.stale is not none).map(day => Int(day.date.day))
 }
