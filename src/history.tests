@@ -70,6 +70,27 @@ test "a dividend from a security that she never owned is refused, though it has 
     == "ledger 4: this dividend comes before any purchase of INDEX"
 }
 
+type Security = acme | bolt
+type Action = buy | dividend
+type Weekday = Int where 5 <= it <= 9
+
+test "dividends are accepted just when each could have come from shares that she bought" (
+  steps: List<(Weekday, Security, Action)>,
+) {
+  var rows = ""
+  for (day, security, action) in steps {
+    start = "2026-01-0{day},{action.name},{security.name}"
+    rows.add(if action is :dividend { "{start},,1,\n" } else { "{start},1,0,\n" })
+  }
+
+  is_possible = steps.all(((paid_on, payer, action)) => {
+    action is :buy or any day in 5..=paid_on { steps.has((day, payer, :buy)) }
+  })
+
+  conflict = conflict_in(purchase + rows, "2026-01-05,acme,1\n2026-01-05,bolt,1")
+  expect (conflict == "no conflict") == is_possible
+}
+
 fn stale_days(played: History) -> List<Int> {
   played.days.filter(day => day.closing.stale is not none).map(day => Int(day.date.day))
 }
