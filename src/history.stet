@@ -104,6 +104,7 @@ pub fn replay(entries: [Entry], quotes: [Quote], scope: Scope) -> History {
   }
 
   check_symbols(entries, quotes)
+  check_dividends(entries)
   var state = Replay { portfolio: Portfolio.new(), index: Index.new(scope.index), entries, quotes }
   while state.next_date() is some(date) and date < scope.first {
     invariant state.is_playing(entries, quotes, scope.index) and state.portfolio.cash >= 0
@@ -187,6 +188,22 @@ fn check_symbols(entries: [Entry], quotes: [Quote]) {
   for entry in entries {
     if entry.event is :split(symbol, _) | :dividend(symbol, _) and not known.has(symbol) {
       fail in_ledger(entry, "{symbol} is never bought, and has no prices")
+    }
+  }
+}
+
+// A dividend may come after the shares are sold, but not before any were bought.
+fn check_dividends(entries: [Entry]) {
+  var bought = Set<Text>()
+  for day in entries.chunks_by(entry => entry.date) {
+    for entry in day {
+      if entry.event is :buy(trade) { _ = bought.add(trade.symbol) }
+    }
+
+    for entry in day {
+      if entry.event is :dividend(symbol, _) and not bought.has(symbol) {
+        fail in_ledger(entry, "this dividend comes before any purchase of {symbol}")
+      }
     }
   }
 }

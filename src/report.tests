@@ -41,6 +41,7 @@ data Stock {
   price: (Int, Int) = (100, 1),
   age: Int = 0,
   cash_earned: Int = 0,
+  was_bought: Bool = false,
 }
 
 fn Stock.value(self) -> Int {
@@ -113,7 +114,7 @@ fn Model.overnight(edit self, date: Str, plan: Plan) -> F64 {
     (@stocks[which].price, @stocks[which].age) = ((price, 1), 0)
   }
 
-  if plan.dividend is some(amount) and @value() > 0 {
+  if plan.dividend is some(amount) and @stocks[at].was_bought {
     @record("{date},dividend,{plan.security.symbol()},,{amount}e-2,", amount)
     @stocks[at].cash_earned += amount
   }
@@ -140,6 +141,7 @@ fn Model.trade(
   @record("{date},{kind},{security.symbol()},{shares.abs()},{cost.abs()}e-2,", -cost)
   @stocks[Int(security)].shares = (top + shares * bottom, bottom)
   @stocks[Int(security)].cash_earned -= cost
+  @stocks[Int(security)].was_bought = true
   true
 }
 
