@@ -28,3 +28,7 @@ expect_text err 'no such file or folder'
 
 expect_exit 0 "$PROGRAM" --help
 expect_text out usage
+
+without_output() { "$@" >&-; }
+expect_exit 3 without_output "$PROGRAM" ledger.csv prices.csv --index INDEX
+expect_text err 'the report is incomplete'
