@@ -41,7 +41,7 @@ The example has only two prices a year, so it raises the limit on their age. It 
 | `--max-price-age DAYS` | For how many calendar days a price may be carried forward. The default is 7. |
 
 The exit code is 0 for a report, even with returns withheld, 1 for a mistake in a file, 2 for a bad
-option or an unreadable file, and 3 if the report couldn't be written.
+option or an unreadable file, and 3 if the report couldn't be written (141 for a closed pipe).
 
 ## The files
 Both are CSV with a header, in one currency, with dates such as 2026-01-31. Rows may be in any order.
@@ -63,9 +63,12 @@ index's price is followed, so choose a total-return series if you want its divid
 
 ## Reading the report
 - **Time-weighted** chains each day's growth, so the size and dates of contributions drop out.
+  That's only approximate when new money buys at a price other than the one in your prices, so give
+  a price for each day that you add money.
 - **Money-weighted** is the steady rate that turns your opening value and contributions into your
-  withdrawals and closing value, as a spreadsheet's XIRR is. Like the other, it's for the whole
-  period. "Per year" appears once money has been invested for 365 days.
+  withdrawals and closing value, as a spreadsheet's XIRR is, except that days with an empty account
+  don't count. Like the other, it's for the whole period. "Per year" appears once money has been
+  invested for 365 days.
 - **Index** is what the same money would have returned in the index, by each measure.
 - **withheld** means that a price was too old on some day of the period. A note names the first such
   price. Amounts are still shown, with `~` if they rest on one.
@@ -83,8 +86,9 @@ The proofs start from the rows that were read, and cover every report that's mad
   gain is under its own holding, whose other amounts add up to it.
 
 **Moving money and splitting shares earn nothing.**
-- A contribution, a withdrawal or a split leaves the total gain as it was. If there's never a gain
-  or a loss in a period, its time-weighted return, where it has one, is exactly 0%.
+- A contribution, a withdrawal or a split leaves the total gain as it was. If neither the prices
+  and income nor the trades and fees of any day make a gain or a loss, the period's time-weighted
+  return, where it has one, is exactly 0%.
 - A split multiplies its holding's shares by exactly its ratio, and a trade changes them by the
   number traded. A sale that leaves whole shares, to 8 decimal places, leaves exactly those. No row
   touches another holding.
@@ -108,7 +112,8 @@ Only tested:
 - Reading the files, finding the other mistakes, and that good files are accepted.
 - The size of each gain: that a holding carries the right price, that each row moves the right cash,
   and the order of rows within a day.
-- The percentages, which use floating point, and so the index's level.
+- The percentages, which use floating point, and so the index's level. That includes the rule that
+  a contribution doesn't change what the shares held overnight return, even if they're sold that day.
 - The default dates, which period a date falls in, and handing the rows and figures from one stage
   to the next in src/main.stet.
 - The printed layout, the notes, the `~` marks, and the ranking's shares and ties.
