@@ -60,6 +60,19 @@ test "whatever is contributed on the day, shares held overnight return just what
   expect growth_over(days).factor.is_near(F64(ended_with) / 1000.0, 1e-12)
 }
 
+test "the sales of several holdings on one day all belong to the money that held them" {
+  rows = """
+    2026-01-05,contribution,,,1000,
+    2026-01-05,buy,BOLT,1,1000,
+    2026-01-06,sell,ACME,10,1100,
+    2026-01-06,sell,BOLT,1,1300,
+    2026-01-06,contribution,,,10000,
+    """
+  prices = "2026-01-05,ACME,100\n2026-01-05,BOLT,1000"
+  days = history_of(purchase + rows, prices, "2026-01-05", "2026-01-06").days
+  expect growth_over(days).factor == 1.2
+}
+
 test "a switch at any price gains nothing, even on the day of a contribution" (amount: Dollars) {
   rows = """
     2026-01-06,sell,ACME,10,{amount},
