@@ -43,8 +43,8 @@
 - Amounts have up to 2 decimal places, and shares and prices up to 8. An amount, and a holding's
   value, must fit in 63 bits of cents. Each holding is rounded to the cent, with a half going up.
 - Symbols are compared exactly. A split or a dividend is refused if its symbol is never bought and
-  has no prices. So are a dividend that's dated before its symbol's first purchase, two splits of one
-  symbol on one day, and two different prices.
+  has no prices. So are a dividend that's dated before its symbol's first purchase, two splits of
+  one symbol on one day, and two different prices.
 - A trade doesn't set a price. Until a holding has any price, it's valued at the average cost of the
   shares still held, and counts as stale.
 - A split keeps fractions of a share exactly. Cash in place of a fraction is a `sell`. If a sale
