@@ -1,29 +1,14 @@
 # Notes
 
 ## Open questions about the spec
-- **When does a period "depend on" an old price?** A return could be worked out from just the
-  period's ends and the days when money moved. Since holdings are valued day by day, we take the
-  safer reading: an old price on any day of the period withholds its returns.
-- **What is the allowed limit?** The spec gives none. It's 7 days unless the user sets another.
-- **Are prices adjusted for splits?** We take them to be as traded. The program can't tell if they
-  aren't, if a split is missing from the ledger, or if it's under another symbol that has prices. A
-  2:1 split that's missed shows as -50%, with no warning. It could warn of such jumps.
-- **When is a dividend, interest or a fee earned?** On its date in the ledger, so README.md asks for
-  the ex-dividend day. One that's dated after most of the money has left is a large percentage of
-  what remains. A closing fee that takes the last 25.00 makes the whole time-weighted return -100%,
-  and 0.02 of interest in an empty account makes it n/a. They could count against the balance before
-  the last withdrawal instead.
+- **Should a missed split be pointed out?** A 2:1 split that's missed shows as -50%, with no warning.
+- **What are late income and fees measured against?** A closing fee that takes the last 25.00 makes
+  the whole time-weighted return -100%, and 0.02 of interest in an empty account makes it n/a.
 - **Should a purchase set the price of the shares already held?** It doesn't, since its amount
   includes commission. So a large contribution that's invested away from the carried price still
   moves the time-weighted return. Hold 10 shares at 100, and add 100 at 110 on a day with no price:
   the rise to 110 shows as 0.83%. Add them at 100 on a day that closes at 95: the fall shows as
   -9.34%. Valuing the old shares at the trade's price would need a column for commission.
-- **Should the index stop while the portfolio is worth nothing?** It does, even if that's because the
-  only holding fell to 0. The index's return then ends on that day, though the same money would have
-  stayed in it. It could run until the money is withdrawn instead.
-- **Should the money-weighted return count the days when the account is empty?** It doesn't, and a
-  spreadsheet's XIRR does. But 1.00 is enough to count: leave that in all year, and 3% on 10,000 in
-  the last week is 357% for the year. It could be given for just the time that most money was in.
 
 ## Rules that must always hold
 1. My opening value, net contributions and gains add up to my closing value, to the cent.
@@ -38,6 +23,9 @@
 - Within a day, the order is splits, dividends and interest, the closing prices, contributions,
   buys, sells, fees, and withdrawals.
 - Cash is part of the portfolio, and can't be below 0 at the end of a day. Shares can't be sold short.
+- A dividend, interest or a fee counts on its date in the ledger.
+- Prices are as they traded, and aren't adjusted for later splits or dividends.
+- An old price on any day of a period withholds its returns. The limit is 7 days by default.
 - A report opens at the close of the day before its first. Rows after its last day are checked for
   their form and symbols, but aren't played.
 - Amounts have up to 2 decimal places, and shares and prices up to 8. An amount, and a holding's
@@ -55,6 +43,8 @@
   purchase's price and the close. As far as those cancel a sale's gap, neither counts.
 - If a day's sales are of both old and new shares, the old ones fetch the sales' average price.
 - Days that begin with an empty account don't count toward any return, the index's included.
+- The index stops while the portfolio is worth nothing, even if its only holding fell to 0.
+- The money-weighted return skips only empty days. A day that begins with 0.01 counts in full.
 - There's no time-weighted return for a period in which income reaches an empty account.
 - If several money-weighted rates fit, the search takes the first that it meets, going up from 0%
   after a gain, or down after a loss. If none fits, the report says so.
