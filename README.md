@@ -47,7 +47,9 @@ option or an unreadable file, and 3 if the report couldn't be written (141 for a
 Both are CSV with a header, in one currency, with dates such as 2026-01-31. Rows may be in any order.
 
 **The ledger** has the columns `date`, `type`, `symbol`, `shares`, `amount` and `ratio`. An amount is
-the cash that moved, with no sign. Leave empty the cells that a type doesn't use.
+the cash that moved, with no sign. Leave empty the cells that a type doesn't use. It may also have
+the column `trade_price`, in which a `buy` or a `sell` can give what one share traded at. That's
+above 0, with up to 8 decimal places.
 
 | Type | Cells | |
 |-|-|-|

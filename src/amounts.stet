@@ -12,6 +12,7 @@ pub type Amount = Int where it >= 0
 pub const places = 8
 pub type ShareSteps = Int where it >= 1
 pub type PriceSteps = Int where it >= 0
+pub type TradePrice = Int where it >= 1
 
 // A split gives `new_shares` for every `old_shares`.
 pub data Ratio { new_shares: Positive, old_shares: Positive }

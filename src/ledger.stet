@@ -1,7 +1,7 @@
 // Reads the ledger: the owner's contributions, trades, dividends and splits.
 import decimal
 import time { Date }
-import ./amounts { Amount, Positive, Ratio, ShareSteps }
+import ./amounts { Amount, Positive, Ratio, ShareSteps, TradePrice }
 import ./holding { Fraction }
 import ./portfolio { Event, Trade }
 import ./rows { Mistake, Row }
@@ -85,6 +85,7 @@ fn reject_extra_cells(row: Row, kind: Kind) {
     ("shares", kind.has_shares),
     ("amount", kind.has_amount),
     ("ratio", kind.has_ratio),
+    ("trade_price", kind.has_shares),
   ] {
     if not is_used and not row.cell(column).is_empty() {
       fail row.bad_cell(column, "empty when the type is {kind.name}")
@@ -116,7 +117,18 @@ fn read_shares(row: Row) -> ShareSteps {
 }
 
 fn read_trade(row: Row) -> Trade {
-  Trade { symbol: row.symbol(), shares: read_shares(row), amount: read_amount(row) }
+  Trade {
+    symbol: row.symbol(),
+    shares: read_shares(row),
+    amount: read_amount(row),
+    price: read_trade_price(row),
+  }
+}
+
+fn read_trade_price(row: Row) -> TradePrice? {
+  if row.cell("trade_price").is_empty() { return none }
+  if row.steps("trade_price") is some(price) and price > 0 { return price }
+  fail row.bad_cell("trade_price", "a number above 0, with at most 8 decimal places")
 }
 
 fn read_ratio(row: Row) -> Ratio {

@@ -55,6 +55,38 @@ test "a bad cell is named, with its line" {
   expect mistake_in(header + row).starts_with("2: {message}")
 }
 
+const priced_header = "date,type,symbol,shares,amount,ratio,trade_price\n"
+
+test "a purchase or a sale may give its trade price" {
+  rows =
+    "2026-01-05,buy,A,1,3,,2.50000001\n2026-01-05,sell,A,1,2,,0.00000001\n2026-01-06,buy,A,1,1,,"
+  expected: List<Event> = [
+    :buy(Trade { symbol: "A", shares: 100_000_000, amount: 300, price: 250_000_001 }),
+    :sell(Trade { symbol: "A", shares: 100_000_000, amount: 200, price: 1 }),
+    :buy(Trade { symbol: "A", shares: 100_000_000, amount: 100, price: none }),
+  ]
+  expect events(priced_header + rows) == expected
+}
+
+test "a trade price is above 0, with at most 8 decimal places" {
+  price = each("0", "-1", "1.000000001", "ten", "99999999999999999999")
+  expect mistake_in("{priced_header}2026-01-05,{each("buy", "sell")},A,1,1,,{price}")
+    == "2: trade_price is \"{price}\", but should be a number above 0, with at most 8 decimal places"
+}
+
+test "no other type of row may give a trade price" {
+  (kind, cells) = each(
+    ("split", "A,,,2:1"),
+    ("dividend", "A,,5,"),
+    ("interest", ",,5,"),
+    ("contribution", ",,5,"),
+    ("fee", ",,5,"),
+    ("withdrawal", ",,5,"),
+  )
+  expect mistake_in("{priced_header}2026-01-05,{kind},{cells},100")
+    == "2: trade_price is \"100\", but should be empty when the type is {kind}"
+}
+
 expect mistake_in(header) == "0: the ledger has no entries"
 expect mistake_in("") == "0: the header has no column named date"
 

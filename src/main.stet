@@ -13,7 +13,8 @@ import ./rows { Mistake }
 
 // Reports a portfolio's returns, apart from the money that was added to it.
 data Options {
-  // a CSV file with the columns date, type, symbol, shares, amount and ratio
+  // a CSV file with the columns date, type, symbol, shares, amount, ratio and, optionally,
+  // trade_price
   ledger: cli.File,
   // a CSV file with the columns date, symbol and price
   prices: cli.File,

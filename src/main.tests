@@ -1,6 +1,6 @@
 // These tests run the real main on a simulated machine.
 import server/scenarios { CommandResult, run_command, start_command, write_file }
-import ./samples { ledger_header, prices_header }
+import ./samples { ledger_header, priced_ledger_header, prices_header }
 
 // She adds most of her money after a good year, and just before a bad one.
 const ledger_rows = """
@@ -163,6 +163,19 @@ test "a mistake is blamed on its own file and line, even outside the report's da
     write_file("ledger.csv", ledger_header + ledger_rows + ledger_row)
     write_file("prices.csv", prices_header + price_rows + price_row)
     expect returns("--from 2026-01-01 --to 2026-12-31") == refusal(1, message)
+  })
+}
+
+test "a trade price on a dividend is a mistake" with scenarios {
+  rows = """
+    2026-01-05,contribution,,,1000,,
+    2026-01-05,buy,A,10,1000,,100
+    2026-01-07,dividend,A,,5,,100
+    """
+  message = `ledger.csv:4: trade_price is "100", but should be empty when the type is dividend`
+  with_files(() => {
+    write_file("ledger.csv", priced_ledger_header + rows)
+    expect returns() == refusal(1, message)
   })
 }
 

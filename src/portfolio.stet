@@ -1,10 +1,11 @@
 // The cash and holdings at one moment, and what each event in the ledger does to them.
 import time { Date }
-import ./amounts { Amount, Cents, PriceSteps, Ratio, ShareSteps }
+import ./amounts { Amount, Cents, PriceSteps, Ratio, ShareSteps, TradePrice }
 import ./freshness { MaxAge, Stale }
 import ./holding { Fraction, Holding }
 
-pub data Trade { symbol: Text, shares: ShareSteps, amount: Amount }
+// The amount is the cash that moved. The price, if it's given, is what one share traded at.
+pub data Trade { symbol: Text, shares: ShareSteps, amount: Amount, price: TradePrice? = none }
 
 pub type Event =
   | split(symbol: Text, ratio: Ratio)

@@ -5,6 +5,7 @@ import ./ledger
 import ./prices
 
 pub const ledger_header = "date,type,symbol,shares,amount,ratio\n"
+pub const priced_ledger_header = "date,type,symbol,shares,amount,ratio,trade_price\n"
 pub const prices_header = "date,symbol,price\n"
 
 pub fn date(text: Str) -> Date { Date.parse(text) else panic("a test's date is valid") }
