@@ -16,8 +16,9 @@ pub fn history_of(
   first: Str,
   last: Str,
   max_age: Size = 7,
+  header: Str = ledger_header,
 ) -> History {
-  entries = ledger.parse(ledger_header + ledger_rows)
+  entries = ledger.parse(header + ledger_rows)
   quotes = prices.parse(prices_header + price_rows)
   scope = Scope { first: date(first), last: date(last), max_age, index: "INDEX" }
   history.replay(entries, quotes, scope)

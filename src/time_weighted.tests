@@ -1,4 +1,4 @@
-import ./samples { date, history_of }
+import ./samples { date, history_of, priced_ledger_header }
 
 const purchase = "2026-01-05,contribution,,,1000,\n2026-01-05,buy,ACME,10,1000,\n"
 const quotes = "2026-01-05,ACME,100\n2026-01-06,ACME,110\n2026-01-08,ACME,99"
@@ -106,3 +106,50 @@ test "a commission doesn't fall on the cent that was there before the contributi
 expect factor_for(purchase + "2026-01-08,dividend,ACME,,30,") == "1.02"
 expect factor_for("2026-01-05,contribution,,,5,\n2026-01-07,withdrawal,,,2,") == "1"
 expect factor_for("2026-02-01,contribution,,,5,") fails :nothing_invested
+
+// Prices are large, so that rounding a value to the cent moves the return by less than 1e-7.
+type Price = Int where 1_000_000 <= it <= 300_000_000
+type Shares = Int where 1 <= it <= 1000
+type Fills = List<(Shares, Price)> where it.size <= 3
+data Move { is_split: Bool, is_withdrawal: Bool, fills: Fills, close: Price? }
+type Moves = List<Move> where it.size <= 6
+
+// She keeps at least one share. Each purchase is paid for by a contribution, and each sale is
+// withdrawn. The report runs on to a last price, and its answer is that price over the first.
+test "with one security and every trade price, the return is the security's however money moves" (
+  first_price: Price,
+  moves: Moves,
+  last_price: Price,
+) {
+  var rows = "2026-01-01,contribution,,,{first_price},,\n"
+  rows.add("2026-01-01,buy,ACME,1,{first_price},,{first_price}\n")
+  var prices = "2026-01-01,ACME,{first_price}\n2026-01-08,ACME,{last_price}\n"
+  var held = 1, first_share_became = 1
+  for at, move in moves {
+    day = "2026-01-0{at + 2}"
+    if move.is_split {
+      rows.add("{day},split,ACME,,,2:1,\n")
+      (held, first_share_became) = (held * 2, first_share_became * 2)
+    }
+
+    (money, trade) = if move.is_withdrawal {
+      ("withdrawal", "sell")
+    } else {
+      ("contribution", "buy")
+    }
+
+    for (wanted, price) in move.fills {
+      shares: Int = if move.is_withdrawal { min(wanted, held - 1) } else { wanted }
+      if shares == 0 { continue }
+      rows.add("{day},{money},,,{shares * price},,\n")
+      rows.add("{day},{trade},ACME,{shares},{shares * price},,{price}\n")
+      held += if move.is_withdrawal { -shares } else { shares }
+    }
+
+    if move.close is some(price) { prices.add("{day},ACME,{price}\n") }
+  }
+
+  days = history_of(rows, prices, "2026-01-01", "2026-01-08", header: priced_ledger_header).days
+  growth = F64(last_price * first_share_became) / F64(first_price)
+  expect (growth_over(days).factor / growth).is_near(1.0, 1e-7)
+}
