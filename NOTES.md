@@ -4,11 +4,9 @@
 - **Should a missed split be pointed out?** A 2:1 split that's missed shows as -50%, with no warning.
 - **What are late income and fees measured against?** A closing fee that takes the last 25.00 makes
   the whole time-weighted return -100%, and 0.02 of interest in an empty account makes it n/a.
-- **Should a purchase set the price of the shares already held?** It doesn't, since its amount
-  includes commission. So a large contribution that's invested away from the carried price still
-  moves the time-weighted return. Hold 10 shares at 100, and add 100 at 110 on a day with no price:
-  the rise to 110 shows as 0.83%. Add them at 100 on a day that closes at 95: the fall shows as
-  -9.34%. Valuing the old shares at the trade's price would need a column for commission.
+- **Is buying and selling one security on one day just moving money?** We take it to be trading. Both
+  trades go into the one average price, so the gap between them is a gain or a loss, even if a
+  contribution paid for the purchase and the sale was withdrawn.
 
 ## Rules that must always hold
 1. My opening value, net contributions and gains add up to my closing value, to the cent.
@@ -18,6 +16,10 @@
 4. I'm never shown a return that rests on a price older than my limit.
 5. The ranking lists my holdings from the largest gain down, and accounts for all of my gains.
 6. A row that's malformed, or that can't have happened, is pointed out to me, and there's no report.
+7. With one security, no spare cash, no costs and every trade price given, adding or withdrawing
+   money doesn't change my time-weighted return, apart from rounding to the cent.
+8. Trade prices change only my own time-weighted return, with its lead and timing. They change no
+   amount, and never stand in for a missing or old price.
 
 ## Other rules
 - Within a day, the order is splits, dividends and interest, the closing prices, contributions,
@@ -33,15 +35,17 @@
 - Symbols are compared exactly. A split or a dividend is refused if its symbol is never bought and
   has no prices. So are a dividend that's dated before its symbol's first purchase, two splits of
   one symbol on one day, and two different prices.
-- A trade doesn't set a price. Until a holding has any price, it's valued at the average cost of the
-  shares still held, and counts as stale.
+- A trade doesn't set the price that a holding carries. Until it has any price, it's valued at the
+  average cost of the shares still held, and counts as stale.
 - A split keeps fractions of a share exactly. Cash in place of a fraction is a `sell`. If a sale
   leaves a whole number of shares to 8 decimal places, or none, it leaves exactly that.
 - A holding's price may be 0, but the index's may not. A split of the index goes in the ledger.
-- Money moves at the day's close. A contribution has no share in what the shares held overnight did
-  that day, up to their sale or the close. It does share in the day's fees, and in any gap between a
-  purchase's price and the close. As far as those cancel a sale's gap, neither counts.
-- If a day's sales are of both old and new shares, the old ones fetch the sales' average price.
+- At trade prices, each holding is rounded to the cent, and the average price isn't rounded. If a
+  holding is then too large to count, the time-weighted return is n/a.
+- Where trade prices aren't used, money moves at the day's close. A contribution has no share in what
+  the shares held overnight did that day, up to their sale or the close. It does share in the day's
+  fees, and in any gap between a purchase's price and the close. As far as those cancel a sale's gap,
+  neither counts. If the sales are of both old and new shares, the old ones fetch their average price.
 - Days that begin with an empty account don't count toward any return, the index's included.
 - The index stops while the portfolio is worth nothing, even if its only holding fell to 0.
 - The money-weighted return skips only empty days. A day that begins with 0.01 counts in full.

@@ -65,8 +65,12 @@ index's price is followed, so choose a total-return series if you want its divid
 
 ## Reading the report
 - **Time-weighted** chains each day's growth, so the size and dates of contributions drop out.
-  That's only approximate when new money buys at a price other than the one in your prices, so give
-  a price for each day that you add money.
+  On a day with a contribution or a withdrawal, if every trade has a `trade_price`, it chains three
+  steps: up to the contributions, from there to the withdrawals, and from there to the close. In
+  between, all shares of a security that was traded are at the average of its trade prices, weighted
+  by shares, and the others are priced as at the close.
+  - If any trade on that day has no trade price, the money moves at the closing prices. Then a large
+    contribution **or withdrawal** that's traded away from them can distort the return badly.
 - **Money-weighted** is the steady rate that turns your opening value and contributions into your
   withdrawals and closing value, as a spreadsheet's XIRR is, except that days with an empty account
   don't count. Like the other, it's for the whole period. "Per year" appears once money has been
@@ -89,8 +93,9 @@ The proofs start from the rows that were read, and cover every report that's mad
 
 **Moving money and splitting shares earn nothing.**
 - A contribution, a withdrawal or a split leaves the total gain as it was. If neither the prices
-  and income nor the trades and fees of any day make a gain or a loss, the period's time-weighted
-  return, where it has one, is exactly 0%.
+  and income nor the trades and fees of any day make a gain or a loss, and the trade prices that are
+  used give the same values as the close, the period's time-weighted return, where it has one, is
+  exactly 0%.
 - A split multiplies its holding's shares by exactly its ratio, and a trade changes them by the
   number traded. A sale that leaves whole shares, to 8 decimal places, leaves exactly those. No row
   touches another holding.
@@ -101,7 +106,7 @@ The proofs start from the rows that were read, and cover every report that's mad
 - Every day of the report is checked with its own date and your limit. It's stale exactly when, at
   its opening, after its prices or at its close, the ledger holds something that has no price in the
   file within the limit. The same goes for the index, at the opening and the close. So no split,
-  trade or dividend renews a price.
+  trade, trade price or dividend renews a price.
 - A period's returns, and the total's, are withheld exactly when one of its days is stale. The
   index's are also withheld if the index is stale on a day that begins with money invested.
 - In the table's rows, "Per year" included, such a return is the word `withheld`, and no lead or

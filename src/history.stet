@@ -7,7 +7,7 @@ import ./freshness { MaxAge, Stale }
 import ./holding { Fraction }
 import ./index { Index, Reading }
 import ./ledger { Entry }
-import ./portfolio { Event, Portfolio, Trade, Valuation }
+import ./portfolio { Event, Gap, Portfolio, Trade, Valuation }
 import ./prices { Quote, has_price }
 import ./rows { Mistake }
 
@@ -24,6 +24,8 @@ pub type Day {
   pub readonly contributed: Cents,
   pub readonly withdrawn: Cents,
   pub readonly sale_gain: Cents,  // what the overnight shares were sold for, beyond `marked`
+  pub readonly marked_gap: Gap,   // what the day's trade prices would add to `marked`
+  pub readonly closing_gap: Gap,  // and to `closing`
   pub readonly index_opening: Reading,
   pub readonly index_closing: Reading,
 }
@@ -156,10 +158,14 @@ fn Replay.play(edit self, yesterday: Date, date: Date, max_age: MaxAge) -> Day {
   marked = @portfolio.valuation(date, max_age)
   proof files_decide(self, today - 1, date, today, max_age)
   spec overnight_end = @entries_played
-  sale_gain = @portfolio.gain_on_selling(@sales_to_come(date))
+  (purchases, sales) = @trades_to_come(date)
+  sale_gain = @portfolio.gain_on_selling(sales)
+  trades = purchases + sales
+  marked_gap = @portfolio.gap_to(trades)
 
   (contributed, withdrawn) = @trade(date)
   closing = @portfolio.valuation(date, max_age)
+  closing_gap = @portfolio.gap_to(trades)
   index_closing = @index.reading(date, max_age)
   proof files_decide_at_close(self, date, today, max_age)
   proof trading_moves_the_money(@entries, date, old @entries_played, overnight_end, @entries_played)
@@ -172,6 +178,8 @@ fn Replay.play(edit self, yesterday: Date, date: Date, max_age: MaxAge) -> Day {
     contributed,
     withdrawn,
     sale_gain,
+    marked_gap,
+    closing_gap,
     index_opening,
     index_closing,
   }
@@ -222,14 +230,16 @@ fn Replay.next_date(self) -> Date? {
   if quote.date < entry.date { quote.date } else { entry.date }
 }
 
-fn Replay.sales_to_come(self, date: Date) -> List<Trade> {
-  var sales = List<Trade>()
+// Returns the purchases, and the sales.
+fn Replay.trades_to_come(self, date: Date) -> (List<Trade>, List<Trade>) {
+  var purchases = List<Trade>(), sales = List<Trade>()
   for entry in @entries[@entries_played..] {
     if entry.date != date { break }
+    if entry.event is :buy(trade) { purchases.push(trade) }
     if entry.event is :sell(trade) { sales.push(trade) }
   }
 
-  sales
+  (purchases, sales)
 }
 
 fn is_overnight(event: Event) -> Bool { event is :split(_, _) | :dividend(_, _) | :interest(_) }

@@ -4,7 +4,7 @@
 // leaves 33 1/3 of them, and nothing is rounded until the value is put in cents.
 import big { Nat }
 import time { Date }
-import ./amounts { Amount, Cents, PriceSteps, Ratio, ShareSteps }
+import ./amounts { Amount, Cents, PriceSteps, Ratio, ShareSteps, TradePrice }
 
 const steps_per_share = 100_000_000
 
@@ -198,6 +198,26 @@ pub fn Holding.gain_on_selling(self, sales: [(ShareSteps, Amount)]) -> Cents {
   }
 
   fetched - @value
+}
+
+// What the shares are worth at the average price of these trades, weighted by shares.
+pub fn Holding.value_at(self, trades: [(ShareSteps, TradePrice)]) -> Amount {
+  require trades.size > 0
+  claim if succeeds {
+    is_nearest(
+      result,
+      @shares().top * trades.sum(((shares, price)) => shares * price),
+      @shares().bottom * trades.sum(((shares, _)) => shares) * steps_per_lot,
+    )
+  }
+
+  var lot_cents = nat(0), lots = nat(0)
+  for (shares, price) in trades {
+    lot_cents = lot_cents.add(nat(shares).mul(nat(price)))
+    lots = lots.add(nat(shares))
+  }
+
+  worth(@units, lot_cents, @units_per_step.mul(lots).mul(Nat.from_u64(steps_per_lot)))
 }
 
 // The last price is carried across the split, and gets no fresher by it.

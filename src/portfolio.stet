@@ -178,6 +178,23 @@ pub fn Portfolio.gain_on_selling(self, sales: [Trade]) -> Cents {
   gain
 }
 
+// How much more the holdings are worth at a day's trade prices than at the prices that they carry.
+pub type Gap = known(Cents) | trade_has_no_price | too_large
+
+pub fn Portfolio.gap_to(self, trades: [Trade]) -> Gap {
+  if trades.any(trade => trade.price is none) { return :trade_has_no_price }
+
+  var gap: Cents = 0
+  for symbol, group in trades.group_by(trade => trade.symbol) {
+    position = @positions.get(symbol) else continue
+    priced = group.map(trade => (trade.shares, trade.price else panic("every trade has a price")))
+    value = position.holding.value_at(priced) catch _ { return :too_large }
+    gap += value - position.holding.value
+  }
+
+  :known(gap)
+}
+
 pub spec fn Portfolio.is_priced(self, today: Date, max_age: Int) -> Bool {
   every _, position in @positions {
     position.holding.units.value() == 0

@@ -1,5 +1,5 @@
 // Compares the report with a plain model, which shares none of the program's code.
-import ./samples { history_of }
+import ./samples { history_of, priced_ledger_header }
 
 type Security = acme | bolt | index
 type Few = Int where 1 <= it <= 3
@@ -17,12 +17,14 @@ data Plan {
   dividend: Sum? = none,
   interest: Sum? = none,
   contribution: Sum? = none,
-  buy: (Few, Sum)? = none,
-  sell: (Few, Sum)? = none,
+  buy: Order? = none,
+  sell: Order? = none,
   fee: Sum? = none,
   withdrawal: Sum? = none,
   pause: Pause? = none,
 }
+
+data Order { shares: Few, amount: Sum, price: Sum? }
 
 table Pause | days: Size {
   day       | 1
@@ -80,7 +82,7 @@ fn Model.new(start: Start, max_age: Int) -> Model {
   Model {
     max_age,
     today: samples.date(start.eve).plus_days(1) else panic("it's long before the year 9999"),
-    ledger_rows: "{start.eve},contribution,,,0,\n",
+    ledger_rows: "{start.eve},contribution,,,0,,\n",
     price_rows: Security.all.map(security => "{start.eve},{security.symbol()},1\n").join(""),
   }
 }
@@ -92,8 +94,8 @@ fn Model.is_stale(self) -> Bool { @stocks.any(stock => stock.is_stale(@max_age))
 fn Model.index(self) -> Stock { @stocks[Int(Security.index)] }
 
 // Rows are written latest first, so that the program has to put them in order.
-fn Model.record(edit self, row: Str, cash_change: Int) {
-  @ledger_rows = "{row}\n{@ledger_rows}"
+fn Model.record(edit self, row: Str, cash_change: Int, trade_price: Str = "") {
+  @ledger_rows = "{row},{trade_price}\n{@ledger_rows}"
   @cash += cash_change
 }
 
@@ -128,21 +130,28 @@ fn Model.overnight(edit self, date: Str, plan: Plan) -> F64 {
 }
 
 // Returns whether the trade could be made.
-fn Model.trade(
-  edit self,
-  date: Str,
-  kind: Str,
-  security: Security,
-  shares: Int,
-  cost: Int,
-) -> Bool {
+fn Model.trade(edit self, date: Str, kind: Str, security: Security, order: Order) -> Bool {
+  sign = if kind == "buy" { 1 } else { -1 }
+  (shares, cost) = (sign * order.shares, sign * order.amount)
   (top, bottom) = @stocks[Int(security)].shares
   if cost > @cash or top + shares * bottom < 0 { return false }
-  @record("{date},{kind},{security.symbol()},{shares.abs()},{cost.abs()}e-2,", -cost)
+  price = order.price.map(cents => "{cents}e-2") else ""
+  @record("{date},{kind},{security.symbol()},{order.shares},{order.amount}e-2,", -cost, price)
   @stocks[Int(security)].shares = (top + shares * bottom, bottom)
   @stocks[Int(security)].cash_earned -= cost
   @stocks[Int(security)].was_bought = true
   true
+}
+
+// The value with one security at the average price of these orders, which all have one.
+fn Model.value_at(self, security: Security, orders: [Order]) -> Int {
+  paid = orders.sum(order => order.shares * (order.price else panic("it has a price")))
+  var repriced = @stocks
+  if orders.size > 0 {
+    repriced[Int(security)].price = (paid, orders.sum(order => order.shares))
+  }
+
+  @cash + repriced.sum(stock => stock.value())
 }
 
 // What these shares come to, if they're the first to go in a sale.
@@ -181,13 +190,15 @@ fn Model.play(edit self, plan: Plan) -> Expected {
   index_factor = @overnight(date, plan)
   (marked, is_marked_stale) = (@value(), @is_stale())
 
+  before_contribution = Model { ..self, ledger_rows: "", price_rows: "" }
   added = plan.contribution else 0
   if plan.contribution is not none { @record("{date},contribution,,,{added}e-2,", added) }
   held = @stocks[Int(plan.security)]
-  var with_sale = marked
-  if plan.buy is some((shares, cost)) { _ = @trade(date, "buy", plan.security, shares, cost) }
-  if plan.sell is some((shares, cost)) and @trade(date, "sell", plan.security, -shares, -cost) {
-    with_sale += held.value_with_sale(shares, cost) - held.value()
+  var with_sale = marked, made = List<Order>()
+  if plan.buy is some(order) and @trade(date, "buy", plan.security, order) { made.push(order) }
+  if plan.sell is some(order) and @trade(date, "sell", plan.security, order) {
+    made.push(order)
+    with_sale += held.value_with_sale(order.shares, order.amount) - held.value()
   }
 
   fee = min(plan.fee else 0, @cash)
@@ -196,8 +207,13 @@ fn Model.play(edit self, plan: Plan) -> Expected {
   removed = min(plan.withdrawal else 0, @cash)
   if plan.withdrawal is not none { @record("{date},withdrawal,,,{removed}e-2,", -removed) }
 
-  // The old money has its sale's gain or loss, as far as the whole day's trading does.
-  old_money = [marked, with_sale, @value() + removed - added].sorted()[1]
+  (first, second) = if added + removed > 0 and made.all(order => order.price is not none) {
+    (before_contribution.value_at(plan.security, made), @value_at(plan.security, made) + removed)
+  } else {
+    // The old money has its sale's gain or loss, as far as the whole day's trading does.
+    ([marked, with_sale, @value() + removed - added].sorted()[1], @value() + removed)
+  }
+
   Expected {
     date: today,
     opening,
@@ -205,7 +221,8 @@ fn Model.play(edit self, plan: Plan) -> Expected {
     removed,
     closing: @value(),
     is_stale: was_stale or is_marked_stale or @is_stale(),
-    factor: ratio(old_money, opening) * ratio(@value() + removed, old_money + added),
+    factor: ratio(first, opening) * ratio(second, first + added)
+      * ratio(@value(), second - removed),
     is_index_stale: opening > 0 and (was_index_stale or @index().age > @max_age),
     index_factor: if opening > 0 { index_factor } else { 1.0 },
   }
@@ -385,7 +402,9 @@ test "every figure agrees with the model's" (
   }
 
   (first_date, last_date) = ("{expected[first].date}", "{expected[last].date}")
-  played = history_of(model.ledger_rows, model.price_rows, first_date, last_date, limit.days)
+  played = history_of(
+    model.ledger_rows, model.price_rows, first_date, last_date, limit.days, priced_ledger_header,
+  )
   for interval in Interval.all {
     figures = Report.of(played, interval)
     check_periods(figures, expected[first..last + 1], interval)

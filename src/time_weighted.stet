@@ -4,8 +4,17 @@ import ./amounts { Cents }
 import ./growth { Growth, Undefined }
 import ./history { Day }
 
+// Whether no step of any day makes a gain or a loss. A move to a trade price is such a step.
 pub spec fn is_flat(days: [Day]) -> Bool {
-  every day in days { day.opening.gain == day.marked.gain == day.closing.gain }
+  every day in days {
+    day.opening.gain == day.marked.gain == day.closing.gain
+      and (not uses_trade_prices(day)
+        or (day.marked_gap is :known(0) and day.closing_gap is :known(0)))
+  }
+}
+
+fn uses_trade_prices(day: Day) -> Bool {
+  (day.contributed > 0 or day.withdrawn > 0) and day.marked_gap is not :trade_has_no_price
 }
 
 // Chains the growth of each part of each day. New money has no share in what the overnight shares
@@ -22,18 +31,28 @@ pub fn growth_over(days: [Day]) -> Growth {
   for day in days {
     invariant if is_flat(days) { identical(factor, 1.0) }
 
-    old_money = value_before_contributions(day)
-    factor *= change(day.opening.value, old_money, day.date)
-    factor *= change(old_money + day.contributed, day.closing.value + day.withdrawn, day.date)
+    (before_contributions, before_withdrawals) = values_between(day)
+    factor *= change(day.opening.value, before_contributions, day.date)
+    factor *= change(before_contributions + day.contributed, before_withdrawals, day.date)
+    factor *= change(before_withdrawals - day.withdrawn, day.closing.value, day.date)
   }
 
   Growth.of(factor, days.count(day => day.starts_invested()))
 }
 
+// Returns the value just before the day's contributions, and just before its withdrawals.
+fn values_between(day: Day) -> (Cents, Cents) {
+  with_withdrawals = day.closing.value + day.withdrawn
+  if not uses_trade_prices(day) { return (old_money_at_close(day), with_withdrawals) }
+  (:known(marked_gap), :known(closing_gap)) =
+    (day.marked_gap, day.closing_gap) else fail Undefined.too_large
+  (day.marked.value + marked_gap, with_withdrawals + closing_gap)
+}
+
 // Shares that were sold count at what they fetched, and not at the close. But as far as the rest of
 // the day's trading cancels that gap, as in a switch of funds, the two are left together. Apart,
 // the new money would dilute just one of them.
-fn value_before_contributions(day: Day) -> Cents {
+fn old_money_at_close(day: Day) -> Cents {
   trading_gain = day.closing.gain - day.marked.gain
   day.marked.value + day.sale_gain.clamp(min(trading_gain, 0), max(trading_gain, 0))
 }

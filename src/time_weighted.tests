@@ -153,3 +153,34 @@ test "with one security and every trade price, the return is the security's howe
   growth = F64(last_price * first_share_became) / F64(first_price)
   expect (growth_over(days).factor / growth).is_near(1.0, 1e-7)
 }
+
+// She holds 10 ACME and 1 BOLT, each worth 1,000, and there are no more prices.
+fn factor_with_trade_prices(rows: Str) -> F64 {
+  start = """
+    2026-01-05,contribution,,,2000,,
+    2026-01-05,buy,ACME,10,1000,,
+    2026-01-05,buy,BOLT,1,1000,,
+
+    """
+  prices = "2026-01-05,ACME,100\n2026-01-05,BOLT,1000"
+  played = history_of(start + rows, prices, "2026-01-06", "2026-01-06", 7, priced_ledger_header)
+  growth_over(played.days).factor
+}
+
+test "each security is at its own trade price, unless one of the day's trades has none" {
+  rows = """
+    2026-01-06,contribution,,,2300,,
+    2026-01-06,buy,ACME,10,1100,,110
+    2026-01-06,buy,BOLT,1,1200,,
+    """
+  expect factor_with_trade_prices(rows + "1200").is_near(2300.0 / 2000.0 * 4000.0 / 4600.0, 1e-12)
+  expect factor_with_trade_prices(rows).is_near(4000.0 / 4300.0, 1e-12)
+}
+
+test "a trade price that makes a holding too large to count leaves no return" {
+  rows = "2026-01-06,split,ACME,,,1000000:1,\n2026-01-06,buy,ACME,1,0,,90000000000\n"
+  expect factor_with_trade_prices(rows + "2026-01-06,contribution,,,1,,") fails :too_large
+
+  // With no money moved, the trade price isn't needed.
+  expect factor_with_trade_prices(rows) == 1.0
+}
