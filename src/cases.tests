@@ -129,3 +129,84 @@ test "a large withdrawal values the shares at their sales' average price" with s
     """
   expect_report(trades, quotes, expected)
 }
+
+test "a closing fee that takes the last of the cash is a small loss" with scenarios {
+  trades = """
+    date,type,symbol,shares,amount,ratio
+    2026-01-05,contribution,,,10000,
+    2026-01-05,buy,A,100,10000,
+    2026-01-07,sell,A,100,11000,
+    2026-01-07,withdrawal,,,10975,
+    2026-01-09,fee,,,25,
+    """
+  quotes = """
+    date,symbol,price
+    2026-01-05,A,100
+    2026-01-05,IDX,100
+    """
+  expected = """
+    Portfolio returns, 2026-01-05 to 2026-01-09
+
+    VALUE
+    Period  Opening  Net contributions   Gains  Closing
+    Total      0.00            -975.00  975.00     0.00
+
+    RETURNS, with IDX as the index
+    Period  Time-weighted  Index   Lead  Money-weighted  Index    Lead  Timing
+    Total           9.75%  0.00%  +9.75          20.45%  0.00%  +20.45  +10.70
+    Time-weighted is how the holdings did, and money-weighted is how your money did.
+    Lead is points ahead of the index. Timing is money-weighted less time-weighted.
+
+    HOLDINGS, ranked by gain
+    Holding             Shares  Opening  Net purchases  Closing  Dividends      Gain
+    1. A                     0     0.00      -1,000.00     0.00       0.00  1,000.00
+    Interest less fees                                                        -25.00
+    Total                                                                     975.00
+
+    """
+  expect_report(trades, quotes, expected)
+}
+
+test "an account that was emptied before the report is still winding up" with scenarios {
+  trades = """
+    date,type,symbol,shares,amount,ratio
+    2026-01-05,contribution,,,10000,
+    2026-01-05,buy,A,100,10000,
+    2026-01-06,sell,A,100,10000,
+    2026-01-06,withdrawal,,,10000,
+    2026-01-07,dividend,A,,50,
+    2026-01-08,withdrawal,,,50,
+    2026-01-09,contribution,,,25,
+    2026-01-09,fee,,,25,
+    2026-01-10,interest,,,2,
+    2026-01-10,contribution,,,498,
+    2026-01-10,fee,,,5,
+    """
+  quotes = """
+    date,symbol,price
+    2026-01-05,A,100
+    2026-01-05,IDX,100
+    """
+  expected = """
+    Portfolio returns, 2026-01-07 to 2026-01-10
+
+    VALUE
+    Period  Opening  Net contributions  Gains  Closing
+    Total      0.00             473.00  22.00   495.00
+
+    RETURNS, with IDX as the index
+    Period  Time-weighted  Index   Lead  Money-weighted  Index  Lead  Timing
+    Total          -0.73%  0.00%  -0.73             n/a  0.00%     -       -
+    Time-weighted is how the holdings did, and money-weighted is how your money did.
+    Lead is points ahead of the index. Timing is money-weighted less time-weighted.
+    n/a: no rate of return fits the money that went in and out.
+
+    HOLDINGS, ranked by gain
+    Holding             Shares  Opening  Net purchases  Closing  Dividends    Gain
+    1. A                     0     0.00           0.00     0.00      50.00   50.00
+    Interest less fees                                                      -28.00
+    Total                                                                    22.00
+
+    """
+  expect_report(trades, quotes, expected, "--from 2026-01-07")
+}

@@ -22,6 +22,11 @@ test "selling out ends the return at the price that was received" {
   expect factor_for(purchase + sale + "2026-01-08,dividend,ACME,,5,") fails :gain_on_nothing(_)
 }
 
+test "late interest in an emptied account is measured against what was withdrawn" {
+  closure = "2026-01-06,sell,ACME,10,1100,\n2026-01-06,withdrawal,,,1100,\n"
+  expect factor_for(purchase + closure + "2026-01-08,interest,,,0.02,") == "1.10002"
+}
+
 test "a contribution doesn't turn a sale at cost into a gain or a loss" {
   // The closes are 110 and 99, but she sold at 100.
   day = each("2026-01-06", "2026-01-08")
