@@ -189,3 +189,35 @@ test "a trade price that makes a holding too large to count leaves no return" {
   // With no money moved, the trade price isn't needed.
   expect factor_with_trade_prices(rows) == 1.0
 }
+
+type LateKind = dividend | interest | fee
+type LateRows = List<(LateKind, Dollars)> where it.size <= 6
+
+// She sells out on the 6th, and a late row comes on each day from the 10th. The report starts
+// before the sale, or on any of those days that has money in it.
+test "whatever comes after an account is closed, the return is as if the money had stayed" (
+  proceeds: Dollars,
+  kept: Dollars,
+  late: LateRows,
+  skipped: u8?,
+) {
+  // This leaves less than 5% of what's withdrawn.
+  var cash = kept % (proceeds / 21 + 1)
+  withdrawn = proceeds + 1 - cash
+  var rows = purchase + "2026-01-06,sell,ACME,10,{proceeds + 1},\n"
+  rows.add("2026-01-06,withdrawal,,,{withdrawn},\n")
+  var first = "2026-01-05", began_with = 1000
+  for at, (kind, wanted) in late {
+    day = "2026-01-1{at}"
+    if skipped is some(count) and at == Int(count) % late.size and (cash > 0 or kind is not :fee) {
+      (first, began_with) = (day, cash + withdrawn)
+    }
+
+    amount = if kind is :fee { min(wanted, cash) } else { wanted + 1 }
+    rows.add("{day},{kind.name},{if kind is :dividend { "ACME" } else { "" }},,{amount},\n")
+    cash += if kind is :fee { -amount } else { amount }
+  }
+
+  days = history_of(rows, "2026-01-05,ACME,100", first, "2026-01-20").days
+  expect (growth_over(days).factor * F64(began_with) / F64(cash + withdrawn)).is_near(1.0, 1e-12)
+}
