@@ -2,8 +2,8 @@
 
 ## Open questions about the spec
 - **Should a missed split be pointed out?** A 2:1 split that's missed shows as -50%, with no warning.
-- **What are late income and fees measured against?** A closing fee that takes the last 25.00 makes
-  the whole time-weighted return -100%, and 0.02 of interest in an empty account makes it n/a.
+- **Does a contribution end winding up if income has already brought the cash to 5%?** We take it
+  that any contribution above 0 does, since the cash is then at least that 5%.
 - **Is buying and selling one security on one day just moving money?** We take it to be trading. Both
   trades go into the one average price, so the gap between them is a gain or a loss, even if a
   contribution paid for the purchase and the sale was withdrawn.
@@ -18,8 +18,8 @@
 6. A row that's malformed, or that can't have happened, is pointed out to me, and there's no report.
 7. With one security, no spare cash, no costs and every trade price given, adding or withdrawing
    money doesn't change my time-weighted return, apart from rounding to the cent.
-8. Trade prices change only my own time-weighted return, with its lead and timing. They change no
-   amount, and never stand in for a missing or old price.
+8. Trade prices and winding up change only my own time-weighted return, with its lead and timing.
+   They change no amount, and never stand in for a missing or old price.
 
 ## Other rules
 - Within a day, the order is splits, dividends and interest, the closing prices, contributions,
@@ -46,10 +46,14 @@
   the shares held overnight did that day, up to their sale or the close. It does share in the day's
   fees, and in any gap between a purchase's price and the close. As far as those cancel a sale's gap,
   neither counts. If the sales are of both old and new shares, the old ones fetch their average price.
-- Days that begin with an empty account don't count toward any return, the index's included.
+- Days that begin with an empty account don't count toward any return, the index's included, except
+  for the time-weighted return's income and fees while winding up. They never count for "Per year",
+  and a period of nothing but empty days has no return.
+- An account can stop winding up and start again on one day, with that day's withdrawals as the sum.
 - The index stops while the portfolio is worth nothing, even if its only holding fell to 0.
 - The money-weighted return skips only empty days. A day that begins with 0.01 counts in full.
-- There's no time-weighted return for a period in which income reaches an empty account.
+- There's no time-weighted return for a period in which income reaches an empty account that isn't
+  winding up.
 - If several money-weighted rates fit, the search takes the first that it meets, going up from 0%
   after a gain, or down after a loss. If none fits, the report says so.
 - In the index's money-weighted return, a withdrawal takes the same fraction as it did of the portfolio.

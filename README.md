@@ -71,6 +71,13 @@ index's price is followed, so choose a total-return series if you want its divid
   by shares, and the others are priced as at the close.
   - If any trade on that day has no trade price, the money moves at the closing prices. Then a large
     contribution **or withdrawal** that's traded away from them can distort the return badly.
+  - An account starts *winding up* when a day's withdrawals leave it no shares, and cash of less than
+    5% of the sum that they took. Dividends, interest and fees are then measured as if that sum were
+    still there, even if it left before the report's first day. Later withdrawals don't change it.
+    That lasts until a purchase, or until contributions bring the cash to at least that 5%. On that
+    day it covers dividends and interest, but not fees.
+  - An account that keeps any shares isn't covered, however few. There, a late fee or dividend is
+    still measured against the little that's left.
 - **Money-weighted** is the steady rate that turns your opening value and contributions into your
   withdrawals and closing value, as a spreadsheet's XIRR is, except that days with an empty account
   don't count. Like the other, it's for the whole period. "Per year" appears once money has been

@@ -10,6 +10,7 @@ import ./ledger { Entry }
 import ./portfolio { Event, Gap, Portfolio, Trade, Valuation }
 import ./prices { Quote, has_price }
 import ./rows { Mistake }
+import ./winding_up { Activity, WindingUp }
 
 // A mistake that only shows when the two files are put together.
 pub type Conflict = in_ledger(Mistake) | in_prices(Mistake)
@@ -26,6 +27,7 @@ pub type Day {
   pub readonly sale_gain: Cents,  // what the overnight shares were sold for, beyond `marked`
   pub readonly marked_gap: Gap,   // what the day's trade prices would add to `marked`
   pub readonly closing_gap: Gap,  // and to `closing`
+  pub readonly winding_up: WindingUp,
   pub readonly index_opening: Reading,
   pub readonly index_closing: Reading,
 }
@@ -75,6 +77,7 @@ type Replay {
   quotes: [Quote],
   entries_played: Size = 0,
   quotes_played: Size = 0,
+  winding_up: WindingUp = WindingUp.new(),
 }
   claim @entries_played <= @entries.size and @quotes_played <= @quotes.size
   claim ledger.is_by_date(@entries) and prices.is_by_date(@quotes)
@@ -180,6 +183,7 @@ fn Replay.play(edit self, yesterday: Date, date: Date, max_age: MaxAge) -> Day {
     sale_gain,
     marked_gap,
     closing_gap,
+    winding_up: @winding_up,
     index_opening,
     index_closing,
   }
@@ -304,11 +308,13 @@ fn Replay.trade(edit self, date: Date) -> (Cents, Cents) {
       and result.1 == played.sum(entry => entry.paid_out())
   }
 
-  var contributed: Cents = 0, withdrawn: Cents = 0
+  marked_cash = @portfolio.cash
+  var contributed: Cents = 0, withdrawn: Cents = 0, has_purchase = false
   while @entries.get(@entries_played) is some(entry) and entry.date == date {
     apply(edit @portfolio, entry)
     if entry.event is :contribution(amount) { contributed += amount }
     if entry.event is :withdrawal(amount) { withdrawn += amount }
+    if entry.event is :buy(_) { has_purchase = true }
     @entries_played += 1
 
     // A purchase may be paid for by a sale later in the day.
@@ -318,6 +324,9 @@ fn Replay.trade(edit self, date: Date) -> (Cents, Cents) {
     }
   }
 
+  cash_with_contributions = marked_cash + contributed
+  activity = Activity { contributed, cash_with_contributions, has_purchase, withdrawn }
+  @winding_up = @winding_up.next_day(activity, @portfolio)
   (contributed, withdrawn)
 }
 

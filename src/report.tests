@@ -66,6 +66,7 @@ data Model {
   stocks: [Stock; 3] = [Stock {}, Stock {}, Stock {}],
   cash: Int = 0,
   interest_less_fees: Int = 0,
+  wound_up_with: Int? = none,
   ledger_rows: Text,
   price_rows: Text,
 }
@@ -193,9 +194,15 @@ fn Model.play(edit self, plan: Plan) -> Expected {
   before_contribution = Model { ..self, ledger_rows: "", price_rows: "" }
   added = plan.contribution else 0
   if plan.contribution is not none { @record("{date},contribution,,,{added}e-2,", added) }
+  for_income = @wound_up_with else 0
+  if added > 0 and @cash * 100 >= for_income * 5 { @wound_up_with = none }
   held = @stocks[Int(plan.security)]
   var with_sale = marked, made = List<Order>()
-  if plan.buy is some(order) and @trade(date, "buy", plan.security, order) { made.push(order) }
+  if plan.buy is some(order) and @trade(date, "buy", plan.security, order) {
+    made.push(order)
+    @wound_up_with = none
+  }
+
   if plan.sell is some(order) and @trade(date, "sell", plan.security, order) {
     made.push(order)
     with_sale += held.value_with_sale(order.shares, order.amount) - held.value()
@@ -206,6 +213,9 @@ fn Model.play(edit self, plan: Plan) -> Expected {
   @interest_less_fees -= fee
   removed = min(plan.withdrawal else 0, @cash)
   if plan.withdrawal is not none { @record("{date},withdrawal,,,{removed}e-2,", -removed) }
+  for_fees = @wound_up_with else 0
+  is_emptied = @stocks.all(stock => stock.shares.0 == 0) and @cash * 100 < removed * 5
+  if is_emptied and @wound_up_with is none { @wound_up_with = removed }
 
   (first, second) = if added + removed > 0 and made.all(order => order.price is not none) {
     (before_contribution.value_at(plan.security, made), @value_at(plan.security, made) + removed)
@@ -221,8 +231,8 @@ fn Model.play(edit self, plan: Plan) -> Expected {
     removed,
     closing: @value(),
     is_stale: was_stale or is_marked_stale or @is_stale(),
-    factor: ratio(first, opening) * ratio(second, first + added)
-      * ratio(@value(), second - removed),
+    factor: ratio(first + for_income, opening + for_income)
+      * ratio(second + for_fees, first + added + for_fees) * ratio(@value(), second - removed),
     is_index_stale: opening > 0 and (was_index_stale or @index().age > @max_age),
     index_factor: if opening > 0 { index_factor } else { 1.0 },
   }

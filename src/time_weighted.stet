@@ -32,8 +32,9 @@ pub fn growth_over(days: [Day]) -> Growth {
     invariant if is_flat(days) { identical(factor, 1.0) }
 
     (before_contributions, before_withdrawals) = values_between(day)
-    factor *= change(day.opening.value, before_contributions, day.date)
-    factor *= change(before_contributions + day.contributed, before_withdrawals, day.date)
+    after_contributions = before_contributions + day.contributed
+    factor *= change(day.opening.value, before_contributions, day.date, day.winding_up.for_income)
+    factor *= change(after_contributions, before_withdrawals, day.date, day.winding_up.for_fees)
     factor *= change(before_withdrawals - day.withdrawn, day.closing.value, day.date)
   }
 
@@ -57,8 +58,9 @@ fn old_money_at_close(day: Day) -> Cents {
   day.marked.value + day.sale_gain.clamp(min(trading_gain, 0), max(trading_gain, 0))
 }
 
-fn change(before: Cents, after: Cents, date: Date) -> F64 {
+// A step is measured as if the `departed` sum were still in the account.
+fn change(before: Cents, after: Cents, date: Date, departed: Cents = 0) -> F64 {
   if after == before { return 1.0 }
-  if before == 0 { fail Undefined.gain_on_nothing(date) }
-  F64(after) / F64(before)
+  if before + departed == 0 { fail Undefined.gain_on_nothing(date) }
+  F64(after + departed) / F64(before + departed)
 }

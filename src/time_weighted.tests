@@ -18,8 +18,8 @@ test "selling out ends the return at the price that was received" {
   sale = "2026-01-06,sell,ACME,10,1050,\n2026-01-06,withdrawal,,,1050,\n"
   expect factor_for(purchase + sale) == "1.05"
 
-  // There's no balance for a late dividend to be a percentage of.
-  expect factor_for(purchase + sale + "2026-01-08,dividend,ACME,,5,") fails :gain_on_nothing(_)
+  // A late dividend is a percentage of what was withdrawn.
+  expect factor_for(purchase + sale + "2026-01-08,dividend,ACME,,5,") == "1.055"
 }
 
 test "late interest in an emptied account is measured against what was withdrawn" {
@@ -110,6 +110,7 @@ test "a commission doesn't fall on the cent that was there before the contributi
 
 expect factor_for(purchase + "2026-01-08,dividend,ACME,,30,") == "1.02"
 expect factor_for("2026-01-05,contribution,,,5,\n2026-01-07,withdrawal,,,2,") == "1"
+expect factor_for("2026-01-05,interest,,,5,") fails :gain_on_nothing(_)
 expect factor_for("2026-02-01,contribution,,,5,") fails :nothing_invested
 
 // Prices are large, so that rounding a value to the cent moves the return by less than 1e-7.
