@@ -210,3 +210,100 @@ test "an account that was emptied before the report is still winding up" with sc
     """
   expect_report(trades, quotes, expected, "--from 2026-01-07")
 }
+
+test "a missed split and adjusted prices are pointed out, by date and then by symbol"
+    with scenarios {
+  trades = """
+    date,type,symbol,shares,amount,ratio
+    2026-01-05,contribution,,,4000,
+    2026-01-05,buy,A,10,1000,
+    2026-01-05,buy,B,20,1000,
+    2026-01-05,buy,C,10,1000,
+    2026-01-05,buy,D,10,1000,
+    2026-01-06,split,B,,,2:1
+    2026-01-06,split,C,,,2:1
+    """
+  quotes = """
+    date,symbol,price
+    2026-01-05,A,100
+    2026-01-05,B,50
+    2026-01-05,C,100
+    2026-01-05,D,100
+    2026-01-05,E,100
+    2026-01-05,IDX,100
+    2026-01-06,B,50
+    2026-01-06,D,70
+    2026-01-06,E,10
+    2026-01-07,IDX,25
+    2026-01-07,A,50
+    2026-01-07,C,50
+    2026-01-07,D,98
+    """
+  expected = """
+    Portfolio returns, 2026-01-05 to 2026-01-07
+
+    VALUE
+    Period  Opening  Net contributions   Gains   Closing
+    Total      0.00           4,000.00  480.00  4,480.00
+
+    RETURNS, with IDX as the index
+    Period  Time-weighted    Index    Lead  Money-weighted    Index    Lead  Timing
+    Total          12.00%  -75.00%  +87.00          12.00%  -75.00%  +87.00    0.00
+    Time-weighted is how the holdings did, and money-weighted is how your money did.
+    Lead is points ahead of the index. Timing is money-weighted less time-weighted.
+    check: B's price jumps on 2026-01-06. Is a split missing, or are its prices adjusted?
+    check: A's price jumps on 2026-01-07. Is a split missing, or are its prices adjusted?
+    check: IDX's price jumps on 2026-01-07. Is a split missing, or are its prices adjusted?
+
+    HOLDINGS, ranked by gain
+    Holding  Shares  Opening  Net purchases   Closing  Dividends      Gain
+    1. B         40     0.00       1,000.00  2,000.00       0.00  1,000.00
+    2. C         20     0.00       1,000.00  1,000.00       0.00      0.00
+    3. D         10     0.00       1,000.00    980.00       0.00    -20.00
+    4. A         10     0.00       1,000.00    500.00       0.00   -500.00
+    Total                                                           480.00
+
+    """
+  expect_report(trades, quotes, expected)
+}
+
+test "a jump is pointed out when returns are withheld, and a trade price renews no price"
+    with scenarios {
+  trades = """
+    date,type,symbol,shares,amount,ratio,trade_price
+    2026-01-05,contribution,,,1000,,
+    2026-01-05,buy,A,10,1000,,100
+    2026-01-12,contribution,,,1100,,
+    2026-01-12,buy,A,10,1100,,110
+    """
+  quotes = """
+    date,symbol,price
+    2026-01-05,A,100
+    2026-01-05,IDX,100
+    2026-01-12,IDX,100
+    2026-01-16,A,150
+    2026-01-16,IDX,100
+    """
+  expected = """
+    Portfolio returns, 2026-01-05 to 2026-01-16
+
+    VALUE
+    Period  Opening  Net contributions   Gains   Closing
+    Total      0.00           2,100.00  900.00  3,000.00
+
+    RETURNS, with IDX as the index
+    Period  Time-weighted     Index  Lead  Money-weighted     Index  Lead  Timing
+    Total        withheld  withheld     -        withheld  withheld     -       -
+    Time-weighted is how the holdings did, and money-weighted is how your money did.
+    Lead is points ahead of the index. Timing is money-weighted less time-weighted.
+    withheld: A's price from 2026-01-05 is needed more than 7 days later.
+    check: A's price jumps on 2026-01-16. Is a split missing, or are its prices adjusted?
+
+    HOLDINGS, ranked by gain
+    Holding  Shares  Opening  Net purchases   Closing  Dividends    Gain
+    1. A         20     0.00       2,100.00  3,000.00       0.00  900.00
+    Total                                                         900.00
+
+    """
+  expect_report(trades, quotes, expected)
+}
