@@ -92,3 +92,80 @@ test "an index that grows beyond any float has no return" {
 test "a loss that rounds to nothing has no sign" {
   expect percent_text(:known(Growth { factor: 0.99999, days: 1 })) == "0.00%"
 }
+
+// The index's symbol sorts between the others.
+type Security = acme | index | zinc
+type Few = Int where 1 <= it <= 3
+
+// These fall on each side of 70% and 140% of one another, with and without a split.
+table Level | price: Int {
+  nothing   | 0
+  half      | 50
+  under     | 69
+  low       | 70
+  par       | 100
+  high      | 140
+  over      | 141
+  double    | 200
+}
+
+// What happens to one security on one day. A trade buys it, or sells all that's held.
+data News { split: (Few, Few)?, level: Level?, is_traded: Bool, is_repeated: Bool }
+type Week = List<[News; 3]> where it.size <= 7
+
+// Shares and the last price are fractions, in today's shares.
+data Watched { shares: (Int, Int) = (0, 1), price: (Int, Int)? = none }
+
+test "there's a note for just the prices that the ledger's splits don't explain" (
+  week: Week,
+  is_reported_from_start: Bool,
+) {
+  first = if is_reported_from_start { 1 } else { 3 }
+  var rows = "2025-12-31,contribution,,,1,\n", quotes = ""
+  var watched = [Watched {}, Watched {}, Watched {}], expected = List<Text>()
+  for at, day in week {
+    date = "2026-01-0{at + 1}"
+    for which, news in day {
+      symbol = Security.all[which].name.upper_ascii()
+      is_index = Security.all[which] is :index
+      edit known = watched[which]
+      if news.split is some((new, was)) {
+        rows.add("{date},split,{symbol},,,{new}:{was}\n")
+        known.shares = (known.shares.0 * new, known.shares.1 * was)
+        known.price = known.price.map(((top, bottom)) => (top * was, bottom * new))
+      }
+
+      // The index's price can't be 0.
+      if news.level is some(level) and not (is_index and level is :nothing) {
+        quotes =
+          "{date},{symbol},{level.price}\n".repeat(if news.is_repeated { 2 } else { 1 }) + quotes
+        if known.price is some((top, bottom))
+            and not (70 * top <= 100 * level.price * bottom <= 140 * top)
+            and (is_index or known.shares.0 > 0)
+            and first <= at + 1 <= 6 {
+          expected.push("check: {symbol}'s price jumps on {date}. {question}")
+        }
+
+        known.price = (level.price, 1)
+      }
+
+      if news.is_traded {
+        // No run of splits leaves a fraction of this many shares.
+        (top, bottom) = known.shares
+        (kind, shares) = if top > 0 { ("sell", top / bottom) } else { ("buy", 6.pow(6)) }
+        rows.add("{date},{kind},{symbol},{shares},0,\n")
+        known.shares = (if top > 0 { 0 } else { shares }, 1)
+      }
+    }
+  }
+
+  // A price after the report makes each symbol known.
+  for security in Security.all { quotes.add("2026-02-01,{security.name.upper_ascii()},1\n") }
+  played = history_of(rows, quotes, "2026-01-0{first}", "2026-01-06")
+  lines = text(Report.of(played, each(:year, :day))).lines()
+  end = (lines.find("HOLDINGS, ranked by gain") else panic("every report has a ranking")) - 1
+  expect lines.count(line => line.starts_with("check:")) == expected.size
+  expect lines[end - expected.size..end].join("\n") == expected.join("\n")
+}
+
+const question = "Is a split missing, or are its prices adjusted?"
