@@ -1,7 +1,6 @@
 # Notes
 
 ## Open questions about the spec
-- **Should a missed split be pointed out?** A 2:1 split that's missed shows as -50%, with no warning.
 - **Does a contribution end winding up if income has already brought the cash to 5%?** We take it
   that any contribution above 0 does, since the cash is then at least that 5%.
 - **Is buying and selling one security on one day just moving money?** We take it to be trading. Both
@@ -20,6 +19,7 @@
    money doesn't change my time-weighted return, apart from rounding to the cent.
 8. Trade prices and winding up change only my own time-weighted return, with its lead and timing.
    They change no amount, and never stand in for a missing or old price.
+9. A `check` note changes no figure.
 
 ## Other rules
 - Within a day, the order is splits, dividends and interest, the closing prices, contributions,
@@ -58,6 +58,8 @@
   after a gain, or down after a loss. If none fits, the report says so.
 - In the index's money-weighted return, a withdrawal takes the same fraction as it did of the portfolio.
 - A stale index withholds only the index's returns. A stale holding withholds those too.
+- A `check` note compares with the previous price however old it is, even from before the report. A
+  symbol's first price gets no note, and any rise from 0 gets one.
 - The ranking is by money gained over the whole report, with dividends and sales. Ties go by symbol.
 - The ranking leaves out a security that's held at neither end, and had no gain, loss or dividend.
 - There's no "Per year" row if both of the portfolio's total returns are withheld or n/a.

@@ -85,6 +85,10 @@ index's price is followed, so choose a total-return series if you want its divid
 - **Index** is what the same money would have returned in the index, by each measure.
 - **withheld** means that a price was too old on some day of the period. A note names the first such
   price. Amounts are still shown, with `~` if they rest on one.
+- **check** notes point out a price that's below 70% or above 140% of the symbol's previous one,
+  allowing for the ledger's splits. A split may be missing, or the prices may be adjusted. They cover
+  the report's dates, for the index and for what was held at that day's opening. They change no
+  figure, and a real move of that size gets one too. A smaller split, such as 5:4, can pass unnoticed.
 
 ## What's proved, and what's tested
 The proofs start from the rows that were read, and cover every report that's made from them.

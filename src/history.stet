@@ -15,6 +15,9 @@ import ./winding_up { Activity, WindingUp }
 // A mistake that only shows when the two files are put together.
 pub type Conflict = in_ledger(Mistake) | in_prices(Mistake)
 
+// A price that's far from the last one, which may mean that a split is missing or counted twice.
+pub data Jump { date: Date, symbol: Text }
+
 // A day has two parts. First, what was held overnight is split, gets the day's prices and earns its
 // income, which gives `marked`. Then the owner moves money and trades, which gives `closing`.
 pub type Day {
@@ -30,6 +33,7 @@ pub type Day {
   pub readonly winding_up: WindingUp,
   pub readonly index_opening: Reading,
   pub readonly index_closing: Reading,
+  pub readonly jumps: List<Jump>,
 }
   // The money that the returns count is the money that the statement does, and none of it moves in
   // the first part of the day, where it would pass for growth.
@@ -115,7 +119,7 @@ pub fn replay(entries: [Entry], quotes: [Quote], scope: Scope) -> History {
     invariant state.is_playing(entries, quotes, scope.index) and state.portfolio.cash >= 0
     invariant state.is_before(scope.first.day_number())
 
-    state.mark(date)
+    _ = state.mark(date)
     _ = state.trade(date)
   }
 
@@ -157,7 +161,7 @@ fn Replay.play(edit self, yesterday: Date, date: Date, max_age: MaxAge) -> Day {
   index_opening = @index.reading(yesterday, max_age)
   proof files_decide_at_close(self, yesterday, today - 1, max_age)
 
-  @mark(date)
+  jumps = @mark(date)
   marked = @portfolio.valuation(date, max_age)
   proof files_decide(self, today - 1, date, today, max_age)
   spec overnight_end = @entries_played
@@ -186,6 +190,7 @@ fn Replay.play(edit self, yesterday: Date, date: Date, max_age: MaxAge) -> Day {
     winding_up: @winding_up,
     index_opening,
     index_closing,
+    jumps,
   }
 }
 
@@ -248,8 +253,9 @@ fn Replay.trades_to_come(self, date: Date) -> (List<Trade>, List<Trade>) {
 
 fn is_overnight(event: Event) -> Bool { event is :split(_, _) | :dividend(_, _) | :interest(_) }
 
-// Splits come before prices, since the price on the day of a split is that of a new share.
-fn Replay.mark(edit self, date: Date) {
+// Splits come before prices, since the price on the day of a split is that of a new share. Returns
+// the jumps in the prices of the index and of what's held, in the quotes' order.
+fn Replay.mark(edit self, date: Date) -> List<Jump> {
   claim @portfolio.net_contributions == old @portfolio.net_contributions
   claim @portfolio.cash >= old @portfolio.cash
   claim @is_playing(old @entries, old @quotes, old @index.symbol)
@@ -275,9 +281,16 @@ fn Replay.mark(edit self, date: Date) {
     @entries_played += 1
   }
 
+  var jumps = List<Jump>()
   while @quotes.get(@quotes_played) is some(quote) and quote.date == date {
     is_index = quote.symbol == @index.symbol
     if is_index and quote.price == 0 { fail in_prices(quote, "the index's price can't be 0") }
+    if @portfolio.positions.get(quote.symbol) is some(position)
+        and (is_index or position.holding.is_held())
+        and position.holding.is_jump(quote.price) {
+      jumps.push(Jump { date, symbol: quote.symbol })
+    }
+
     @portfolio.set_price(quote.symbol, date, quote.price) catch _ {
       fail in_prices(quote, too_large)
     }
@@ -285,6 +298,8 @@ fn Replay.mark(edit self, date: Date) {
     if is_index { @index.set_price(date, quote.price) }
     @quotes_played += 1
   }
+
+  jumps
 }
 
 // Returns the money that was contributed, and the money that was withdrawn.

@@ -120,6 +120,28 @@ pub fn Holding.is_held(self) -> Bool { not @units.is_zero() }
 // The shares as a statement would show them, to the nearest step.
 pub fn Holding.share_steps(self) -> Nat { nearest(@units, @units_per_step) }
 
+// Whether a new price is too far from the last one, which any splits since have divided.
+pub fn Holding.is_jump(self, price: PriceSteps) -> Bool {
+  spec last = @price()
+  claim result
+    == (@priced_on is not none
+      and not (70 * last.top <= 100 * price * last.bottom <= 140 * last.top))
+
+  if @priced_on is none { return false }
+
+  // Nearly every price has had no split since the last, and needs no slow big numbers.
+  if (@lot_cents.to_u64(), @lot_units.to_u64(), @units_per_step.to_u64())
+        is (some(quoted), some(lot_units), some(units_per_step))
+      and i128(lot_units) == i128(units_per_step) * steps_per_lot {
+    return not (70 * i128(quoted) <= 100 * i128(price) <= 140 * i128(quoted))
+  }
+
+  // The floor is 70% of the last price, so twice the floor is 140%.
+  floor = @lot_cents.mul(@units_per_step).mul(Nat.from_u64(steps_per_lot / 100 * 70))
+  offered = @lot_units.mul(nat(price))
+  offered.compare(floor) < 0 or offered.compare(floor.add(floor)) > 0
+}
+
 pub fn Holding.set_price(edit self, date: Date, price: PriceSteps) {
   claim if succeeds {
     @priced_on == date and @price().top == price * @price().bottom

@@ -59,6 +59,7 @@ test "the whole report" with scenarios {
     Per year          9.54%   7.47%   +2.07         -14.74%   5.47%  -20.21  -24.28
     Time-weighted is how the holdings did, and money-weighted is how your money did.
     Lead is points ahead of the index. Timing is money-weighted less time-weighted.
+    check: ACME's price jumps on 2025-12-31. Is a split missing, or are its prices adjusted?
 
     HOLDINGS, ranked by gain
     Holding  Shares  Opening  Net purchases   Closing  Dividends       Gain

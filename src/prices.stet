@@ -20,8 +20,8 @@ pub spec fn has_price(quotes: [Quote], symbol: Str, day: Int, max_age: Int) -> B
   }
 }
 
-// Returns the quotes in order of date. A repeated row is harmless, as when two downloads overlap,
-// but there's no choosing between two different prices.
+// Returns the quotes by date and then by symbol. A repeated row is harmless, as when two downloads
+// overlap, but there's no choosing between two different prices.
 pub fn parse(text: Str) -> List<Quote> {
   claim if succeeds { is_by_date(result) }
 

@@ -143,7 +143,7 @@ fn percent_text(outcome: Return) -> Text {
   }
 }
 
-// Says why any returns aren't shown, giving each reason once.
+// Says why any returns aren't shown, giving each reason once, and then which prices to check.
 fn notes(figures: Report) -> Text {
   var lines = Set<Text>()
   for period in shown_periods(figures) {
@@ -152,6 +152,11 @@ fn notes(figures: Report) -> Text {
         if note(outcome, figures) is some(line) { _ = lines.add(line) }
       }
     }
+  }
+
+  for jump in figures.jumps {
+    question = "Is a split missing, or are its prices adjusted?"
+    _ = lines.add("check: {jump.symbol}'s price jumps on {jump.date}. {question}")
   }
 
   lines.map(line => "{printf.replace_control_chars(line)}\n").join("")

@@ -1,6 +1,6 @@
 // Divides a history into periods, and works out each one's figures.
 import time { Date }
-import ./history { Day, History, Scope, is_unbroken }
+import ./history { Day, History, Jump, Scope, is_unbroken }
 import ./portfolio { Valuation }
 import ./ranking { Ranking }
 import ./returns { Returns, has_fresh_index, has_fresh_prices }
@@ -16,6 +16,7 @@ pub type Report {
   pub readonly periods: List<Period>,
   pub readonly total: Period,
   pub readonly ranking: Ranking,
+  pub readonly jumps: List<Jump>,
 }
   // Each period opens where the last one closed, from the total's opening value to its closing one.
   claim @periods.size > 0
@@ -92,7 +93,13 @@ pub fn Report.of(played: History, interval: Interval) -> Report {
     spec done += part.size
   }
 
-  Report { scope: played.scope, periods, total: period("Total", days), ranking: Ranking.of(played) }
+  Report {
+    scope: played.scope,
+    periods,
+    total: period("Total", days),
+    ranking: Ranking.of(played),
+    jumps: days.flat_map(day => day.jumps),
+  }
 }
 
 fn period(name: Str, days: [Day]) -> Period {
