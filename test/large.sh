@@ -32,3 +32,13 @@ expect_line() {
 expect_line 'Total 0.00 8,018,880.00 3,231,840.00 11,250,720.00'
 expect_line 'Total 134.39% 134.39% 0.00 \([0-9.]*%\) \1 0.00 .*'
 expect_line '100. F99 480 0.00 80,188.80 112,507.20 0.00 32,318.40'
+
+# Each purchase is of one share at the close, so giving its trade price changes nothing.
+awk -F, '{ print $0 "," (NR == 1 ? "trade_price" : $2 == "buy" ? $5 : "") }' ledger.csv > priced.csv
+"$PROGRAM" priced.csv prices.csv --index F0 --by month | cmp - out
+
+# Each of the 100 funds gets a split that its prices don't show, and one note.
+awk 'BEGIN { for (n = 0; n < 100; n++) print "2000-06-15,split,F" n ",,,2:1," }' >> priced.csv
+"$PROGRAM" priced.csv prices.csv --index F0 > out
+[ "$(grep -c '^check: ' out)" = 100 ] || { echo "expected 100 notes"; exit 1; }
+expect_line "check: F99's price jumps on 2000-06-15. .*"
