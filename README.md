@@ -123,6 +123,13 @@ The proofs start from the rows that were read, and cover every report that's mad
 - In the table's rows, "Per year" included, such a return is the word `withheld`, and no lead or
   timing is worked out from it.
 
+**Two sums are exact.** Which trades and prices they're given, and what's done with the answers, is
+only tested.
+- A holding's value at a day's trade prices is its shares times their average, weighted by shares,
+  to the nearest cent.
+- A price counts as a jump exactly when the holding has had a price, and the new one is below 70% or
+  above 140% of the one that it carries.
+
 **A mistake stops the report.** No day that's played ends overdrawn or sells more than is held, and
 no report is printed once a mistake has been found.
 
@@ -131,14 +138,17 @@ Only tested:
 - The size of each gain: that a holding carries the right price, that each row moves the right cash,
   and the order of rows within a day.
 - The percentages, which use floating point, and so the index's level. That includes the rule that
-  a contribution doesn't change what the shares held overnight return, even if they're sold that day.
+  a contribution doesn't change what the shares held overnight return, even if they're sold that day,
+  and that with one security and every trade price, moving money doesn't change the return.
+- When an account is winding up, and that neither this nor a trade price changes any figure but the
+  time-weighted return, its lead and its timing.
 - The default dates, which period a date falls in, and handing the rows and figures from one stage
   to the next in src/main.stet.
 - The printed layout, the notes, the `~` marks, and the ranking's shares and ties.
 
-The tests compare generated portfolios with a plain model. They have splits, income, fees, an index
-and quiet spells of up to a year, and every period of every length is checked, with all four
-returns. A script runs 40 years of daily prices for 100 funds, which takes about a second.
+The tests compare generated portfolios with a plain model. They have splits, income, fees, trade
+prices, an index and quiet spells of up to a year, and every period of every length is checked, with
+all four returns. A script runs 40 years of daily prices for 100 funds, which takes about a second.
 
 Checked as the program runs: a total that didn't fit in 128 bits, or an index return that was
 measured from a stale price, would stop it with no report.
