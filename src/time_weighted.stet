@@ -7,9 +7,10 @@ import ./history { Day }
 // Whether no step of any day makes a gain or a loss. A move to a trade price is such a step.
 pub spec fn is_flat(days: [Day]) -> Bool {
   every day in days {
-    day.opening.gain == day.marked.gain == day.closing.gain
-      and (not uses_trade_prices(day)
-        or (day.marked_gap is :known(0) and day.closing_gap is :known(0)))
+    is_at_close = day.marked_gap is :trade_has_no_price
+      or (day.contributed == 0 and day.withdrawn == 0)
+      or (day.marked_gap is :known(0) and day.closing_gap is :known(0))
+    is_at_close and day.opening.gain == day.marked.gain == day.closing.gain
   }
 }
 
