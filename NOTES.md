@@ -1,11 +1,11 @@
 # Notes
 
 ## Open questions about the spec
-- **Does a contribution end winding up if income has already brought the cash to 5%?** We take it
-  that any contribution above 0 does, since the cash is then at least that 5%.
-- **Is buying and selling one security on one day just moving money?** We take it to be trading. Both
-  trades go into the one average price, so the gap between them is a gain or a loss, even if a
-  contribution paid for the purchase and the sale was withdrawn.
+- **Does rebalancing spend a dividend that's still waiting for a price?** We take it that it doesn't.
+  The cash counts in its symbol's part, and is scaled with it, or `--rebalance` would change a mix of
+  one symbol. That goes for a dividend from before the report, or from an empty day, too.
+- **Which is a period's "first old price", if several are already too old when it opens?** We take
+  that as a tie, so the note names the first in my order, and not the oldest.
 
 ## Rules that must always hold
 1. My opening value, net contributions and gains add up to my closing value, to the cent.
@@ -20,6 +20,10 @@
 8. Trade prices and winding up change only my own time-weighted return, with its lead and timing.
    They change no amount, and never stand in for a missing or old price.
 9. A `check` note changes no figure.
+10. If I hold exactly the index, with the same weights, rebalancing and reinvested dividends, and
+    trade at closing prices with no costs, both of my leads are 0, apart from rounding.
+11. The index that I choose, and the dividends in the prices, change none of my own amounts or returns.
+12. `--mix A=100` gives the same figures as `--index A`, and `--by` never changes the index's total.
 
 ## Other rules
 - Within a day, the order is splits, dividends and interest, the closing prices, contributions,
@@ -39,9 +43,23 @@
   average cost of the shares still held, and counts as stale.
 - A split keeps fractions of a share exactly. Cash in place of a fraction is a `sell`. If a sale
   leaves a whole number of shares to 8 decimal places, or none, it leaves exactly that.
-- A holding's price may be 0, but the index's may not. A split of the index goes in the ledger.
+- A holding's price may be 0, but not that of any symbol in the index. Their splits go in the ledger.
+- A dividend in the prices is what one share paid on its ex-dividend date, after any split that day.
+  The index keeps it as cash until that symbol's next price, which may be that day's, and then buys
+  more of it. A dividend of 0 is none, so its row needs a price, and it contradicts no other row.
+- A row with a dividend and no price renews no price, and doesn't move the default last day.
+- The same dividend twice for one symbol and date counts once. Two different ones are refused, and so
+  is one for a symbol with no prices, even outside the index or the report's dates.
+- A mix has each symbol once, with percentages above 0 that add up to exactly 100. They're plain
+  digits with up to 2 decimal places. A symbol can't be empty, and spaces around it are part of it.
+- A mix's weights drift, and moving money leaves them as they stand. It's due to be set to my
+  percentages on the report's first day, at the start of each calendar period that I chose, and after
+  any day that begins with nothing invested. It's set at the first opening with no price too old.
 - At trade prices, each holding is rounded to the cent, and the average price isn't rounded. If a
   holding is then too large to count, the time-weighted return is n/a.
+- Buying and selling one security on one day is trading. Both trades go into the one average price,
+  so the gap between them is a gain or a loss, even if a contribution paid for the purchase and the
+  sale was withdrawn.
 - Where trade prices aren't used, money moves at the day's close. A contribution has no share in what
   the shares held overnight did that day, up to their sale or the close. It does share in the day's
   fees, and in any gap between a purchase's price and the close. As far as those cancel a sale's gap,
@@ -49,6 +67,7 @@
 - Days that begin with an empty account don't count toward any return, the index's included, except
   for the time-weighted return's income and fees while winding up. They never count for "Per year",
   and a period of nothing but empty days has no return.
+- If income has already brought the cash to 5%, any contribution above 0 ends winding up.
 - An account can stop winding up and start again on one day, with that day's withdrawals as the sum.
 - The index stops while the portfolio is worth nothing, even if its only holding fell to 0.
 - The money-weighted return skips only empty days. A day that begins with 0.01 counts in full.
@@ -57,9 +76,12 @@
 - If several money-weighted rates fit, the search takes the first that it meets, going up from 0%
   after a gain, or down after a loss. If none fits, the report says so.
 - In the index's money-weighted return, a withdrawal takes the same fraction as it did of the portfolio.
-- A stale index withholds only the index's returns. A stale holding withholds those too.
+- A stale index withholds only the index's returns. A stale holding withholds those too. A mix is
+  stale whenever any of its symbols is.
 - A `check` note compares with the previous price however old it is, even from before the report. A
   symbol's first price gets no note, and any rise from 0 gets one.
+- A symbol in the index gets the last kind of `check` note, by symbol, if the ledger's dividends from
+  it within the report come to more than 0, and the prices list none for it on any date.
 - The ranking is by money gained over the whole report, with dividends and sales. Ties go by symbol.
 - The ranking leaves out a security that's held at neither end, and had no gain, loss or dividend.
 - There's no "Per year" row if both of the portfolio's total returns are withheld or n/a.
