@@ -16,7 +16,7 @@ data Options {
   // a CSV file with the columns date, type, symbol, shares, amount, ratio and, optionally,
   // trade_price
   ledger: cli.File,
-  // a CSV file with the columns date, symbol and price
+  // a CSV file with the columns date, symbol, price and, optionally, dividend
   prices: cli.File,
   // the symbol in PRICES to compare with
   index: Text,
@@ -87,12 +87,12 @@ fn run(options: Options) {
     fail mistake_in(options.ledger, mistake)
   }
 
-  quotes = prices.parse(read_text(options.prices)) catch Mistake(mistake) {
+  market = prices.parse(read_text(options.prices)) catch Mistake(mistake) {
     fail mistake_in(options.prices, mistake)
   }
 
-  scope = choose_scope(options, entries, quotes)
-  played = history.replay(entries, quotes, scope) catch conflict {
+  scope = choose_scope(options, entries, market.quotes)
+  played = history.replay(entries, market.quotes, scope) catch conflict {
     fail match conflict {
       :in_ledger(mistake) => mistake_in(options.ledger, mistake)
       :in_prices(mistake) => mistake_in(options.prices, mistake)

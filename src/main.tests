@@ -1,6 +1,6 @@
 // These tests run the real main on a simulated machine.
 import server/scenarios { CommandResult, run_command, start_command, write_file }
-import ./samples { ledger_header, priced_ledger_header, prices_header }
+import ./samples { dividends_header, ledger_header, priced_ledger_header, prices_header }
 
 // She adds most of her money after a good year, and just before a bad one.
 const ledger_rows = """
@@ -177,6 +177,22 @@ test "a trade price on a dividend is a mistake" with scenarios {
   with_files(() => {
     write_file("ledger.csv", priced_ledger_header + rows)
     expect returns() == refusal(1, message)
+  })
+}
+
+test "two different dividends for one day are a mistake" with scenarios {
+  rows = "2026-01-05,WORLD,100,\n2026-01-06,WORLD,99,1\n2026-01-06,WORLD,,1.5"
+  with_files(() => {
+    write_file("prices.csv", dividends_header + rows)
+    expect returns()
+      == refusal(1, "prices.csv:4: WORLD has a different dividend for 2026-01-06 on line 3")
+  })
+}
+
+test "a dividend with no price doesn't move the report's last day" with scenarios {
+  with_files(() => {
+    write_file("prices.csv", dividends_header + "2027-01-02,WORLD,100,1\n2027-01-09,WORLD,,1")
+    expect returns().stdout.starts_with("Portfolio returns, 2024-12-31 to 2027-01-02\n")
   })
 }
 

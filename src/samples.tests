@@ -7,6 +7,7 @@ import ./prices
 pub const ledger_header = "date,type,symbol,shares,amount,ratio\n"
 pub const priced_ledger_header = "date,type,symbol,shares,amount,ratio,trade_price\n"
 pub const prices_header = "date,symbol,price\n"
+pub const dividends_header = "date,symbol,price,dividend\n"
 
 pub fn date(text: Str) -> Date { Date.parse(text) else panic("a test's date is valid") }
 
@@ -19,7 +20,7 @@ pub fn history_of(
   header: Str = ledger_header,
 ) -> History {
   entries = ledger.parse(header + ledger_rows)
-  quotes = prices.parse(prices_header + price_rows)
+  quotes = prices.parse(prices_header + price_rows).quotes
   scope = Scope { first: date(first), last: date(last), max_age, index: "INDEX" }
   history.replay(entries, quotes, scope)
 }
