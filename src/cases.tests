@@ -2,12 +2,11 @@
 import server/scenarios { CommandResult, run_command, write_file }
 import ./main
 
-fn expect_report(trades: Str, quotes: Str, expected: Str, options: Str = "") {
+fn expect_report(trades: Str, quotes: Str, expected: Str, options: Str = "--index IDX") {
   scenarios.run(main.main, autostart: false, () => {
     write_file("ledger.csv", trades)
     write_file("prices.csv", quotes)
-    expect run_command("ledger.csv prices.csv --index IDX {options}")
-      == CommandResult { stdout: expected }
+    expect run_command("ledger.csv prices.csv {options}") == CommandResult { stdout: expected }
   })
 }
 
@@ -208,7 +207,7 @@ test "an account that was emptied before the report is still winding up" with sc
     Total                                                                    22.00
 
     """
-  expect_report(trades, quotes, expected, "--from 2026-01-07")
+  expect_report(trades, quotes, expected, "--index IDX --from 2026-01-07")
 }
 
 test "a missed split and adjusted prices are pointed out, by date and then by symbol"
@@ -306,4 +305,94 @@ test "a jump is pointed out when returns are withheld, and a trade price renews 
 
     """
   expect_report(trades, quotes, expected)
+}
+
+test "holding only the index, with its dividends reinvested, gives no lead" with scenarios {
+  trades = """
+    date,type,symbol,shares,amount,ratio
+    2026-01-05,contribution,,,10000,
+    2026-01-05,buy,IDX,100,10000,
+    2026-01-07,dividend,IDX,,200,
+    2026-01-07,buy,IDX,2,200,
+    2026-01-08,contribution,,,5250,
+    2026-01-08,buy,IDX,50,5250,
+    """
+  quotes = """
+    date,symbol,price,dividend
+    2026-01-05,IDX,100,0
+    2026-01-07,IDX,100,2
+    2026-01-07,IDX,100,2.00
+    2026-01-08,IDX,105,
+    2026-01-09,IDX,110,0
+    """
+  expected = """
+    Portfolio returns, 2026-01-05 to 2026-01-09
+
+    VALUE
+    Period  Opening  Net contributions     Gains    Closing
+    Total      0.00          15,250.00  1,470.00  16,720.00
+
+    RETURNS, with IDX as the index
+    Period  Time-weighted   Index  Lead  Money-weighted   Index  Lead  Timing
+    Total          12.20%  12.20%  0.00          13.06%  13.06%  0.00   +0.86
+    Time-weighted is how the holdings did, and money-weighted is how your money did.
+    Lead is points ahead of the index. Timing is money-weighted less time-weighted.
+
+    HOLDINGS, ranked by gain
+    Holding  Shares  Opening  Net purchases    Closing  Dividends      Gain
+    1. IDX      152     0.00      15,450.00  16,720.00     200.00  1,470.00
+    Total                                                          1,470.00
+
+    """
+  expect_report(trades, quotes, expected)
+}
+
+test "the index keeps its dividends as cash until its next price" with scenarios {
+  trades = """
+    date,type,symbol,shares,amount,ratio
+    2026-01-05,contribution,,,1000,
+    2026-01-05,buy,A,10,1000,
+    2026-01-07,split,IDX,,,2:1
+    """
+  quotes = """
+    date,symbol,price,dividend
+    2026-01-05,A,100,
+    2026-01-05,IDX,100,
+    2026-01-06,IDX,,4
+    2026-01-07,IDX,,0.5
+    2026-01-08,A,102,3
+    2026-01-08,IDX,50,
+    2026-01-09,IDX,55,
+    2026-01-20,IDX,,1
+    """
+  expected = """
+    Portfolio returns, 2026-01-05 to 2026-01-09
+
+    VALUE
+    Period       Opening  Net contributions  Gains   Closing
+    2026-01-05      0.00           1,000.00   0.00  1,000.00
+    2026-01-06  1,000.00               0.00   0.00  1,000.00
+    2026-01-07  1,000.00               0.00   0.00  1,000.00
+    2026-01-08  1,000.00               0.00  20.00  1,020.00
+    2026-01-09  1,020.00               0.00   0.00  1,020.00
+    Total           0.00           1,000.00  20.00  1,020.00
+
+    RETURNS, with IDX as the index
+    Period      Time-weighted   Index    Lead  Money-weighted   Index    Lead  Timing
+    2026-01-05          0.00%   0.00%    0.00           0.00%   0.00%    0.00    0.00
+    2026-01-06          0.00%   4.00%   -4.00           0.00%   4.00%   -4.00    0.00
+    2026-01-07          0.00%   0.96%   -0.96           0.00%   0.96%   -0.96    0.00
+    2026-01-08          2.00%   0.00%   +2.00           2.00%   0.00%   +2.00    0.00
+    2026-01-09          0.00%  10.00%  -10.00           0.00%  10.00%  -10.00    0.00
+    Total               2.00%  15.50%  -13.50           2.00%  15.50%  -13.50    0.00
+    Time-weighted is how the holdings did, and money-weighted is how your money did.
+    Lead is points ahead of the index. Timing is money-weighted less time-weighted.
+
+    HOLDINGS, ranked by gain
+    Holding  Shares  Opening  Net purchases   Closing  Dividends   Gain
+    1. A         10     0.00       1,000.00  1,020.00       0.00  20.00
+    Total                                                         20.00
+
+    """
+  expect_report(trades, quotes, expected, "--index IDX --by day")
 }

@@ -8,7 +8,7 @@ import ./holding { Fraction }
 import ./index { Index, Reading }
 import ./ledger { Entry }
 import ./portfolio { Event, Gap, Portfolio, Trade, Valuation }
-import ./prices { Quote, has_price }
+import ./prices { Dividend, Prices, Quote, has_price }
 import ./rows { Mistake }
 import ./winding_up { Activity, WindingUp }
 
@@ -79,8 +79,10 @@ type Replay {
   index: Index,
   entries: [Entry],
   quotes: [Quote],
+  dividends: [Dividend],
   entries_played: Size = 0,
   quotes_played: Size = 0,
+  dividends_played: Size = 0,
   winding_up: WindingUp = WindingUp.new(),
 }
   claim @entries_played <= @entries.size and @quotes_played <= @quotes.size
@@ -95,10 +97,10 @@ type Replay {
   }
   claim @index.priced_on == last_priced(@quotes, @quotes_played, @index.symbol)
 
-// Both lists are in order of date. Rows before the scope only build the opening portfolio, and
-// those after it aren't played.
-pub fn replay(entries: [Entry], quotes: [Quote], scope: Scope) -> History {
-  proved require ledger.is_by_date(entries) and prices.is_by_date(quotes)
+// The rows are in order of date. Those before the scope only build the opening portfolio and index,
+// and those after it aren't played.
+pub fn replay(entries: [Entry], market: Prices, scope: Scope) -> History {
+  proved require ledger.is_by_date(entries) and prices.is_by_date(market.quotes)
 
   // Every date in the scope has a day, which is checked with that date and the scope's limit.
   claim if succeeds {
@@ -108,13 +110,21 @@ pub fn replay(entries: [Entry], quotes: [Quote], scope: Scope) -> History {
   claim if succeeds {
     every at, day in result.days {
       day.date.day_number() == scope.first.day_number() + at
-        and day.follows(entries, quotes, scope.index, scope.max_age)
+        and day.follows(entries, market.quotes, scope.index, scope.max_age)
     }
   }
 
+  quotes = market.quotes
   check_symbols(entries, quotes)
   check_dividends(entries)
-  var state = Replay { portfolio: Portfolio.new(), index: Index.new(scope.index), entries, quotes }
+  var state = Replay {
+    portfolio: Portfolio.new(),
+    index: Index.new(scope.index),
+    entries,
+    quotes,
+    dividends: market.dividends,
+  }
+
   while state.next_date() is some(date) and date < scope.first {
     invariant state.is_playing(entries, quotes, scope.index) and state.portfolio.cash >= 0
     invariant state.is_before(scope.first.day_number())
@@ -234,9 +244,13 @@ fn in_prices(quote: Quote, message: Str) -> Conflict {
 }
 
 fn Replay.next_date(self) -> Date? {
-  entry = @entries.get(@entries_played) else return @quotes.get(@quotes_played)?.date
-  quote = @quotes.get(@quotes_played) else return entry.date
-  if quote.date < entry.date { quote.date } else { entry.date }
+  next_quoted = earliest(@quotes.get(@quotes_played)?.date, @dividends.get(@dividends_played)?.date)
+  earliest(@entries.get(@entries_played)?.date, next_quoted)
+}
+
+fn earliest(one: Date?, other: Date?) -> Date? {
+  (some(first), some(second)) = (one, other) else return one else other
+  if second < first { second } else { first }
 }
 
 // Returns the purchases, and the sales.
@@ -253,8 +267,9 @@ fn Replay.trades_to_come(self, date: Date) -> (List<Trade>, List<Trade>) {
 
 fn is_overnight(event: Event) -> Bool { event is :split(_, _) | :dividend(_, _) | :interest(_) }
 
-// Splits come before prices, since the price on the day of a split is that of a new share. Returns
-// the jumps in the prices of the index and of what's held, in the quotes' order.
+// Splits come first, since that day's dividend and price are those of a new share. Prices come
+// last, since they reinvest the index's dividends. Returns the jumps in the prices of the index and
+// of what's held, in the quotes' order.
 fn Replay.mark(edit self, date: Date) -> List<Jump> {
   claim @portfolio.net_contributions == old @portfolio.net_contributions
   claim @portfolio.cash >= old @portfolio.cash
@@ -279,6 +294,11 @@ fn Replay.mark(edit self, date: Date) -> List<Jump> {
     apply(edit @portfolio, entry)
     if entry.event is :split(symbol, ratio) and symbol == @index.symbol { @index.split(ratio) }
     @entries_played += 1
+  }
+
+  while @dividends.get(@dividends_played) is some(paid) and paid.date == date {
+    if paid.symbol == @index.symbol { @index.earn(paid.per_share) }
+    @dividends_played += 1
   }
 
   var jumps = List<Jump>()

@@ -3,11 +3,12 @@ import time { Date }
 import ./amounts { Positive, Ratio }
 import ./freshness { MaxAge, Stale }
 
-// The level is the price of what began as one share, so a fund that splits can serve as the index.
+// The level is the value of what began as one share, through its splits and dividends.
 pub type Index {
   pub readonly symbol: Text,
   pub readonly priced_on: Date? = none,
   shares: F64 = 1.0,
+  cash: F64 = 0.0,  // dividends that are waiting for a price
   level: F64 = 0.0,
 }
 
@@ -26,10 +27,20 @@ pub fn Index.split(edit self, ratio: Ratio) {
   @shares *= F64(ratio.new_shares) / F64(ratio.old_shares)
 }
 
+pub fn Index.earn(edit self, per_share: Positive) {
+  // A dividend renews no price.
+  claim identical(self, Index { ..old self, cash: @cash, level: @level })
+
+  paid = F64(per_share) * @shares
+  @cash += paid
+  @level += paid
+}
+
 pub fn Index.set_price(edit self, date: Date, price: Positive) {
   claim @priced_on == date and @symbol == old @symbol
 
-  (@level, @priced_on) = (F64(price) * @shares, date)
+  @shares += @cash / F64(price)
+  (@cash, @level, @priced_on) = (0.0, F64(price) * @shares, date)
 }
 
 pub fn Index.reading(self, today: Date, max_age: MaxAge) -> Reading {

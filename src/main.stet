@@ -92,7 +92,7 @@ fn run(options: Options) {
   }
 
   scope = choose_scope(options, entries, market.quotes)
-  played = history.replay(entries, market.quotes, scope) catch conflict {
+  played = history.replay(entries, market, scope) catch conflict {
     fail match conflict {
       :in_ledger(mistake) => mistake_in(options.ledger, mistake)
       :in_prices(mistake) => mistake_in(options.prices, mistake)

@@ -1,5 +1,5 @@
 // Compares the report with a plain model, which shares none of the program's code.
-import ./samples { history_of, priced_ledger_header }
+import ./samples { dividends_header, history_of_files, priced_ledger_header }
 
 type Security = acme | bolt | index
 type Few = Int where 1 <= it <= 3
@@ -14,6 +14,7 @@ data Plan {
   acme_price: Sum? = none,
   bolt_price: Sum? = none,
   index_price: Sum? = none,
+  listed_dividends: [Sum?; 3] = [none, none, none],
   dividend: Sum? = none,
   interest: Sum? = none,
   contribution: Sum? = none,
@@ -53,6 +54,9 @@ fn Stock.value(self) -> Int {
 fn Stock.is_stale(self, max_age: Int) -> Bool { @shares.0 > 0 and @age > max_age }
 fn Stock.float_price(self) -> F64 { F64(@price.0) / F64(@price.1) }
 
+// What someone who follows the index has in one security.
+data Stake { shares: F64 = 1.0, cash: F64 = 0.0 }
+
 table Limit | days: Size {
   same_day  | 0
   two_days  | 2
@@ -64,6 +68,7 @@ data Model {
   max_age: Int,
   today: Date,
   stocks: [Stock; 3] = [Stock {}, Stock {}, Stock {}],
+  stakes: [Stake; 3] = [Stake {}, Stake {}, Stake {}],
   cash: Int = 0,
   interest_less_fees: Int = 0,
   wound_up_with: Int? = none,
@@ -84,7 +89,7 @@ fn Model.new(start: Start, max_age: Int) -> Model {
     max_age,
     today: samples.date(start.eve).plus_days(1) else panic("it's long before the year 9999"),
     ledger_rows: "{start.eve},contribution,,,0,,\n",
-    price_rows: Security.all.map(security => "{start.eve},{security.symbol()},1\n").join(""),
+    price_rows: Security.all.map(security => "{start.eve},{security.symbol()},1,\n").join(""),
   }
 }
 
@@ -94,26 +99,39 @@ fn Model.is_stale(self) -> Bool { @stocks.any(stock => stock.is_stale(@max_age))
 
 fn Model.index(self) -> Stock { @stocks[Int(Security.index)] }
 
+fn Model.stake_value(self, which: Int) -> F64 {
+  @stakes[which].shares * @stocks[which].float_price() + @stakes[which].cash
+}
+
+fn Model.index_value(self) -> F64 { @stake_value(Int(Security.index)) }
+
 // Rows are written latest first, so that the program has to put them in order.
 fn Model.record(edit self, row: Str, cash_change: Int, trade_price: Str = "") {
   @ledger_rows = "{row},{trade_price}\n{@ledger_rows}"
   @cash += cash_change
 }
 
-// Returns what the day's price made of 1 that was held in the index.
+// Returns what the day's prices and dividends made of 1 that was held in the index.
 fn Model.overnight(edit self, date: Str, plan: Plan) -> F64 {
+  index_before = @index_value()
   at = Int(plan.security)
   if plan.split is some((new, was)) {
     @record("{date},split,{plan.security.symbol()},,,{new}:{was}", 0)
     @stocks[at].shares = (@stocks[at].shares.0 * new, @stocks[at].shares.1 * was)
     @stocks[at].price = (@stocks[at].price.0 * was, @stocks[at].price.1 * new)
+    @stakes[at].shares *= F64(new) / F64(was)
   }
 
-  index_before = @index().float_price()
   for which, quoted in [plan.acme_price, plan.bolt_price, plan.index_price] {
     @stocks[which].age += 1
+    listed = plan.listed_dividends[which]
+    if quoted is none and listed is none { continue }
+    cells = [quoted, listed].map(cell => cell.map(cents => "{cents}e-2") else "").join(",")
+    @price_rows = "{date},{Security.all[which].symbol()},{cells}\n{@price_rows}"
+    edit stake = @stakes[which]
+    stake.cash += stake.shares * F64(listed else 0)
     price = quoted else continue
-    @price_rows = "{date},{Security.all[which].symbol()},{price}e-2\n{@price_rows}"
+    stake = Stake { shares: stake.shares + stake.cash / F64(price) }
     (@stocks[which].price, @stocks[which].age) = ((price, 1), 0)
   }
 
@@ -127,7 +145,7 @@ fn Model.overnight(edit self, date: Str, plan: Plan) -> F64 {
     @interest_less_fees += amount
   }
 
-  @index().float_price() / index_before
+  @index_value() / index_before
 }
 
 // Returns whether the trade could be made.
@@ -411,9 +429,11 @@ test "every figure agrees with the model's" (
     if at == last { closing = model }
   }
 
-  (first_date, last_date) = ("{expected[first].date}", "{expected[last].date}")
-  played = history_of(
-    model.ledger_rows, model.price_rows, first_date, last_date, limit.days, priced_ledger_header,
+  (first_date, last_date) = (expected[first].date, expected[last].date)
+  played = history_of_files(
+    priced_ledger_header + model.ledger_rows,
+    dividends_header + model.price_rows,
+    Scope { first: first_date, last: last_date, max_age: limit.days, index: "INDEX" },
   )
   for interval in Interval.all {
     figures = Report.of(played, interval)

@@ -19,8 +19,10 @@ pub fn history_of(
   max_age: Size = 7,
   header: Str = ledger_header,
 ) -> History {
-  entries = ledger.parse(header + ledger_rows)
-  quotes = prices.parse(prices_header + price_rows).quotes
   scope = Scope { first: date(first), last: date(last), max_age, index: "INDEX" }
-  history.replay(entries, quotes, scope)
+  history_of_files(header + ledger_rows, prices_header + price_rows, scope)
+}
+
+pub fn history_of_files(ledger_text: Str, prices_text: Str, scope: Scope) -> History {
+  history.replay(ledger.parse(ledger_text), prices.parse(prices_text), scope)
 }
