@@ -7,6 +7,7 @@ import ./freshness { MaxAge, Stale }
 import ./holding { Fraction }
 import ./index { Index, Reading }
 import ./ledger { Entry }
+import ./mix { Mix }
 import ./portfolio { Event, Gap, Portfolio, Trade, Valuation }
 import ./prices { Dividend, Prices, Quote, has_price }
 import ./rows { Mistake }
@@ -57,7 +58,7 @@ pub fn Day.has_money(self) -> Bool {
 }
 
 // What the report is to cover.
-pub data Scope { first: Date, last: Date, max_age: MaxAge, index: Text } where first <= last
+pub data Scope { first: Date, last: Date, max_age: MaxAge, index: Mix } where first <= last
 
 // The day whose close opens the report. Nothing can be held before the calendar's first day.
 pub fn Scope.eve(self) -> Date { @first.plus_days(-1) else @first }
@@ -95,7 +96,10 @@ type Replay {
   claim every symbol: Text {
     @portfolio.priced_on(symbol) == last_priced(@quotes, @quotes_played, symbol)
   }
-  claim @index.priced_on == last_priced(@quotes, @quotes_played, @index.symbol)
+  claim every symbol: Text {
+    not @index.has(symbol)
+      or @index.priced_on(symbol) == last_priced(@quotes, @quotes_played, symbol)
+  }
 
 // The rows are in order of date. Those before the scope only build the opening portfolio and index,
 // and those after it aren't played.
@@ -149,25 +153,28 @@ pub fn replay(entries: [Entry], market: Prices, scope: Scope) -> History {
       days[0].opening.is_of(opening) and days[at - 1].closing.is_of(state.portfolio)
     }
 
-    days.push(state.play(days.last()?.date else scope.eve(), date, scope.max_age))
+    days.push(state.play(days.last()?.date else scope.eve(), date, scope))
   }
 
   History { scope, days, opening, closing: state.portfolio }
 }
 
-fn Replay.play(edit self, yesterday: Date, date: Date, max_age: MaxAge) -> Day {
+fn Replay.play(edit self, yesterday: Date, date: Date, scope: Scope) -> Day {
   spec today = date.day_number()
   proved require @is_at_close_of(today - 1) and is_eve(yesterday, date)
-  claim @is_playing(old @entries, old @quotes, old @index.symbol)
+  proved require @index.is_of(scope.index)
+  claim @is_playing(old @entries, old @quotes, scope.index)
   claim if succeeds {
     result.date == date
-      and result.follows(@entries, @quotes, @index.symbol, max_age)
+      and result.follows(@entries, @quotes, scope.index, scope.max_age)
       and result.opening.is_of(old @portfolio)
       and result.closing.is_of(@portfolio)
       and @is_at_close_of(today)
   }
 
+  max_age = scope.max_age
   opening = @portfolio.valuation(yesterday, max_age)
+  @index.rebalance_if_due(yesterday, max_age)
   index_opening = @index.reading(yesterday, max_age)
   proof files_decide_at_close(self, yesterday, today - 1, max_age)
 
@@ -184,6 +191,7 @@ fn Replay.play(edit self, yesterday: Date, date: Date, max_age: MaxAge) -> Day {
   closing = @portfolio.valuation(date, max_age)
   closing_gap = @portfolio.gap_to(trades)
   index_closing = @index.reading(date, max_age)
+  if opening.value <= 0 { @index.fall_due() }
   proof files_decide_at_close(self, date, today, max_age)
   proof trading_moves_the_money(@entries, date, old @entries_played, overnight_end, @entries_played)
 
@@ -273,7 +281,7 @@ fn is_overnight(event: Event) -> Bool { event is :split(_, _) | :dividend(_, _) 
 fn Replay.mark(edit self, date: Date) -> List<Jump> {
   claim @portfolio.net_contributions == old @portfolio.net_contributions
   claim @portfolio.cash >= old @portfolio.cash
-  claim @is_playing(old @entries, old @quotes, old @index.symbol)
+  claim @plays_on_from(old self)
   claim every symbol: Text {
     (@portfolio.shares(symbol).top == 0) == ((old @portfolio).shares(symbol).top == 0)
   }
@@ -292,18 +300,18 @@ fn Replay.mark(edit self, date: Date) -> List<Jump> {
       and entry.date == date
       and is_overnight(entry.event) {
     apply(edit @portfolio, entry)
-    if entry.event is :split(symbol, ratio) and symbol == @index.symbol { @index.split(ratio) }
+    if entry.event is :split(symbol, ratio) { @index.split(symbol, ratio) }
     @entries_played += 1
   }
 
   while @dividends.get(@dividends_played) is some(paid) and paid.date == date {
-    if paid.symbol == @index.symbol { @index.earn(paid.per_share) }
+    @index.earn(paid.symbol, paid.per_share)
     @dividends_played += 1
   }
 
   var jumps = List<Jump>()
   while @quotes.get(@quotes_played) is some(quote) and quote.date == date {
-    is_index = quote.symbol == @index.symbol
+    is_index = @index.has(quote.symbol)
     if is_index and quote.price == 0 { fail in_prices(quote, "the index's price can't be 0") }
     if @portfolio.positions.get(quote.symbol) is some(position)
         and (is_index or position.holding.is_held())
@@ -315,7 +323,7 @@ fn Replay.mark(edit self, date: Date) -> List<Jump> {
       fail in_prices(quote, too_large)
     }
 
-    if is_index { @index.set_price(date, quote.price) }
+    if is_index { @index.set_price(quote.symbol, date, quote.price) }
     @quotes_played += 1
   }
 
@@ -330,7 +338,7 @@ fn Replay.trade(edit self, date: Date) -> (Cents, Cents) {
     @portfolio.net_contributions == old @portfolio.net_contributions + result.0 - result.1
   }
 
-  claim @is_playing(old @entries, old @quotes, old @index.symbol)
+  claim @plays_on_from(old self)
   claim @entries_played >= old @entries_played and @quotes_played == old @quotes_played
   claim every at in old @entries_played..@entries_played { @entries[at].date == date }
   claim if succeeds {

@@ -1,8 +1,15 @@
 // The terms and lemmas that tie a replay to the rows of the two files.
 part of history
 
-spec fn Replay.is_playing(self, entries: [Entry], quotes: [Quote], index: Str) -> Bool {
-  identical(@entries, entries) and identical(@quotes, quotes) and @index.symbol == index
+spec fn Replay.is_playing(self, entries: [Entry], quotes: [Quote], index: Mix) -> Bool {
+  identical(@entries, entries) and identical(@quotes, quotes) and @index.is_of(index)
+}
+
+// Whether it has the same rows and the same symbols in its index as before.
+spec fn Replay.plays_on_from(self, before: Replay) -> Bool {
+  identical(@entries, before.entries)
+    and identical(@quotes, before.quotes)
+    and every symbol: Text { @index.has(symbol) == before.index.has(symbol) }
 }
 
 spec fn Replay.has_entries_through(self, day: Int) -> Bool {
@@ -114,12 +121,19 @@ proof fn files_decide_at_close(state: Replay, date: Date, day: Int, max_age: Int
   claim state.holds_those_of(day)
   claim state.portfolio.is_priced(date, max_age)
     == is_priced(state.entries, day, state.quotes, day, max_age)
-  claim freshness.is_within(state.index.priced_on, date, max_age)
-    == has_price(state.quotes, state.index.symbol, day, max_age)
+  claim state.index.is_priced(date, max_age) == every symbol: Text {
+    not state.index.has(symbol) or has_price(state.quotes, symbol, day, max_age)
+  }
 
   holds_the_ledgers_shares(state, day)
   files_decide(state, day, date, day, max_age)
-  last_price_decides(state.quotes, state.quotes_played, state.index.symbol, day, max_age)
+  prove every symbol: Text {
+    not state.index.has(symbol)
+      or freshness.is_within(state.index.priced_on(symbol), date, max_age)
+        == has_price(state.quotes, symbol, day, max_age)
+  } by {
+    last_price_decides(state.quotes, state.quotes_played, symbol, day, max_age)
+  }
 }
 
 proof fn filter_is_slice(entries: [Entry], date: Date, start: Int, end: Int) {

@@ -1,7 +1,7 @@
 // What each day of a history has to be, in terms of the rows of the two files alone.
 part of history
 
-spec fn Day.follows(self, entries: [Entry], quotes: [Quote], index: Str, max_age: Int) -> Bool {
+spec fn Day.follows(self, entries: [Entry], quotes: [Quote], index: Mix, max_age: Int) -> Bool {
   @has_money_from(entries)
     and @has_marks_from(entries, quotes, max_age)
     and @has_index_from(quotes, index, max_age)
@@ -29,9 +29,15 @@ spec fn Day.has_money_from(self, entries: [Entry]) -> Bool {
     and @withdrawn == todays.sum(entry => entry.paid_out())
 }
 
-// Whether the index is read as fresh just when the file has a price for it within the limit.
-spec fn Day.has_index_from(self, quotes: [Quote], index: Str, max_age: Int) -> Bool {
+spec fn is_index_priced(quotes: [Quote], index: Mix, day: Int, max_age: Int) -> Bool {
+  every symbol: Text {
+    not index.percentages.has(symbol) or has_price(quotes, symbol, day, max_age)
+  }
+}
+
+// Whether the index is read as fresh just when each of its symbols has a price within the limit.
+spec fn Day.has_index_from(self, quotes: [Quote], index: Mix, max_age: Int) -> Bool {
   today = @date.day_number()
-  (@index_opening is :fresh(_)) == has_price(quotes, index, today - 1, max_age)
-    and (@index_closing is :fresh(_)) == has_price(quotes, index, today, max_age)
+  (@index_opening is :fresh(_)) == is_index_priced(quotes, index, today - 1, max_age)
+    and (@index_closing is :fresh(_)) == is_index_priced(quotes, index, today, max_age)
 }

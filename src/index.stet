@@ -2,50 +2,107 @@
 import time { Date }
 import ./amounts { Positive, Ratio }
 import ./freshness { MaxAge, Stale }
+import ./mix { Mix, Percentage }
 
-// The level is the value of what began as one share, through its splits and dividends.
-pub type Index {
-  pub readonly symbol: Text,
-  pub readonly priced_on: Date? = none,
+// One symbol of the index. Its level is the value of what began as one share, through its splits
+// and dividends, and the index holds so many units of that.
+data Part {
+  percentage: Percentage,
+  priced_on: Date? = none,
   shares: F64 = 1.0,
   cash: F64 = 0.0,  // dividends that are waiting for a price
   level: F64 = 0.0,
+  units: F64 = 1.0,
 }
 
+// The parts are in the owner's order. The index is due while it has to be set to their percentages.
+pub type Index { parts: Map<Text, Part>, is_due: Bool = true }
+
+// Rebalancing changes the scale, so only the levels at one day's opening and close can be compared.
 pub type Reading = fresh(level: F64) | stale(Stale)
 
-pub fn Index.new(symbol: Str) -> Index {
-  claim result.symbol == symbol and result.priced_on is none
+pub fn Index.new(chosen: Mix) -> Index {
+  claim result.is_of(chosen) and every symbol: Text { result.priced_on(symbol) is none }
 
-  Index { symbol }
+  var parts = Map<Text, Part>()
+  for symbol, percentage in chosen.percentages { parts[symbol] = Part { percentage } }
+  Index { parts }
 }
 
-pub fn Index.split(edit self, ratio: Ratio) {
+pub fn Index.has(self, symbol: Str) -> Bool { @parts.has(symbol) }
+
+pub spec fn Index.is_of(self, chosen: Mix) -> Bool {
+  every symbol: Text { @parts.has(symbol) == chosen.percentages.has(symbol) }
+}
+
+pub spec fn Index.priced_on(self, symbol: Str) -> Date? {
+  part = try @parts.get(symbol)
+  part.priced_on
+}
+
+pub fn Index.split(edit self, symbol: Str, ratio: Ratio) {
   // A split leaves the level, and the date of its price, as they were.
-  claim identical(self, Index { ..old self, shares: @shares })
+  claim every named: Text {
+    @has(named) == (old self).has(named)
+      and @priced_on(named) == (old self).priced_on(named)
+      and identical(@parts.get(named)?.level, (old @parts).get(named)?.level)
+  }
 
-  @shares *= F64(ratio.new_shares) / F64(ratio.old_shares)
+  edit part = @parts.get(symbol) else return
+  part.shares *= F64(ratio.new_shares) / F64(ratio.old_shares)
 }
 
-pub fn Index.earn(edit self, per_share: Positive) {
+pub fn Index.earn(edit self, symbol: Str, per_share: Positive) {
   // A dividend renews no price.
-  claim identical(self, Index { ..old self, cash: @cash, level: @level })
+  claim every named: Text {
+    @has(named) == (old self).has(named) and @priced_on(named) == (old self).priced_on(named)
+  }
 
-  paid = F64(per_share) * @shares
-  @cash += paid
-  @level += paid
+  edit part = @parts.get(symbol) else return
+  paid = F64(per_share) * part.shares
+  part.cash += paid
+  part.level += paid
 }
 
-pub fn Index.set_price(edit self, date: Date, price: Positive) {
-  claim @priced_on == date and @symbol == old @symbol
+pub fn Index.set_price(edit self, symbol: Str, date: Date, price: Positive) {
+  claim every named: Text {
+    @has(named) == (old self).has(named)
+      and @priced_on(named)
+        == if named == symbol and @has(symbol) { date } else { (old self).priced_on(named) }
+  }
 
-  @shares += @cash / F64(price)
-  (@cash, @level, @priced_on) = (0.0, F64(price) * @shares, date)
+  edit part = @parts.get(symbol) else return
+  part.shares += part.cash / F64(price)
+  (part.cash, part.level, part.priced_on) = (0.0, F64(price) * part.shares, date)
+}
+
+pub fn Index.fall_due(edit self) { @is_due = true }
+
+// This is for a day's opening, so it's given the day before. With a price too old, it stays due.
+pub fn Index.rebalance_if_due(edit self, yesterday: Date, max_age: MaxAge) {
+  if not @is_due or @reading(yesterday, max_age) is :stale(_) { return }
+  @is_due = false
+
+  // A lone part is always at its percentage, and setting it would only add rounding.
+  if @parts.size == 1 { return }
+  for _, edit part in @parts { part.units = F64(part.percentage) / part.level }
+}
+
+pub spec fn Index.is_priced(self, today: Date, max_age: Int) -> Bool {
+  every _, part in @parts { freshness.is_within(part.priced_on, today, max_age) }
 }
 
 pub fn Index.reading(self, today: Date, max_age: MaxAge) -> Reading {
-  claim (result is :fresh(_)) == freshness.is_within(@priced_on, today, max_age)
+  claim (result is :fresh(_)) == @is_priced(today, max_age)
 
-  if freshness.is_fresh(@priced_on, today, max_age) { return :fresh(@level) }
-  :stale(Stale { symbol: @symbol, priced_on: @priced_on })
+  var level = 0.0
+  for symbol, part in @parts {
+    if not freshness.is_fresh(part.priced_on, today, max_age) {
+      return :stale(Stale { symbol, priced_on: part.priced_on })
+    }
+
+    level += part.units * part.level
+  }
+
+  :fresh(level)
 }

@@ -6,6 +6,7 @@ import time { Date }
 import ./freshness { MaxAge }
 import ./history { Scope }
 import ./ledger { Entry }
+import ./mix { Mix }
 import ./prices { Quote }
 import ./render
 import ./report { Interval, Report }
@@ -19,7 +20,9 @@ data Options {
   // a CSV file with the columns date, symbol, price and, optionally, dividend
   prices: cli.File,
   // the symbol in PRICES to compare with
-  index: Text,
+  index: Text?,
+  // several symbols to compare with in place of --index, as in STOCK=60,BOND=40
+  mix: Text?,
   // the first day of the report (default: the ledger's first)
   first: Date?,
   // the last day of the report (default: the latest in either file)
@@ -28,12 +31,13 @@ data Options {
   interval: Interval = :year,
   // for how many days a price may be relied on
   max_price_age: MaxAge = 7,
-}
+} where (index is none) != (mix is none), "give either --index or --mix, but not both"
 
 Options is cli.Cli {
   ledger as "LEDGER",
   prices as "PRICES",
   index as "--index SYMBOL",
+  mix as "--mix MIX",
   first as "--from DATE",
   last as "--to DATE",
   interval as "--by PERIOD",
@@ -51,7 +55,15 @@ fn read_text(file: cli.File) -> Text {
   io.read_text(file.path()) catch e { fail Failure { exit_code: 2, message: "{e}" } }
 }
 
-fn choose_scope(options: Options, entries: [Entry], quotes: [Quote]) -> Scope {
+fn choose_index(options: Options) -> Mix {
+  if options.index is some(symbol) { return Mix.of_one(symbol) }
+  text = options.mix else panic("one of the two is given")
+  message = "--mix has to be like STOCK=60,BOND=40, with no symbol twice, and percentages that are "
+    + "above 0, have at most 2 decimal places and add up to 100"
+  Mix.parse(text) else fail Failure { exit_code: 2, message }
+}
+
+fn choose_scope(options: Options, index: Mix, entries: [Entry], quotes: [Quote]) -> Scope {
   require entries.size > 0
 
   var latest = entries[entries.size - 1].date
@@ -62,18 +74,24 @@ fn choose_scope(options: Options, entries: [Entry], quotes: [Quote]) -> Scope {
     fail Failure { exit_code: 2, message: "the report would start on {first}, but end on {last}" }
   }
 
-  if not quotes.any(quote => quote.symbol == options.index) {
-    message = "there are no prices for the index, {options.index}"
+  for symbol, _ in index.percentages {
+    if quotes.any(quote => quote.symbol == symbol) { continue }
+    message = "there are no prices for the index, {symbol}"
     fail mistake_in(options.prices, Mistake { line: none, message })
   }
 
-  Scope { first, last, max_age: options.max_price_age, index: options.index }
+  Scope { first, last, max_age: options.max_price_age, index }
+}
+
+spec fn is_chosen(index: Mix, options: Options) -> Bool {
+  if options.index is some(symbol) { return identical(index, Mix.of_one(symbol)) }
+  options.mix is some(text) and Mix.parse(text) is some(parsed) and identical(index, parsed)
 }
 
 fn run(options: Options) {
   // The days are checked with the user's own limit, and compared with the user's own index.
   claim before history.replay(_, _, scope) {
-    scope.max_age == options.max_price_age and scope.index == options.index
+    scope.max_age == options.max_price_age and is_chosen(scope.index, options)
   }
 
   // There's no report if a mistake was found.
@@ -83,6 +101,7 @@ fn run(options: Options) {
 
   claim never uses Stdout except [io.with_stdout]
 
+  index = choose_index(options)
   entries = ledger.parse(read_text(options.ledger)) catch Mistake(mistake) {
     fail mistake_in(options.ledger, mistake)
   }
@@ -91,7 +110,7 @@ fn run(options: Options) {
     fail mistake_in(options.prices, mistake)
   }
 
-  scope = choose_scope(options, entries, market.quotes)
+  scope = choose_scope(options, index, entries, market.quotes)
   played = history.replay(entries, market, scope) catch conflict {
     fail match conflict {
       :in_ledger(mistake) => mistake_in(options.ledger, mistake)

@@ -60,7 +60,7 @@ fn footnote(rows: [List<Text>], figures: Report) -> Text {
 fn limit_text(figures: Report) -> Text { figures.scope.max_age.with_noun("day", "days") }
 
 fn returns_section(figures: Report) -> Text {
-  title = "RETURNS, with {printf.replace_control_chars(figures.scope.index)} as the index"
+  title = "RETURNS, with {printf.replace_control_chars(figures.scope.index.name)} as the index"
   section(title, returns_rows(figures)) + legend + notes(figures)
 }
 

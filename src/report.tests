@@ -1,4 +1,5 @@
 // Compares the report with a plain model, which shares none of the program's code.
+import ./mix { Mix }
 import ./samples { dividends_header, history_of_files, priced_ledger_header }
 
 type Security = acme | bolt | index
@@ -64,8 +65,17 @@ table Limit | days: Size {
   ten_years | 3653
 }
 
+// What the portfolio is compared with, and the percentage of each security in it.
+table Blend | option: Str                       | percentages: [F64; 3] {
+  one       | "INDEX=100"                       | [0.0, 0.0, 100.0]
+  two       | "INDEX=60,BOLT=40"                | [0.0, 40.0, 60.0]
+  three     | "BOLT=0.01,INDEX=87.49,ACME=12.5" | [12.5, 0.01, 87.49]
+}
+
 data Model {
   max_age: Int,
+  blend: Blend,
+  is_due: Bool = false,
   today: Date,
   stocks: [Stock; 3] = [Stock {}, Stock {}, Stock {}],
   stakes: [Stake; 3] = [Stake {}, Stake {}, Stake {}],
@@ -84,9 +94,10 @@ table Start | eve: Str {
   leap      | "2028-02-25"
 }
 
-fn Model.new(start: Start, max_age: Int) -> Model {
+fn Model.new(start: Start, max_age: Int, blend: Blend) -> Model {
   Model {
     max_age,
+    blend,
     today: samples.date(start.eve).plus_days(1) else panic("it's long before the year 9999"),
     ledger_rows: "{start.eve},contribution,,,0,,\n",
     price_rows: Security.all.map(security => "{start.eve},{security.symbol()},1,\n").join(""),
@@ -97,13 +108,36 @@ fn Model.value(self) -> Int { @cash + @stocks.sum(stock => stock.value()) }
 
 fn Model.is_stale(self) -> Bool { @stocks.any(stock => stock.is_stale(@max_age)) }
 
-fn Model.index(self) -> Stock { @stocks[Int(Security.index)] }
+fn Model.is_index_stale(self) -> Bool {
+  any which in 0..3 {
+    @blend.percentages[which] > 0.0 and @stocks[which].age > @max_age
+  }
+}
 
 fn Model.stake_value(self, which: Int) -> F64 {
   @stakes[which].shares * @stocks[which].float_price() + @stakes[which].cash
 }
 
-fn Model.index_value(self) -> F64 { @stake_value(Int(Security.index)) }
+fn Model.index_value(self) -> F64 { @stake_value(0) + @stake_value(1) + @stake_value(2) }
+
+// Each stake grows or shrinks as a whole, with any cash that it has.
+fn Model.rebalance(edit self) {
+  total = @index_value()
+  for which, percentage in @blend.percentages {
+    if percentage == 0.0 {
+      @stakes[which] = Stake { shares: 0.0 }
+      continue
+    }
+
+    scale = total * percentage / 100.0 / @stake_value(which)
+    @stakes[which] = Stake {
+      shares: @stakes[which].shares * scale,
+      cash: @stakes[which].cash * scale,
+    }
+  }
+
+  @is_due = false
+}
 
 // Rows are written latest first, so that the program has to put them in order.
 fn Model.record(edit self, row: Str, cash_change: Int, trade_price: Str = "") {
@@ -205,7 +239,9 @@ fn Model.play(edit self, plan: Plan) -> Expected {
   date = "{today}"
   @today = today.plus_days(1) else panic("it's long before the year 9999")
   (opening, was_stale) = (@value(), @is_stale())
-  was_index_stale = @index().age > @max_age
+  was_index_stale = @is_index_stale()
+  if @is_due and not was_index_stale { @rebalance() }
+  if opening == 0 { @is_due = true }
   index_factor = @overnight(date, plan)
   (marked, is_marked_stale) = (@value(), @is_stale())
 
@@ -251,7 +287,7 @@ fn Model.play(edit self, plan: Plan) -> Expected {
     is_stale: was_stale or is_marked_stale or @is_stale(),
     factor: ratio(first + for_income, opening + for_income)
       * ratio(second + for_fees, first + added + for_fees) * ratio(@value(), second - removed),
-    is_index_stale: opening > 0 and (was_index_stale or @index().age > @max_age),
+    is_index_stale: opening > 0 and (was_index_stale or @is_index_stale()),
     index_factor: if opening > 0 { index_factor } else { 1.0 },
   }
 }
@@ -410,6 +446,7 @@ test "every figure agrees with the model's" (
   cut: u8?,
   start: Start,
   limit: Limit,
+  blend: Blend,
 ) {
   var days = List<Plan>(), first = 0
   for at, plan in plans {
@@ -419,12 +456,12 @@ test "every figure agrees with the model's" (
   }
 
   last = days.size - 1 - Int(cut else 0) % (days.size - first)
-  var model = Model(start, limit.days)
+  var model = Model(start, limit.days, blend)
   var expected = List<Expected>()
   var opening = model
   var closing = model
   for at, plan in days {
-    if at == first { opening = model }
+    if at == first { (opening, model.is_due) = (model, true) }
     expected.push(model.play(plan))
     if at == last { closing = model }
   }
@@ -433,7 +470,12 @@ test "every figure agrees with the model's" (
   played = history_of_files(
     priced_ledger_header + model.ledger_rows,
     dividends_header + model.price_rows,
-    Scope { first: first_date, last: last_date, max_age: limit.days, index: "INDEX" },
+    Scope {
+      first: first_date,
+      last: last_date,
+      max_age: limit.days,
+      index: Mix.parse(blend.option) else panic("it's a valid mix"),
+    },
   )
   for interval in Interval.all {
     figures = Report.of(played, interval)

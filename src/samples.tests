@@ -2,6 +2,7 @@
 import time { Date }
 import ./history { History, Scope }
 import ./ledger
+import ./mix { Mix }
 import ./prices
 
 pub const ledger_header = "date,type,symbol,shares,amount,ratio\n"
@@ -19,7 +20,7 @@ pub fn history_of(
   max_age: Size = 7,
   header: Str = ledger_header,
 ) -> History {
-  scope = Scope { first: date(first), last: date(last), max_age, index: "INDEX" }
+  scope = Scope { first: date(first), last: date(last), max_age, index: Mix.of_one("INDEX") }
   history_of_files(header + ledger_rows, prices_header + price_rows, scope)
 }
 
