@@ -7,7 +7,7 @@ import ./freshness { MaxAge, Stale }
 import ./holding { Fraction }
 import ./index { Index, Reading }
 import ./ledger { Entry }
-import ./mix { Mix }
+import ./mix { Mix, Schedule }
 import ./portfolio { Event, Gap, Portfolio, Trade, Valuation }
 import ./prices { Dividend, Prices, Quote, has_price }
 import ./rows { Mistake }
@@ -58,7 +58,8 @@ pub fn Day.has_money(self) -> Bool {
 }
 
 // What the report is to cover.
-pub data Scope { first: Date, last: Date, max_age: MaxAge, index: Mix } where first <= last
+pub data Scope { first: Date, last: Date, max_age: MaxAge, index: Mix, rebalance: Schedule }
+  where first <= last
 
 // The day whose close opens the report. Nothing can be held before the calendar's first day.
 pub fn Scope.eve(self) -> Date { @first.plus_days(-1) else @first }
@@ -174,6 +175,7 @@ fn Replay.play(edit self, yesterday: Date, date: Date, scope: Scope) -> Day {
 
   max_age = scope.max_age
   opening = @portfolio.valuation(yesterday, max_age)
+  if scope.rebalance.falls_on(date) { @index.fall_due() }
   @index.rebalance_if_due(yesterday, max_age)
   index_opening = @index.reading(yesterday, max_age)
   proof files_decide_at_close(self, yesterday, today - 1, max_age)

@@ -6,7 +6,7 @@ import time { Date }
 import ./freshness { MaxAge }
 import ./history { Scope }
 import ./ledger { Entry }
-import ./mix { Mix }
+import ./mix { Mix, Schedule }
 import ./prices { Quote }
 import ./render
 import ./report { Interval, Report }
@@ -23,6 +23,8 @@ data Options {
   index: Text?,
   // several symbols to compare with in place of --index, as in STOCK=60,BOND=40
   mix: Text?,
+  // how often a mix is set back to its percentages
+  rebalance: Schedule = :month,
   // the first day of the report (default: the ledger's first)
   first: Date?,
   // the last day of the report (default: the latest in either file)
@@ -38,6 +40,7 @@ Options is cli.Cli {
   prices as "PRICES",
   index as "--index SYMBOL",
   mix as "--mix MIX",
+  rebalance as "--rebalance WHEN",
   first as "--from DATE",
   last as "--to DATE",
   interval as "--by PERIOD",
@@ -80,7 +83,7 @@ fn choose_scope(options: Options, index: Mix, entries: [Entry], quotes: [Quote])
     fail mistake_in(options.prices, Mistake { line: none, message })
   }
 
-  Scope { first, last, max_age: options.max_price_age, index }
+  Scope { first, last, max_age: options.max_price_age, index, rebalance: options.rebalance }
 }
 
 spec fn is_chosen(index: Mix, options: Options) -> Bool {
@@ -91,7 +94,9 @@ spec fn is_chosen(index: Mix, options: Options) -> Bool {
 fn run(options: Options) {
   // The days are checked with the user's own limit, and compared with the user's own index.
   claim before history.replay(_, _, scope) {
-    scope.max_age == options.max_price_age and is_chosen(scope.index, options)
+    scope.max_age == options.max_price_age
+      and is_chosen(scope.index, options)
+      and scope.rebalance == options.rebalance
   }
 
   // There's no report if a mistake was found.

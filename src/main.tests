@@ -211,6 +211,7 @@ test "a command that can't be followed exits with 2" with scenarios {
     expect returns("--from 2027-01-01")
       == refusal(2, "the report would start on 2027-01-01, but end on 2026-12-31")
     expect returns("--by week").exit_code == 2
+    expect returns("--rebalance day").exit_code == 2
   })
 }
 

@@ -1,5 +1,6 @@
 // What the portfolio is compared with: one symbol, or several in fixed percentages.
 import decimal
+import time { Date }
 
 // In hundredths of a percent.
 pub type Percentage = Int where 1 <= it <= whole
@@ -38,4 +39,16 @@ fn parse_percentage(text: Str) -> Percentage? {
 
 fn percentage_text(percentage: Percentage) -> Text {
   decimal.text(percentage, 2).without_trailing_zeros()
+}
+
+// How often the calendar makes a mix due to be set to its percentages.
+pub type Schedule = month | quarter | year | never
+
+pub fn Schedule.falls_on(self, date: Date) -> Bool {
+  date.day == 1 and match self {
+    :month => true
+    :quarter => date.month % 3 == 1
+    :year => date.month == 1
+    :never => false
+  }
 }

@@ -31,3 +31,15 @@ test "each percentage is a plain number above 0, with up to 2 decimal places" {
 test "each part has a symbol of its own" {
   expect name_of(each("", "A", "100", "=100", "A=100,", "A=50,A=50", "A=50,B=50,A=50")) == "refused"
 }
+
+fn due_days(schedule: Schedule) -> Text {
+  dates = Date { year: 2028, month: 1, day: 1 }.through(Date { year: 2028, month: 12, day: 31 })
+  dates.filter(date => schedule.falls_on(date)).map(date => "{date.month}/{date.day}").join(" ")
+}
+
+test "a mix falls due on the first day of each calendar period" {
+  expect due_days(:month) == "1/1 2/1 3/1 4/1 5/1 6/1 7/1 8/1 9/1 10/1 11/1 12/1"
+  expect due_days(:quarter) == "1/1 4/1 7/1 10/1"
+  expect due_days(:year) == "1/1"
+  expect due_days(:never) == ""
+}

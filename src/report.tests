@@ -1,5 +1,5 @@
 // Compares the report with a plain model, which shares none of the program's code.
-import ./mix { Mix }
+import ./mix { Mix, Schedule }
 import ./samples { dividends_header, history_of_files, priced_ledger_header }
 
 type Security = acme | bolt | index
@@ -75,6 +75,7 @@ table Blend | option: Str                       | percentages: [F64; 3] {
 data Model {
   max_age: Int,
   blend: Blend,
+  schedule: Schedule,
   is_due: Bool = false,
   today: Date,
   stocks: [Stock; 3] = [Stock {}, Stock {}, Stock {}],
@@ -94,10 +95,11 @@ table Start | eve: Str {
   leap      | "2028-02-25"
 }
 
-fn Model.new(start: Start, max_age: Int, blend: Blend) -> Model {
+fn Model.new(start: Start, max_age: Int, blend: Blend, schedule: Schedule) -> Model {
   Model {
     max_age,
     blend,
+    schedule,
     today: samples.date(start.eve).plus_days(1) else panic("it's long before the year 9999"),
     ledger_rows: "{start.eve},contribution,,,0,,\n",
     price_rows: Security.all.map(security => "{start.eve},{security.symbol()},1,\n").join(""),
@@ -240,6 +242,11 @@ fn Model.play(edit self, plan: Plan) -> Expected {
   @today = today.plus_days(1) else panic("it's long before the year 9999")
   (opening, was_stale) = (@value(), @is_stale())
   was_index_stale = @is_index_stale()
+  if Interval.from_name(@schedule.name) is some(interval) {
+    yesterday = today.plus_days(-1) else panic("it's long after the year 0")
+    if name_of_period(today, interval) != name_of_period(yesterday, interval) { @is_due = true }
+  }
+
   if @is_due and not was_index_stale { @rebalance() }
   if opening == 0 { @is_due = true }
   index_factor = @overnight(date, plan)
@@ -447,6 +454,7 @@ test "every figure agrees with the model's" (
   start: Start,
   limit: Limit,
   blend: Blend,
+  schedule: Schedule,
 ) {
   var days = List<Plan>(), first = 0
   for at, plan in plans {
@@ -456,7 +464,7 @@ test "every figure agrees with the model's" (
   }
 
   last = days.size - 1 - Int(cut else 0) % (days.size - first)
-  var model = Model(start, limit.days, blend)
+  var model = Model(start, limit.days, blend, schedule)
   var expected = List<Expected>()
   var opening = model
   var closing = model
@@ -475,6 +483,7 @@ test "every figure agrees with the model's" (
       last: last_date,
       max_age: limit.days,
       index: Mix.parse(blend.option) else panic("it's a valid mix"),
+      rebalance: schedule,
     },
   )
   for interval in Interval.all {

@@ -20,7 +20,14 @@ pub fn history_of(
   max_age: Size = 7,
   header: Str = ledger_header,
 ) -> History {
-  scope = Scope { first: date(first), last: date(last), max_age, index: Mix.of_one("INDEX") }
+  scope = Scope {
+    first: date(first),
+    last: date(last),
+    max_age,
+    index: Mix.of_one("INDEX"),
+    rebalance: :month,
+  }
+
   history_of_files(header + ledger_rows, prices_header + price_rows, scope)
 }
 
