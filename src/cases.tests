@@ -532,3 +532,42 @@ test "a mix that's due waits for a day that opens with no old price" with scenar
     """
   expect_report(trades, quotes, expected, "--mix STOCK=50,BOND=50 --by day --max-price-age 2")
 }
+
+test "a mix's symbols get notes for their jumps, and then for dividends that aren't listed"
+    with scenarios {
+  trades = """
+    date,type,symbol,shares,amount,ratio
+    2026-01-05,contribution,,,1000,
+    2026-01-05,buy,STOCK,10,1000,
+    2026-01-06,dividend,STOCK,,20,
+    """
+  quotes = """
+    date,symbol,price
+    2026-01-05,STOCK,100
+    2026-01-05,BOND,100
+    2026-01-06,STOCK,98
+    2026-01-07,BOND,50
+    """
+  expected = """
+    Portfolio returns, 2026-01-05 to 2026-01-07
+
+    VALUE
+    Period  Opening  Net contributions  Gains   Closing
+    Total      0.00           1,000.00   0.00  1,000.00
+
+    RETURNS, with 80% STOCK + 20% BOND as the index
+    Period  Time-weighted    Index    Lead  Money-weighted    Index    Lead  Timing
+    Total           0.00%  -11.60%  +11.60           0.00%  -11.60%  +11.60    0.00
+    Time-weighted is how the holdings did, and money-weighted is how your money did.
+    Lead is points ahead of the index. Timing is money-weighted less time-weighted.
+    check: BOND's price jumps on 2026-01-07. Is a split missing, or are its prices adjusted?
+    check: STOCK paid you dividends, but the prices list none, so the index leaves them out.
+
+    HOLDINGS, ranked by gain
+    Holding   Shares  Opening  Net purchases  Closing  Dividends  Gain
+    1. STOCK      10     0.00       1,000.00   980.00      20.00  0.00
+    Total                                                         0.00
+
+    """
+  expect_report(trades, quotes, expected, "--mix STOCK=80,BOND=20")
+}

@@ -69,6 +69,7 @@ pub type History {
   pub readonly days: List<Day>,
   pub readonly opening: Portfolio,
   pub readonly closing: Portfolio,
+  pub readonly unlisted_payers: List<Text>,
 }
   // The days lead from the opening portfolio to the closing one.
   claim @days.size > 0 and is_unbroken(@days)
@@ -157,7 +158,22 @@ pub fn replay(entries: [Entry], market: Prices, scope: Scope) -> History {
     days.push(state.play(days.last()?.date else scope.eve(), date, scope))
   }
 
-  History { scope, days, opening, closing: state.portfolio }
+  closing = state.portfolio
+  unlisted_payers = find_unlisted_payers(scope.index, market.dividends, opening, closing)
+  History { scope, days, opening, closing, unlisted_payers }
+}
+
+// The index's symbols that paid the owner dividends within the report, and have none in the prices.
+fn find_unlisted_payers(
+  index: Mix,
+  listed: [Dividend],
+  opening: Portfolio,
+  closing: Portfolio,
+) -> List<Text> {
+  index.percentages.keys().sorted().filter(symbol => {
+    closing.dividends_from(symbol) > opening.dividends_from(symbol)
+      and not listed.any(paid => paid.symbol == symbol)
+  })
 }
 
 fn Replay.play(edit self, yesterday: Date, date: Date, scope: Scope) -> Day {

@@ -260,6 +260,30 @@ test "a stale mix's note names the first old price, with ties in the owner's ord
   })
 }
 
+test "there's a note for each symbol of the index whose dividends are only in the ledger"
+    with scenarios {
+  (ledger_row, price_row, named) = each(
+    ("2026-01-06,dividend,B,,1,\n2026-01-07,dividend,A,,0.01,", "", "A B"),
+    ("2026-01-06,dividend,A,,1,\n2026-01-07,dividend,A,,1,", "2026-01-06,A,1,0", "A"),
+    ("2026-01-06,dividend,A,,1,", "2026-01-06,B,,1", "A"),
+    ("2026-01-06,dividend,A,,1,", "2020-01-01,A,,1", ""),
+    ("2026-01-06,dividend,A,,1,", "2030-01-01,A,,1", ""),
+    ("2026-01-05,dividend,A,,1,\n2026-01-08,dividend,B,,1,", "", ""),
+    ("2026-01-06,dividend,A,,0,\n2026-01-06,dividend,C,,1,", "", ""),
+  )
+  purchases = ["A", "B", "C"].map(symbol => "2026-01-05,buy,{symbol},1,0,\n").join("")
+  quotes = ["A", "B", "C"].map(symbol => "2026-01-05,{symbol},1,\n").join("")
+  with_files(() => {
+    write_file("ledger.csv", ledger_header + purchases + ledger_row)
+    write_file("prices.csv", dividends_header + quotes + price_row)
+    lines = returns_with("--mix B=50,A=50 --from 2026-01-06 --to 2026-01-07").stdout.lines()
+    expect lines.has("HOLDINGS, ranked by gain")
+    ending = "paid you dividends, but the prices list none, so the index leaves them out."
+    expect lines.filter(line => line.starts_with("check:")).join("\n")
+      == named.words().map(symbol => "check: {symbol} {ending}").join("\n")
+  })
+}
+
 test "a reader that goes away ends the tool with 141" with scenarios {
   with_files(() => {
     process = start_command("ledger.csv prices.csv --index WORLD")

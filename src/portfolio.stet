@@ -195,6 +195,10 @@ pub fn Portfolio.gap_to(self, trades: [Trade]) -> Gap {
   :known(gap)
 }
 
+pub fn Portfolio.dividends_from(self, symbol: Str) -> Cents {
+  @positions.get(symbol)?.dividends else 0
+}
+
 pub fn Portfolio.has_shares(self) -> Bool { @positions.any((_, held) => held.holding.is_held()) }
 
 pub spec fn Portfolio.is_priced(self, today: Date, max_age: Int) -> Bool {

@@ -159,6 +159,11 @@ fn notes(figures: Report) -> Text {
     _ = lines.add("check: {jump.symbol}'s price jumps on {jump.date}. {question}")
   }
 
+  for symbol in figures.unlisted_payers {
+    outcome = "so the index leaves them out"
+    _ = lines.add("check: {symbol} paid you dividends, but the prices list none, {outcome}.")
+  }
+
   lines.map(line => "{printf.replace_control_chars(line)}\n").join("")
 }
 

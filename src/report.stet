@@ -17,6 +17,7 @@ pub type Report {
   pub readonly total: Period,
   pub readonly ranking: Ranking,
   pub readonly jumps: List<Jump>,
+  pub readonly unlisted_payers: List<Text>,
 }
   // Each period opens where the last one closed, from the total's opening value to its closing one.
   claim @periods.size > 0
@@ -99,6 +100,7 @@ pub fn Report.of(played: History, interval: Interval) -> Report {
     total: period("Total", days),
     ranking: Ranking.of(played),
     jumps: days.flat_map(day => day.jumps),
+    unlisted_payers: played.unlisted_payers,
   }
 }
 
