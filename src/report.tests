@@ -72,6 +72,8 @@ table Blend | option: Str                       | percentages: [F64; 3] {
   three     | "BOLT=0.01,INDEX=87.49,ACME=12.5" | [12.5, 0.01, 87.49]
 }
 
+fn Blend.mix(self) -> Mix { Mix.parse(@option) else panic("it's a valid mix") }
+
 data Model {
   max_age: Int,
   blend: Blend,
@@ -482,7 +484,7 @@ test "every figure agrees with the model's" (
       first: first_date,
       last: last_date,
       max_age: limit.days,
-      index: Mix.parse(blend.option) else panic("it's a valid mix"),
+      index: blend.mix(),
       rebalance: schedule,
     },
   )
@@ -491,4 +493,48 @@ test "every figure agrees with the model's" (
     check_periods(figures, expected[first..last + 1], interval)
     check_ranking(figures.ranking, opening, closing)
   }
+}
+
+// The report on all of these plans, with no pauses. The fifth day begins a year.
+fn report_on(plans: [Plan], index: Mix, rebalance: Schedule, interval: Interval) -> Report {
+  var model = Model(:december, 2, :one, rebalance)
+  days = plans.map(plan => model.play(plan))
+  played = history_of_files(
+    priced_ledger_header + model.ledger_rows,
+    dividends_header + model.price_rows,
+    Scope { first: days[0].date, last: days[days.size - 1].date, max_age: 2, index, rebalance },
+  )
+  Report.of(played, interval)
+}
+
+test "neither the index nor the listed dividends change the owner's own figures" (
+  plans: Plans,
+  blend: Blend,
+  schedule: Schedule,
+) {
+  unlisted = plans.map(plan => Plan { ..plan, listed_dividends: [none, none, none] })
+  plain = report_on(unlisted, Mix.of_one("ACME"), :never, :day)
+  other = report_on(plans, blend.mix(), schedule, :day)
+  expect plain.ranking == other.ranking
+  expect (plain.periods + [plain.total]).map(found => (found.statement, found.portfolio))
+    == (other.periods + [other.total]).map(found => (found.statement, found.portfolio))
+}
+
+test "a mix of one symbol has exactly that symbol's figures, however it's rebalanced" (
+  plans: Plans,
+  schedule: Schedule,
+) {
+  plain = report_on(plans, Mix.of_one("INDEX"), :never, :day)
+  other = report_on(plans, Blend.one.mix(), schedule, :day)
+  expect (plain.periods, plain.total) == (other.periods, other.total)
+}
+
+test "the length of the periods doesn't change the total" (
+  plans: Plans,
+  blend: Blend,
+  schedule: Schedule,
+  interval: Interval,
+) {
+  expect report_on(plans, blend.mix(), schedule, interval).total
+    == report_on(plans, blend.mix(), schedule, :year).total
 }
