@@ -41,11 +41,13 @@ pub spec fn Index.priced_on(self, symbol: Str) -> Date? {
 }
 
 pub fn Index.split(edit self, symbol: Str, ratio: Ratio) {
-  // A split leaves the level, and the date of its price, as they were.
+  // A split changes only shares, so it leaves each level, and the date of each price, as they were.
+  claim @is_due == old @is_due
   claim every named: Text {
-    @has(named) == (old self).has(named)
-      and @priced_on(named) == (old self).priced_on(named)
-      and identical(@parts.get(named)?.level, (old @parts).get(named)?.level)
+    identical(
+      @parts.get(named).map(part => Part { ..part, shares: 0.0 }),
+      (old @parts).get(named).map(part => Part { ..part, shares: 0.0 }),
+    )
   }
 
   edit part = @parts.get(symbol) else return
@@ -80,6 +82,17 @@ pub fn Index.fall_due(edit self) { @is_due = true }
 
 // This is for a day's opening, so it's given the day before. With a price too old, it stays due.
 pub fn Index.rebalance_if_due(edit self, yesterday: Date, max_age: MaxAge) {
+  // The weights are never set from an old price, or when they aren't due.
+  claim if not old @is_due or not (old self).is_priced(yesterday, max_age) {
+    identical(self, old self)
+  }
+
+  // So the wait ends at the first opening with no price too old, which the setting doesn't renew.
+  claim @is_due == (old @is_due and not (old self).is_priced(yesterday, max_age))
+  claim every named: Text {
+    @has(named) == (old self).has(named) and @priced_on(named) == (old self).priced_on(named)
+  }
+
   if not @is_due or @reading(yesterday, max_age) is :stale(_) { return }
   @is_due = false
 

@@ -32,6 +32,16 @@ pub spec fn has_price(quotes: [Quote], symbol: Str, day: Int, max_age: Int) -> B
 pub fn parse(text: Str) -> Prices {
   claim if succeeds { is_by_date(result.quotes) }
 
+  // No dividend can be earned twice.
+  claim if succeeds {
+    every later in 0..result.dividends.size {
+      every earlier in 0..later {
+        (one, other) = (result.dividends[earlier], result.dividends[later])
+        one.date != other.date or one.symbol != other.symbol
+      }
+    }
+  }
+
   var quotes = List<Quote>(), dividends = List<Dividend>()
   rows.each_row(text, ["date", "symbol", "price"], row => {
     (date, symbol, line) = (row.date(), row.symbol(), row.line())
