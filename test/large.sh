@@ -42,3 +42,16 @@ awk 'BEGIN { for (n = 0; n < 100; n++) print "2000-06-15,split,F" n ",,,2:1," }'
 "$PROGRAM" priced.csv prices.csv --index F0 > out
 [ "$(grep -c '^check: ' out)" = 100 ] || { echo "expected 100 notes"; exit 1; }
 expect_line "check: F99's price jumps on 2000-06-15. .*"
+
+# The funds all move together, so a mix of all 100 has the same figures as any one.
+mix=$(awk 'BEGIN { for (n = 0; n < 100; n++) printf "%sF%d=1", n ? "," : "", n }')
+"$PROGRAM" ledger.csv prices.csv --mix "$mix" --by month > out
+expect_line 'Total 134.39% 134.39% 0.00 \([0-9.]*%\) \1 0.00 .*'
+
+# Each fund pays 1% a quarter, so the index grows by 1.01^160 more. The ledger has no dividends.
+awk -F, '{
+  print $0 "," (NR == 1 ? "dividend" : $1 ~ /-(03|06|09|12)-15$/ ? sprintf("%.4f", $3 / 100) : "")
+}' prices.csv > paying.csv
+"$PROGRAM" ledger.csv paying.csv --mix "$mix" --by month > out
+expect_line 'Total 0.00 8,018,880.00 3,231,840.00 11,250,720.00'
+expect_line 'Total 134.39% 1,051.75% -917.36 .*'
