@@ -35,7 +35,9 @@ The example has only two prices a year, so it raises the limit on their age. It 
 
 | Option | Meaning |
 |-|-|
-| `--index SYMBOL` | The symbol in the prices to compare with. It's required. |
+| `--index SYMBOL` | The symbol in the prices to compare with. Give either this or `--mix`. |
+| `--mix STOCK=60,BOND=40` | Several symbols to compare with. The percentages are above 0, have up to 2 decimal places and add up to 100. |
+| `--rebalance WHEN` | How often a mix is set back to its percentages: `month` (the default), `quarter`, `year` or `never`. |
 | `--from DATE`, `--to DATE` | The report's first and last days. By default, the ledger's first date and the latest in either file. |
 | `--by PERIOD` | `year` (the default), `quarter`, `month` or `day`. |
 | `--max-price-age DAYS` | For how many calendar days a price may be carried forward. The default is 7. |
@@ -60,8 +62,12 @@ above 0, with up to 8 decimal places.
 | `interest`, `fee` | amount | A gain or a loss that belongs to no holding. |
 
 **The prices** have the columns `date`, `symbol` and `price`. Use closing prices **as they traded on
-the day, and not adjusted for later splits or dividends**, or those would be counted twice. Only the
-index's price is followed, so choose a total-return series if you want its dividends included.
+the day, and not adjusted for later splits or dividends**, or those would be counted twice.
+
+They may also have the column `dividend`: what one share paid, on its ex-dividend date, with up to 8
+decimal places and no sign. 0 means none, and on the day of a split it's for a new share. A row with
+a dividend may leave its price empty, and then it renews no price and doesn't move the default last
+day. Only the index earns these dividends. Your own come from the ledger.
 
 ## Reading the report
 - **Time-weighted** chains each day's growth, so the size and dates of contributions drop out.
@@ -82,13 +88,22 @@ index's price is followed, so choose a total-return series if you want its divid
   withdrawals and closing value, as a spreadsheet's XIRR is, except that days with an empty account
   don't count. Like the other, it's for the whole period. "Per year" appears once money has been
   invested for 365 days.
-- **Index** is what the same money would have returned in the index, by each measure.
+- **Index** is what the same money would have returned in the index, by each measure. It keeps each
+  dividend as cash, and buys more of that symbol at its next price, which may be that day's.
+  - In a mix, each part grows with its own prices and dividends, so the weights drift. Contributions
+    and withdrawals leave them as they stand.
+  - The mix is due to be set to your percentages on the report's first day, on the first day of each
+    calendar period that `--rebalance` names, and after any day that begins with nothing invested.
+    It's set at the day's opening, at the previous close's values. If any of its prices is then too
+    old, it waits for the first day that opens with none too old.
 - **withheld** means that a price was too old on some day of the period. A note names the first such
   price. Amounts are still shown, with `~` if they rest on one.
 - **check** notes point out a price that's below 70% or above 140% of the symbol's previous one,
   allowing for the ledger's splits. A split may be missing, or the prices may be adjusted. They cover
-  the report's dates, for the index and for what was held at that day's opening. They change no
-  figure, and a real move of that size gets one too. A smaller split, such as 5:4, can pass unnoticed.
+  the report's dates, for the index's symbols and for what was held at that day's opening. They change
+  no figure, and a real move of that size gets one too. A smaller split, such as 5:4, can pass
+  unnoticed. Another note names any symbol in the index that paid you dividends within the report,
+  if the prices list none for it on any date.
 
 ## What's proved, and what's tested
 The proofs start from the rows that were read, and cover every report that's made from them.
@@ -116,12 +131,18 @@ The proofs start from the rows that were read, and cover every report that's mad
 **Old prices withhold returns.**
 - Every day of the report is checked with its own date and your limit. It's stale exactly when, at
   its opening, after its prices or at its close, the ledger holds something that has no price in the
-  file within the limit. The same goes for the index, at the opening and the close. So no split,
-  trade, trade price or dividend renews a price.
+  file within the limit. The index is stale, at the opening or the close, exactly when any of its
+  symbols has no such price. So no split, trade, trade price or dividend renews a price.
 - A period's returns, and the total's, are withheld exactly when one of its days is stale. The
   index's are also withheld if the index is stale on a day that begins with money invested.
 - In the table's rows, "Per year" included, such a return is the word `withheld`, and no lead or
   timing is worked out from it.
+
+**A mix is well formed.**
+- A mix that's accepted has percentages above 0 that add up to exactly 100.
+- Its rebalancing step changes nothing unless it's due and none of its prices is too old, and until
+  then it stays due. Which days make it due, and the weights that it sets, are only tested.
+- At most one dividend is kept from the prices for each symbol and date.
 
 **Two sums are exact.** Which trades and prices they're given, and what's done with the answers, is
 only tested.
@@ -134,12 +155,15 @@ only tested.
 no report is printed once a mistake has been found.
 
 Only tested:
-- Reading the files, finding the other mistakes, and that good files are accepted.
+- Reading the files and the mix, finding the other mistakes, and that good ones are accepted.
 - The size of each gain: that a holding carries the right price, that each row moves the right cash,
   and the order of rows within a day.
 - The percentages, which use floating point, and so the index's level. That includes the rule that
   a contribution doesn't change what the shares held overnight return, even if they're sold that day,
   and that with one security and every trade price, moving money doesn't change the return.
+- That the index earns each dividend and reinvests it, and that holding exactly the index gives no
+  lead. That the index and the prices' dividends change none of your own figures, that `--mix A=100`
+  gives the same ones as `--index A`, and that `--by` doesn't change the total.
 - When an account is winding up, and that neither this nor a trade price changes any figure but the
   time-weighted return, its lead and its timing.
 - The default dates, which period a date falls in, and handing the rows and figures from one stage
@@ -147,8 +171,9 @@ Only tested:
 - The printed layout, the notes, the `~` marks, and the ranking's shares and ties.
 
 The tests compare generated portfolios with a plain model. They have splits, income, fees, trade
-prices, an index and quiet spells of up to a year, and every period of every length is checked, with
-all four returns. A script runs 40 years of daily prices for 100 funds, which takes about a second.
+prices, a mix with dividends and quiet spells of up to a year, and every period of every length is
+checked, with all four returns. A script runs 40 years of daily prices for 100 funds, against one of
+them and against a mix of them all. Each run takes about a second.
 
 Checked as the program runs: a total that didn't fit in 128 bits, or an index return that was
 measured from a stale price, would stop it with no report.

@@ -32,7 +32,7 @@ pub spec fn has_price(quotes: [Quote], symbol: Str, day: Int, max_age: Int) -> B
 pub fn parse(text: Str) -> Prices {
   claim if succeeds { is_by_date(result.quotes) }
 
-  // No dividend can be earned twice.
+  // A repeated dividend is kept just once, so that the index doesn't earn it twice.
   claim if succeeds {
     every later in 0..result.dividends.size {
       every earlier in 0..later {
