@@ -140,8 +140,8 @@ The proofs start from the rows that were read, and cover every report that's mad
 
 **A mix is well formed.**
 - A mix that's accepted has percentages above 0 that add up to exactly 100.
-- Its rebalancing step changes nothing unless it's due and none of its prices is too old, and until
-  then it stays due. Which days make it due, and the weights that it sets, are only tested.
+- Rebalancing changes nothing unless the mix is due and none of its prices is too old. Which days
+  it's due on, and the weights that it's given, are only tested.
 - At most one dividend is kept from the prices for each symbol and date.
 
 **Two sums are exact.** Which trades and prices they're given, and what's done with the answers, is
