@@ -1,11 +1,9 @@
 # Notes
 
 ## Open questions about the spec
-- **Does rebalancing spend a dividend that's still waiting for a price?** We take it that it doesn't.
-  The cash counts in its symbol's part, and is scaled with it, or `--rebalance` would change a mix of
-  one symbol. That goes for a dividend from before the report, or from an empty day, too.
-- **Which is a period's "first old price", if several are already too old when it opens?** We take
-  that as a tie, so the note names the first in my order, and not the oldest.
+- **Should a holding's return be shown if its gain is only an estimate, marked `~`?** The ticket for
+  `--holding-returns` makes no exception, but rule 4 forbids it, so we write `withheld`. A price
+  that's too old only between the report's two ends doesn't enter that return, so it's still shown.
 
 ## Rules that must always hold
 1. My opening value, net contributions and gains add up to my closing value, to the cent.
@@ -24,6 +22,9 @@
     trade at closing prices with no costs, both of my leads are 0, apart from rounding.
 11. The index that I choose, and the dividends in the prices, change none of my own amounts or returns.
 12. `--mix A=100` gives the same figures as `--index A`, and `--by` never changes the index's total.
+13. `--holding-returns` changes no other figure, and the ranking keeps its rows and their order.
+14. No holding's return is below -100%. A gain never shows as a negative return, or a loss as a
+    positive one.
 
 ## Other rules
 - Within a day, the order is splits, dividends and interest, the closing prices, contributions,
@@ -31,7 +32,8 @@
 - Cash is part of the portfolio, and can't be below 0 at the end of a day. Shares can't be sold short.
 - A dividend, interest or a fee counts on its date in the ledger.
 - Prices are as they traded, and aren't adjusted for later splits or dividends.
-- An old price on any day of a period withholds its returns. The limit is 7 days by default.
+- An old price on any day of a period withholds its time-weighted and money-weighted returns. The
+  limit is 7 days by default.
 - A report opens at the close of the day before its first. Rows after its last day are checked for
   their form and symbols, but aren't played.
 - Amounts have up to 2 decimal places, and shares and prices up to 8. An amount, and a holding's
@@ -55,6 +57,8 @@
 - A mix's weights drift, and moving money leaves them as they stand. It's due to be set to my
   percentages on the report's first day, at the start of each calendar period that I chose, and after
   any day that begins with nothing invested. It's set at the first opening with no price too old.
+- Rebalancing doesn't spend a dividend that's still waiting for a price, even one from before the
+  report or from an empty day. The cash counts in its symbol's part, and is scaled with it.
 - At trade prices, each holding is rounded to the cent, and the average price isn't rounded. If a
   holding is then too large to count, the time-weighted return is n/a.
 - Buying and selling one security on one day is trading. Both trades go into the one average price,
@@ -78,10 +82,17 @@
 - In the index's money-weighted return, a withdrawal takes the same fraction as it did of the portfolio.
 - A stale index withholds only the index's returns. A stale holding withholds those too. A mix is
   stale whenever any of its symbols is.
+- A stale mix's note names the symbol whose price is the first to be too old in the period, with ties
+  in my order. All that are already too old when it opens are tied, whichever is the oldest.
 - A `check` note compares with the previous price however old it is, even from before the report. A
   symbol's first price gets no note, and any rise from 0 gets one.
 - A symbol in the index gets the last kind of `check` note, by symbol, if the ledger's dividends from
   it within the report come to more than 0, and the prices list none for it on any date.
 - The ranking is by money gained over the whole report, with dividends and sales. Ties go by symbol.
 - The ranking leaves out a security that's held at neither end, and had no gain, loss or dividend.
+- A holding's return is its gain, divided by its opening value plus all its purchases within the
+  report. Sales take nothing off. It's for the whole report, and isn't a yearly rate. The exact
+  quotient is rounded to 2 decimal places, with a half going away from 0, and there's no `-0.00%`.
+- If that sum is 0, the holding's return is `n/a`, with no note, even if its price is too old.
+  Otherwise it's `withheld` if its own opening or closing value rests on an old price, or on none.
 - There's no "Per year" row if both of the portfolio's total returns are withheld or n/a.
