@@ -18,7 +18,12 @@ pub type Event =
   | withdrawal(Amount)
 
 // A holding, and the cash that has gone into it and come out of it so far.
-pub data Position { holding: Holding, net_purchases: Cents = 0, dividends: Cents = 0 }
+pub data Position {
+  holding: Holding,
+  purchases: Cents = 0,
+  net_purchases: Cents = 0,  // less sales
+  dividends: Cents = 0,
+}
 
 pub fn Position.new() -> Position { Position { holding: Holding.new() } }
 pub fn Position.gain(self) -> Cents { @holding.value + @dividends - @net_purchases }
@@ -136,6 +141,7 @@ pub fn Portfolio.apply(edit self, event: Event) {
     :buy(trade) => {
       edit position = @positions.get_or_insert_by(trade.symbol, () => Position.new())
       position.holding.buy(trade.shares, trade.amount)
+      position.purchases += trade.amount
       position.net_purchases += trade.amount
       @cash -= trade.amount
     }

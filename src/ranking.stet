@@ -8,7 +8,8 @@ pub data Standing {
   symbol: Text,
   shares: Nat = Nat.zero(),  // at the close, in steps
   opening: Cents = 0,
-  net_purchases: Cents = 0,
+  purchases: Cents = 0,
+  net_purchases: Cents = 0,  // less sales
   dividends: Cents = 0,
   closing: Cents = 0,
   gain: Cents = 0,
@@ -87,6 +88,7 @@ fn by_symbol(played: History) -> Map<Text, Standing> {
 
     edit standing = standings.get_or_insert(symbol, Standing { symbol })
     standing.opening = position.holding.value
+    standing.purchases -= position.purchases
     standing.net_purchases -= position.net_purchases
     standing.dividends -= position.dividends
     standing.gain -= position.gain()
@@ -114,6 +116,7 @@ fn by_symbol(played: History) -> Map<Text, Standing> {
     edit standing = standings.get_or_insert(symbol, Standing { symbol })
     standing.shares = position.holding.share_steps()
     standing.closing = position.holding.value
+    standing.purchases += position.purchases
     standing.net_purchases += position.net_purchases
     standing.dividends += position.dividends
     standing.gain += position.gain()

@@ -24,6 +24,7 @@ test "only the report's own gains are ranked, with dividends and sales, and ties
 
   sold = ranked.standings[1]
   expect (sold.opening, sold.net_purchases, sold.dividends, sold.closing) == (12_000, -13_000, 0, 0)
+  expect ranked.standings.map(standing => standing.purchases) == [10_000, 0, 0]
   expect ranked.standings.map(standing => standing.is_closing_stale) == [true, false, false]
 }
 

@@ -45,6 +45,7 @@ data Stock {
   price: (Int, Int) = (100, 1),
   age: Int = 0,
   cash_earned: Int = 0,
+  spent: Int = 0,
   was_bought: Bool = false,
 }
 
@@ -196,6 +197,7 @@ fn Model.trade(edit self, date: Str, kind: Str, security: Security, order: Order
   @record("{date},{kind},{security.symbol()},{order.shares},{order.amount}e-2,", -cost, price)
   @stocks[Int(security)].shares = (top + shares * bottom, bottom)
   @stocks[Int(security)].cash_earned -= cost
+  if kind == "buy" { @stocks[Int(security)].spent += order.amount }
   @stocks[Int(security)].was_bought = true
   true
 }
@@ -439,6 +441,7 @@ fn check_ranking(found: Ranking, opening: Model, closing: Model) {
     expect rows.sum(row => row.closing + row.dividends - row.opening - row.net_purchases) == gain
     expect rows.sum(row => row.opening) == before.value()
     expect rows.sum(row => row.closing) == after.value()
+    expect rows.all(row => row.purchases == after.spent - before.spent)
     expect rows.any(row => row.is_opening_stale) == before.is_stale(opening.max_age)
     expect rows.any(row => row.is_closing_stale) == after.is_stale(closing.max_age)
     if before.shares.0 > 0 or after.shares.0 > 0 {
