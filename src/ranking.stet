@@ -18,6 +18,20 @@ pub data Standing {
   is_closing_stale: Bool = false,
 }
 
+pub fn Standing.is_gain_stale(self) -> Bool { @is_opening_stale or @is_closing_stale }
+
+// A basis point is a hundredth of a percent.
+pub type HoldingReturn = known(basis_points: i128) | withheld | nothing_invested
+
+// The gain, as a part of the opening value plus all purchases. No price between the two ends of the
+// report enters into it, so none of those withholds it.
+pub fn Standing.holding_return(self) -> HoldingReturn {
+  invested = @opening + @purchases
+  if invested == 0 { return :nothing_invested }
+  if @is_gain_stale() { return :withheld }
+  :known(@gain.mul_div(10_000, invested, :half_up) else panic("no ledger's gain nears 128 bits"))
+}
+
 pub data Ranking { standings: List<Standing>, interest_less_fees: Cents }
 
 spec fn gain_so_far(held: Portfolio, symbol: Str) -> Int {

@@ -41,3 +41,21 @@ test "a holding that's sold for no gain is still listed, if it was held or paid 
   expect ranked.standings.map(standing => "{standing.symbol} {standing.gain}").join(", ")
     == "HELD 0, PAID 0"
 }
+
+test "a holding's return is rounded from the exact quotient, with a half going away from 0" {
+  (gain, invested, points) = each(
+    (1, 20_000, 1),
+    (1, 20_001, 0),
+    (1005, 100_000, 101),
+    (7, 7, 10_000),
+    (100_000_000_000_000, 2_000_000_000_000_000_001, 0),
+  )
+  sign = each(1, -1)
+  standing = Standing { symbol: "A", opening: 3, purchases: invested - 3, gain: sign * gain }
+  expect standing.holding_return() == :known(sign * points)
+}
+
+test "a holding with nothing invested has no return to withhold" {
+  standing = Standing { symbol: "A", gain: each(0, 5), is_closing_stale: each(false, true) }
+  expect standing.holding_return() == :nothing_invested
+}

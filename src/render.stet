@@ -195,7 +195,7 @@ fn holdings_section(figures: Report) -> Text {
       money_text(standing.net_purchases),
       marked(standing.closing, standing.is_closing_stale),
       money_text(standing.dividends),
-      marked(standing.gain, standing.is_opening_stale or standing.is_closing_stale),
+      marked(standing.gain, standing.is_gain_stale()),
     ])
   }
 

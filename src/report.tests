@@ -1,5 +1,6 @@
 // Compares the report with a plain model, which shares none of the program's code.
 import ./mix { Mix, Schedule }
+import ./ranking { HoldingReturn }
 import ./samples { dividends_header, history_of_files, priced_ledger_header }
 
 type Security = acme | bolt | index
@@ -431,6 +432,16 @@ fn check_periods(figures: Report, days: [Expected], interval: Interval) {
   check_period(figures.total, days)
 }
 
+fn check_holding_return(found: HoldingReturn, gain: Int, invested: Int, is_stale: Bool) {
+  expect (found is :nothing_invested) == (invested == 0)
+  expect (found is :known(_)) == (invested > 0 and not is_stale)
+  :known(points) = found else return
+
+  (whole, left) = (gain.abs() * 10_000 / invested, gain.abs() * 10_000 % invested)
+  expect points == gain.sign() * if left * 2 >= invested { whole + 1 } else { whole }
+  expect points >= -10_000
+}
+
 fn check_ranking(found: Ranking, opening: Model, closing: Model) {
   expect found.interest_less_fees == closing.interest_less_fees - opening.interest_less_fees
   for at, after in closing.stocks {
@@ -444,6 +455,12 @@ fn check_ranking(found: Ranking, opening: Model, closing: Model) {
     expect rows.all(row => row.purchases == after.spent - before.spent)
     expect rows.any(row => row.is_opening_stale) == before.is_stale(opening.max_age)
     expect rows.any(row => row.is_closing_stale) == after.is_stale(closing.max_age)
+    for row in rows {
+      invested = before.value() + after.spent - before.spent
+      is_stale = before.is_stale(opening.max_age) or after.is_stale(closing.max_age)
+      check_holding_return(row.holding_return(), gain, invested, is_stale)
+    }
+
     if before.shares.0 > 0 or after.shares.0 > 0 {
       steps = after.shares.0.mul_div(100_000_000, after.shares.1, :half_up) else panic("it's small")
       expect rows.map(row => row.shares.decimal()) == ["{steps}"]
