@@ -33,6 +33,8 @@ data Options {
   interval: Interval = :year,
   // for how many days a price may be relied on
   max_price_age: MaxAge = 7,
+  // show each holding's gain as a percentage too
+  holding_returns: Bool,
 } where (index is none) != (mix is none), "give either --index or --mix, but not both"
 
 Options is cli.Cli {
@@ -123,7 +125,7 @@ fn run(options: Options) {
     }
   }
 
-  output = render.text(Report.of(played, options.interval))
+  output = render.text(Report.of(played, options.interval), options.holding_returns)
   io.with_stdout(add => add(output)) catch e {
     fail Failure { exit_code: 3, message: "the report is incomplete: {e}" }
   }

@@ -96,6 +96,19 @@ test "returns are withheld for just the periods that need an old price" with sce
   })
 }
 
+test "the line about the holdings' returns comes before the one about estimates" with scenarios {
+  with_files(() => {
+    expect returns("--to 2026-01-10 --holding-returns").stdout.ends_with("""
+      Holding  Shares  Opening  Net purchases     Closing  Dividends     Gain    Return
+      1. ACME      70     0.00      10,000.00  ~10,500.00       0.00  ~500.00  withheld
+      Total                                                           ~500.00
+      Return is the gain, as a percentage of the opening value plus all purchases.
+      ~ An estimate: a holding has no price within 7 days.
+
+      """)
+  })
+}
+
 test "a stale index withholds only the comparison" with scenarios {
   with_files(() => {
     write_file("ledger.csv", ledger_header + "2024-12-31,contribution,,,5,")

@@ -1,18 +1,20 @@
 // Lays a report out as plain text.
+import decimal
 import printf
 import unicode
 import ./amounts { Cents, money_text, shares_text }
 import ./growth { Growth }
+import ./ranking { HoldingReturn, Standing }
 import ./report { Period, Report }
 import ./returns { Return, Returns }
 import ./statement { Statement }
 
-pub fn text(figures: Report) -> Text {
+pub fn text(figures: Report, has_holding_returns: Bool = false) -> Text {
   sections: List<Text> = [
     "Portfolio returns, {figures.scope.first} to {figures.scope.last}\n",
     value_section(figures),
     returns_section(figures),
-    holdings_section(figures),
+    holdings_section(figures, has_holding_returns),
   ]
   sections.join("\n")
 }
@@ -183,20 +185,13 @@ fn note(outcome: Return, figures: Report) -> Text? {
   }
 }
 
-fn holdings_section(figures: Report) -> Text {
+fn holdings_section(figures: Report, has_returns: Bool) -> Text {
   var rows: List<List<Text>> = [
     ["Holding", "Shares", "Opening", "Net purchases", "Closing", "Dividends", "Gain"],
   ]
+  if has_returns { rows[0].push("Return") }
   for at, standing in figures.ranking.standings {
-    rows.push([
-      "{at + 1}. {standing.symbol}",
-      shares_text(standing.shares),
-      marked(standing.opening, standing.is_opening_stale),
-      money_text(standing.net_purchases),
-      marked(standing.closing, standing.is_closing_stale),
-      money_text(standing.dividends),
-      marked(standing.gain, standing.is_gain_stale()),
-    ])
+    rows.push(holding_row(at + 1, standing, has_returns))
   }
 
   other = figures.ranking.interest_less_fees
@@ -205,5 +200,31 @@ fn holdings_section(figures: Report) -> Text {
   }
 
   rows.push(["Total", "", "", "", "", "", gains_text(figures.total.statement)])
-  section("HOLDINGS, ranked by gain", rows) + footnote(rows, figures)
+  explanation = if has_returns { holdings_legend } else { "" }
+  section("HOLDINGS, ranked by gain", rows) + explanation + footnote(rows, figures)
+}
+
+const holdings_legend =
+  "Return is the gain, as a percentage of the opening value plus all purchases.\n"
+
+fn holding_row(rank: Int, standing: Standing, has_return: Bool) -> List<Text> {
+  var row: List<Text> = [
+    "{rank}. {standing.symbol}",
+    shares_text(standing.shares),
+    marked(standing.opening, standing.is_opening_stale),
+    money_text(standing.net_purchases),
+    marked(standing.closing, standing.is_closing_stale),
+    money_text(standing.dividends),
+    marked(standing.gain, standing.is_gain_stale()),
+  ]
+  if has_return { row.push(holding_return_text(standing.holding_return())) }
+  row
+}
+
+fn holding_return_text(outcome: HoldingReturn) -> Text {
+  match outcome {
+    :known(points) => "{decimal.text(points, 2).with_commas()}%"
+    :withheld => "withheld"
+    :nothing_invested => "n/a"
+  }
 }

@@ -1,9 +1,14 @@
 import ./samples { history_of }
 
 // Spaces are squeezed, since main.tests checks the columns' widths.
-fn lines_for(ledger_rows: Str, price_rows: Str, last: Str = "2026-01-06") -> List<Text> {
+fn lines_for(
+  ledger_rows: Str,
+  price_rows: Str,
+  last: Str = "2026-01-06",
+  has_holding_returns: Bool = false,
+) -> List<Text> {
   figures = Report.of(history_of(ledger_rows, price_rows, "2026-01-02", last, 2), :year)
-  text(figures).lines().map(line => line.words().list().join(" "))
+  text(figures, has_holding_returns).lines().map(line => line.words().list().join(" "))
 }
 
 const index_prices = "2026-01-01,INDEX,100\n2026-01-04,INDEX,110\n"
@@ -60,6 +65,32 @@ test "a holding's figures are marked if they rest on an old price, and the note 
   expect lines.has("1. ACME 1 {row}") and lines.has("withheld: {reason}")
   expect lines.has("Total withheld withheld - withheld withheld - -")
   expect lines.count(line => line == "~ An estimate: a holding has no price within 2 days.") == 2
+}
+
+test "a holding's return is withheld just when its own opening or closing price is too old" {
+  (quotes, cells) = each(
+    ("2025-12-30,ACME,50\n2026-01-04,ACME,60", "50.00 0.00 60.00 0.00 10.00 20.00%"),
+    ("2025-12-29,ACME,50\n2026-01-04,ACME,60", "~50.00 0.00 60.00 0.00 ~10.00 withheld"),
+    ("2025-12-30,ACME,50\n2026-01-03,ACME,60", "50.00 0.00 ~60.00 0.00 ~10.00 withheld"),
+    ("", "~50.00 0.00 ~50.00 0.00 ~0.00 withheld"),
+    ("2025-12-29,ACME,0\n2026-01-04,ACME,60", "~0.00 0.00 60.00 0.00 ~60.00 n/a"),
+  )
+  rows = purchase + "2026-01-02,buy,BOLT,1,40,\n2026-01-05,sell,BOLT,1,30,"
+  lines = lines_for(rows, index_prices + quotes, has_holding_returns: true)
+  expect lines.has("1. ACME 1 {cells}")
+
+  // BOLT never has a price. The portfolio's returns need one, but its own doesn't.
+  expect lines.has("Total withheld withheld - withheld withheld - -")
+  expect lines.has("2. BOLT 0 0.00 10.00 0.00 0.00 -10.00 -25.00%")
+}
+
+test "the largest gain on the smallest purchase has an exact return" {
+  rows = """
+    2026-01-02,buy,ACME,1,0.01,
+    2026-01-02,sell,ACME,1,92233720368547758.07,
+    """
+  lines = lines_for(rows, index_prices, has_holding_returns: true)
+  expect lines.any(line => line.ends_with(",758.06 922,337,203,685,477,580,600.00%"))
 }
 
 test "a return that doesn't exist is n/a, with the reason" {

@@ -1,6 +1,7 @@
 // Compares the report with a plain model, which shares none of the program's code.
 import ./mix { Mix, Schedule }
 import ./ranking { HoldingReturn }
+import ./render
 import ./samples { dividends_header, history_of_files, priced_ledger_header }
 
 type Security = acme | bolt | index
@@ -557,4 +558,25 @@ test "the length of the periods doesn't change the total" (
 ) {
   expect report_on(plans, blend.mix(), schedule, interval).total
     == report_on(plans, blend.mix(), schedule, :year).total
+}
+
+test "the holdings' returns add one column and one line, and change nothing else" (plans: Plans) {
+  figures = report_on(plans, Mix.of_one("INDEX"), :never, :year)
+  plain = render.text(figures).lines()
+  var other = render.text(figures, has_holding_returns: true).lines()
+
+  total = other.find_last_where(line => line.starts_with("Total")) else panic("there's a total")
+  expect other.remove(total + 1).starts_with("Return is the gain")
+  expect other.size == plain.size
+
+  heading = plain.find_where(line => line.starts_with("Holding")) else panic("there's a ranking")
+  for at, line in plain {
+    if heading <= at <= heading + figures.ranking.standings.size {
+      expect other[at].starts_with("{line}  ") and other[at].size == other[heading].size
+      expect other[at][line.size..].words().count() == 1
+      expect not (line.contains("~") and other[at].ends_with("%"))
+    } else {
+      expect other[at] == line
+    }
+  }
 }
