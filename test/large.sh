@@ -33,6 +33,11 @@ expect_line 'Total 0.00 8,018,880.00 3,231,840.00 11,250,720.00'
 expect_line 'Total 134.39% 134.39% 0.00 \([0-9.]*%\) \1 0.00 .*'
 expect_line '100. F99 480 0.00 80,188.80 112,507.20 0.00 32,318.40'
 
+# Each fund gained 32,318.40 on purchases of 80,188.80, and showing that changes nothing else.
+"$PROGRAM" ledger.csv prices.csv --index F0 --by month --holding-returns > with_returns
+[ "$(grep -c '32,318.40  40.30%$' with_returns)" = 100 ] || { echo "expected 100 returns"; exit 1; }
+sed '/^HOLDINGS/,$ { s/  Return$//; s/  40.30%$//; /^Return is/d; }' with_returns | cmp - out
+
 # Each purchase is of one share at the close, so giving its trade price changes nothing.
 awk -F, '{ print $0 "," (NR == 1 ? "trade_price" : $2 == "buy" ? $5 : "") }' ledger.csv > priced.csv
 "$PROGRAM" priced.csv prices.csv --index F0 --by month | cmp - out
