@@ -75,6 +75,7 @@ pub type History {
   claim @days.size > 0 and is_unbroken(@days)
   claim @days[0].opening.is_of(@opening) and @days[@days.size - 1].closing.is_of(@closing)
   claim @opening.cash >= 0 and @closing.cash >= 0
+  claim @closing.builds_on(@opening)
 
 // The portfolio and the index, after the first so many rows of each file.
 type Replay {
@@ -143,6 +144,7 @@ pub fn replay(entries: [Entry], market: Prices, scope: Scope) -> History {
   var days = List<Day>()
   for at, date in scope.first.through(scope.last) {
     invariant state.is_at_close_of(scope.first.day_number() + at - 1)
+    invariant state.portfolio.builds_on(opening)
     invariant days.size == at and is_unbroken(days)
     invariant every earlier, day in days {
       day.date.day_number() == scope.first.day_number() + earlier
@@ -181,6 +183,7 @@ fn Replay.play(edit self, yesterday: Date, date: Date, scope: Scope) -> Day {
   proved require @is_at_close_of(today - 1) and is_eve(yesterday, date)
   proved require @index.is_of(scope.index)
   claim @is_playing(old @entries, old @quotes, scope.index)
+  claim @portfolio.builds_on(old @portfolio)
   claim if succeeds {
     result.date == date
       and result.follows(@entries, @quotes, scope.index, scope.max_age)
@@ -299,7 +302,7 @@ fn is_overnight(event: Event) -> Bool { event is :split(_, _) | :dividend(_, _) 
 fn Replay.mark(edit self, date: Date) -> List<Jump> {
   claim @portfolio.net_contributions == old @portfolio.net_contributions
   claim @portfolio.cash >= old @portfolio.cash
-  claim @plays_on_from(old self)
+  claim @plays_on_from(old self) and @portfolio.builds_on(old @portfolio)
   claim every symbol: Text {
     (@portfolio.shares(symbol).top == 0) == ((old @portfolio).shares(symbol).top == 0)
   }
@@ -356,7 +359,7 @@ fn Replay.trade(edit self, date: Date) -> (Cents, Cents) {
     @portfolio.net_contributions == old @portfolio.net_contributions + result.0 - result.1
   }
 
-  claim @plays_on_from(old self)
+  claim @plays_on_from(old self) and @portfolio.builds_on(old @portfolio)
   claim @entries_played >= old @entries_played and @quotes_played == old @quotes_played
   claim every at in old @entries_played..@entries_played { @entries[at].date == date }
   claim if succeeds {

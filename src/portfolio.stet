@@ -94,6 +94,24 @@ pub spec fn Portfolio.priced_on(self, symbol: Str) -> Date? {
   position.holding.priced_on
 }
 
+pub spec fn Portfolio.spent_on(self, symbol: Str) -> Int {
+  position = @positions.get(symbol) else return 0
+  position.purchases
+}
+
+// The cash that a holding has paid out so far, in sales and dividends.
+pub spec fn Portfolio.proceeds(self, symbol: Str) -> Int {
+  position = @positions.get(symbol) else return 0
+  position.purchases - position.net_purchases + position.dividends
+}
+
+// Whether no holding's purchases or proceeds have gone down.
+pub spec fn Portfolio.builds_on(self, before: Portfolio) -> Bool {
+  every symbol: Text {
+    @spent_on(symbol) >= before.spent_on(symbol) and @proceeds(symbol) >= before.proceeds(symbol)
+  }
+}
+
 pub fn Portfolio.apply(edit self, event: Event) {
   // Neither moving money nor splitting shares is a gain or a loss.
   claim if event is :contribution(_) | :withdrawal(_) | :split(_, _) {
@@ -120,6 +138,9 @@ pub fn Portfolio.apply(edit self, event: Event) {
 
   // No split, trade or dividend makes a price seem fresher or older than it is.
   claim every symbol: Text { @priced_on(symbol) == (old self).priced_on(symbol) }
+
+  // A sale takes nothing off the purchases, and nothing takes back what a holding has paid out.
+  claim @builds_on(old self)
 
   match event {
     :contribution(amount) => {

@@ -23,9 +23,27 @@ pub fn Standing.is_gain_stale(self) -> Bool { @is_opening_stale or @is_closing_s
 // A basis point is a hundredth of a percent.
 pub type HoldingReturn = known(basis_points: i128) | withheld | nothing_invested
 
+spec fn magnitude(n: Int) -> Int { max(n, -n) }
+
 // The gain, as a part of the opening value plus all purchases. No price between the two ends of the
 // report enters into it, so none of those withholds it.
 pub fn Standing.holding_return(self) -> HoldingReturn {
+  spec sum = @opening + @purchases
+  claim (result is :nothing_invested) == (sum == 0)
+  claim (result is :known(_)) == (sum != 0 and not @is_opening_stale and not @is_closing_stale)
+
+  // It's the nearest to the exact quotient, with a half going away from 0.
+  claim if result is :known(points) and sum > 0 {
+    (2 * magnitude(points) - 1) * sum
+      <= 20_000 * magnitude(@gain)
+      < (2 * magnitude(points) + 1) * sum
+  }
+
+  // It's never below -100%, and never has the opposite sign to the gain.
+  claim if @has_limited_loss() and result is :known(points) {
+    if @gain >= 0 { points >= 0 } else { -10_000 <= points <= 0 }
+  }
+
   invested = @opening + @purchases
   if invested == 0 { return :nothing_invested }
   if @is_gain_stale() { return :withheld }
@@ -57,6 +75,9 @@ pub fn Ranking.of(played: History) -> Ranking {
     standing.gain == gain_over(played, standing.symbol) and standing.adds_up()
   }
 
+  // No holding loses more than its opening value and its purchases.
+  claim every standing in result.standings { standing.has_limited_loss() }
+
   var standings = by_symbol(played).values()
   standings.retain(standing => standing.is_active())
   standings.sort_by(standing => (-standing.gain, standing.symbol[..]))
@@ -70,8 +91,19 @@ spec fn Standing.adds_up(self) -> Bool {
   @gain == @closing + @dividends - @opening - @net_purchases
 }
 
+spec fn Standing.has_limited_loss(self) -> Bool {
+  @opening >= 0 and @purchases >= 0 and -@gain <= @opening + @purchases
+}
+
 // This leaves out a security that only has prices, or that was sold before the report begins.
 fn Standing.is_active(self) -> Bool { @was_held or @gain != 0 or @dividends != 0 }
+
+// Whether it has had the opening totals taken off, and is still waiting for the closing ones.
+spec fn Standing.is_opened_by(self, opening: Portfolio) -> Bool {
+  @opening >= 0
+    and @purchases == -opening.spent_on(@symbol)
+    and @opening + @purchases + @gain == -opening.proceeds(@symbol)
+}
 
 // A position's totals run from the start of the ledger, so the opening ones are taken off.
 fn by_symbol(played: History) -> Map<Text, Standing> {
@@ -81,6 +113,8 @@ fn by_symbol(played: History) -> Map<Text, Standing> {
   claim every symbol, standing in result {
     standing.symbol == symbol and standing.gain == gain_over(played, symbol) and standing.adds_up()
   }
+
+  claim every _, standing in result { standing.has_limited_loss() }
 
   scope = played.scope
   var standings = Map<Text, Standing>()
@@ -98,6 +132,7 @@ fn by_symbol(played: History) -> Map<Text, Standing> {
         and standing.gain == -gain_so_far(played.opening, key)
         and standing.adds_up()
         and standing.closing == 0
+        and standing.is_opened_by(played.opening)
     }
 
     edit standing = standings.get_or_insert(symbol, Standing { symbol })
@@ -121,9 +156,11 @@ fn by_symbol(played: History) -> Map<Text, Standing> {
       standing.symbol == key
         and standing.adds_up()
         and if _rest.has(key) {
-          standing.closing == 0 and standing.gain == -gain_so_far(played.opening, key)
+          standing.closing == 0
+            and standing.gain == -gain_so_far(played.opening, key)
+            and standing.is_opened_by(played.opening)
         } else {
-          standing.gain == gain_over(played, key)
+          standing.gain == gain_over(played, key) and standing.has_limited_loss()
         }
     }
 

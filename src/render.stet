@@ -208,6 +208,13 @@ const holdings_legend =
   "Return is the gain, as a percentage of the opening value plus all purchases.\n"
 
 fn holding_row(rank: Int, standing: Standing, has_return: Bool) -> List<Text> {
+  claim result.size == if has_return { 8 } else { 7 }
+
+  // No percentage is shown beside a value that rests on an old price.
+  claim if has_return and (standing.is_opening_stale or standing.is_closing_stale) {
+    result[7] == "withheld" or result[7] == "n/a"
+  }
+
   var row: List<Text> = [
     "{rank}. {standing.symbol}",
     shares_text(standing.shares),
