@@ -144,8 +144,10 @@ pub fn replay(entries: [Entry], market: Prices, scope: Scope) -> History {
   var days = List<Day>()
   for at, date in scope.first.through(scope.last) {
     invariant state.is_at_close_of(scope.first.day_number() + at - 1)
-    invariant state.portfolio.builds_on(opening)
     invariant days.size == at and is_unbroken(days)
+
+    // These two carry each day's own claims through to the whole history.
+    invariant state.portfolio.builds_on(opening)
     invariant every earlier, day in days {
       day.date.day_number() == scope.first.day_number() + earlier
         and day.follows(entries, quotes, scope.index, scope.max_age)
