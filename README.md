@@ -41,6 +41,7 @@ The example has only two prices a year, so it raises the limit on their age. It 
 | `--from DATE`, `--to DATE` | The report's first and last days. By default, the ledger's first date and the latest in either file. |
 | `--by PERIOD` | `year` (the default), `quarter`, `month` or `day`. |
 | `--max-price-age DAYS` | For how many calendar days a price may be carried forward. The default is 7. |
+| `--holding-returns` | Gives the ranking a last column, `Return`, with each holding's gain as a percentage. |
 
 The exit code is 0 for a report, even with returns withheld, 1 for a mistake in a file, 2 for a bad
 option or an unreadable file, and 3 if the report couldn't be written (141 for a closed pipe).
@@ -98,6 +99,12 @@ day. Only the index earns these dividends. Your own come from the ledger.
     old, it waits for the first day that opens with none too old.
 - **withheld** means that a price was too old on some day of the period. A note names the first such
   price. Amounts are still shown, with `~` if they rest on one.
+- **Return**, with `--holding-returns`, is a holding's gain divided by its opening value plus all its
+  purchases within the report. Sales take nothing off that sum, and buying back or reinvesting a
+  dividend adds to it. It's for the whole report, and isn't a yearly rate. The ranking is still by gain.
+  - It's `n/a` if that sum is 0.
+  - Otherwise it's `withheld` if the holding's gain is marked `~`, since its opening or closing value
+    rests on an old price. An old price in between, or another holding's, doesn't withhold it.
 - **check** notes point out a price that's below 70% or above 140% of the symbol's previous one,
   allowing for the ledger's splits. A split may be missing, or the prices may be adjusted. They cover
   the report's dates, for the index's symbols and for what was held at that day's opening. They change
@@ -138,6 +145,14 @@ The proofs start from the rows that were read, and cover every report that's mad
 - In the table's rows, "Per year" included, such a return is the word `withheld`, and no lead or
   timing is worked out from it.
 
+**A holding's return is sound.** Which purchases are counted, whether the holding's two values are
+marked as stale, and how the percentage is written are only tested.
+- It's the gain divided by the opening value plus the purchases, to the nearest 0.01%, with a half
+  going away from 0.
+- It's never below -100%. A gain never gives a negative return, or a loss a positive one.
+- A holding has a return exactly when that sum isn't 0 and neither its opening nor its closing value
+  is marked as stale. If one is, its row has `withheld` or `n/a` in that column.
+
 **A mix is well formed.**
 - A mix that's accepted has percentages above 0 that add up to exactly 100.
 - Rebalancing changes nothing unless the mix is due and none of its prices is too old. Which days
@@ -168,12 +183,13 @@ Only tested:
   time-weighted return, its lead and its timing.
 - The default dates, which period a date falls in, and handing the rows and figures from one stage
   to the next in src/main.stet.
+- That `--holding-returns` changes no other figure, and none of the ranking's rows or their order.
 - The printed layout, the notes, the `~` marks, and the ranking's shares and ties.
 
 The tests compare generated portfolios with a plain model. They have splits, income, fees, trade
 prices, a mix with dividends and quiet spells of up to a year, and every period of every length is
-checked, with all four returns. A script runs 40 years of daily prices for 100 funds, against one of
-them and against a mix of them all. Each run takes about a second.
+checked, with all four returns. So is each holding's return. A script runs 40 years of daily prices
+for 100 funds, against one of them and against a mix of them all. Each run takes about a second.
 
-Checked as the program runs: a total that didn't fit in 128 bits, or an index return that was
-measured from a stale price, would stop it with no report.
+Checked as the program runs: a total or a holding's return that didn't fit in 128 bits, or an index
+return that was measured from a stale price, would stop it with no report.
