@@ -113,22 +113,25 @@ day. Only the index earns these dividends. Your own come from the ledger.
   if the prices list none for it on any date.
 
 ## What's proved, and what's tested
-The proofs start from the rows that were read, and cover every report that's made from them.
+The proofs start from the rows that were read, and hold for any such rows. Reading the files, handing
+the figures from one stage to the next, and printing them are only tested, except where it says
+otherwise below. So is the size of each gain, and of nearly every time-weighted or money-weighted return.
 
 **The money adds up.**
 - A period's opening value, net contributions and gains add up to its closing value, to the cent.
   Gains are added up from the holdings, interest and fees, and aren't just what's left over.
 - Each period opens where the last one closed, and the periods add up to the total.
-- Each day's contributions and withdrawals are those of the ledger's rows with its date. The returns
-  are given those same sums, and a period's net contributions are their total.
+- Each day's contributions and withdrawals are those in the ledger for that date, and a period's net
+  contributions are their total.
 - The ranking is in order of gain. With interest and fees, it adds up to the total's gains. Each
-  gain is under its own holding, whose other amounts add up to it.
+  gain is under its own holding, and agrees with the other amounts in its row. Those amounts
+  themselves, which holdings are listed, and the order of ties are only tested.
 
 **Moving money and splitting shares earn nothing.**
-- A contribution, a withdrawal or a split leaves the total gain as it was. If neither the prices
-  and income nor the trades and fees of any day make a gain or a loss, and the trade prices that are
-  used give the same values as the close, the period's time-weighted return, where it has one, is
-  exactly 0%.
+- A contribution, a withdrawal or a split leaves the total gain as it was.
+- If nothing is gained or lost at any point in a period, even at a trade price, its time-weighted
+  return can only be 0%, however much money moves. That moving money doesn't distort any other
+  time-weighted return is only tested, and has the limits under "Reading the report" and in REVIEWS.md.
 - A split multiplies its holding's shares by exactly its ratio, and a trade changes them by the
   number traded. A sale that leaves whole shares, to 8 decimal places, leaves exactly those. No row
   touches another holding.
@@ -136,55 +139,55 @@ The proofs start from the rows that were read, and cover every report that's mad
   Until it has a price, a purchase adds just its cost.
 
 **Old prices withhold returns.**
-- Every day of the report is checked with its own date and your limit. It's stale exactly when, at
-  its opening, after its prices or at its close, the ledger holds something that has no price in the
-  file within the limit. The index is stale, at the opening or the close, exactly when any of its
-  symbols has no such price. So no split, trade, trade price or dividend renews a price.
-- A period's returns, and the total's, are withheld exactly when one of its days is stale. The
-  index's are also withheld if the index is stale on a day that begins with money invested.
-- In the table's rows, "Per year" included, such a return is the word `withheld`, and no lead or
-  timing is worked out from it.
+- Every day of the report is checked against your limit. A day is *stale* exactly when something that
+  you hold has no price in the file within that limit: at the opening, before the day's trades, or at
+  the close. The index is stale, at the opening or the close, exactly when any of its symbols has no
+  such price. So no split, trade, trade price or dividend renews a price.
+- Your time-weighted and money-weighted returns, for a period or the total, are withheld exactly when
+  one of its days is stale. The index's are withheld then too, and if the index is stale on a day that
+  begins with money invested.
+- The table shows such a return as `withheld`, "Per year" included, with no lead or timing from it.
 
-**A holding's return is sound.** Which purchases are counted, whether the holding's two values are
-marked as stale, and how the percentage is written are only tested.
+**A holding's return follows its formula.** Finding its opening value and its purchases, and whether
+a value rests on an old price and so is marked `~`, are only tested.
 - It's the gain divided by the opening value plus the purchases, to the nearest 0.01%, with a half
   going away from 0.
 - It's never below -100%. A gain never gives a negative return, or a loss a positive one.
 - A holding has a return exactly when that sum isn't 0 and neither its opening nor its closing value
-  is marked as stale. If one is, its row has `withheld` or `n/a` in that column.
+  is marked `~`. If one is marked, the table shows `withheld` or `n/a` for the return.
 
-**A mix is well formed.**
+**The index keeps to three rules.**
 - A mix that's accepted has percentages above 0 that add up to exactly 100.
-- Rebalancing changes nothing unless the mix is due and none of its prices is too old. Which days
-  it's due on, and the weights that it's given, are only tested.
-- At most one dividend is kept from the prices for each symbol and date.
+- A mix is rebalanced only when it's due and none of its prices is too old. That this check uses the
+  right date and your own limit, which days it's due on, and its new weights are only tested.
+- A dividend that's listed twice in the prices, for one symbol and date, is never kept twice.
 
-**Two sums are exact.** Which trades and prices they're given, and what's done with the answers, is
-only tested.
+**Trade prices and jumps are worked out exactly.** Which trades and prices are looked at, and what's
+done with the answers, are only tested.
 - A holding's value at a day's trade prices is its shares times their average, weighted by shares,
   to the nearest cent.
-- A price counts as a jump exactly when the holding has had a price, and the new one is below 70% or
-  above 140% of the one that it carries.
+- A price counts as a jump exactly when it's below 70% or above 140% of the last one, allowing for the
+  ledger's splits. A first price never does.
 
-**A mistake stops the report.** No day that's played ends overdrawn or sells more than is held, and
-no report is printed once a mistake has been found.
+**A mistake that's found stops the report.** There's no report if any day, up to its last, ends
+overdrawn or sells more than is held. Later days aren't checked for either.
 
 Only tested:
 - Reading the files and the mix, finding the other mistakes, and that good ones are accepted.
 - The size of each gain: that a holding carries the right price, that each row moves the right cash,
   and the order of rows within a day.
-- The percentages, which use floating point, and so the index's level. That includes the rule that
-  a contribution doesn't change what the shares held overnight return, even if they're sold that day,
-  and that with one security and every trade price, moving money doesn't change the return.
+- The time-weighted, money-weighted and index returns, which use floating point. That includes two
+  rules for the time-weighted one. A contribution doesn't change what the shares held overnight return,
+  even if they're sold that day. With one security, no spare cash, no costs and every trade price,
+  moving money changes it only by rounding to the cent. That can be huge if only cents are left.
 - That the index earns each dividend and reinvests it, and that holding exactly the index gives no
   lead. That the index and the prices' dividends change none of your own figures, that `--mix A=100`
   gives the same ones as `--index A`, and that `--by` doesn't change the total.
 - When an account is winding up, and that neither this nor a trade price changes any figure but the
   time-weighted return, its lead and its timing.
-- The default dates, which period a date falls in, and handing the rows and figures from one stage
-  to the next in src/main.stet.
+- The default dates, and which period a date falls in.
 - That `--holding-returns` changes no other figure, and none of the ranking's rows or their order.
-- The printed layout, the notes, the `~` marks, and the ranking's shares and ties.
+- The printed figures and their layout, the notes, and the `~` marks.
 
 The tests compare generated portfolios with a plain model. They have splits, income, fees, trade
 prices, a mix with dividends and quiet spells of up to a year, and every period of every length is
