@@ -1,9 +1,7 @@
 # Notes
 
 ## Open questions about the spec
-- **Should a holding's return be shown if its gain is only an estimate, marked `~`?** The ticket for
-  `--holding-returns` makes no exception, but rule 4 forbids it, so we write `withheld`. A price
-  that's too old only between the report's two ends doesn't enter that return, so it's still shown.
+None.
 
 ## Rules that must always hold
 1. My opening value, net contributions and gains add up to my closing value, to the cent.
@@ -94,5 +92,6 @@
   report. Sales take nothing off. It's for the whole report, and isn't a yearly rate. The exact
   quotient is rounded to 2 decimal places, with a half going away from 0, and there's no `-0.00%`.
 - If that sum is 0, the holding's return is `n/a`, with no note, even if its price is too old.
-  Otherwise it's `withheld` if its own opening or closing value rests on an old price, or on none.
+  Otherwise it's `withheld` if its own opening or closing value rests on an old price, or on none,
+  so that its gain is marked `~`. A price that's too old only between those two doesn't withhold it.
 - There's no "Per year" row if both of the portfolio's total returns are withheld or n/a.
