@@ -896,3 +896,89 @@ test "a holding's return rounds a half away from 0, and is never -0.00%" with sc
     """
   expect_report(trades, quotes, expected, "--index IDX --holding-returns")
 }
+
+test "late interest on a closed account keeps no return running" with scenarios {
+  trades = """
+    date,type,symbol,shares,amount,ratio,trade_price
+    2020-01-01,contribution,,,10000,,
+    2020-01-01,buy,A,100,10000,,
+    2020-01-31,sell,A,100,11000,,
+    2020-01-31,withdrawal,,,11000,,
+    2020-02-02,interest,,,0.02,,
+    """
+  quotes = """
+    date,symbol,price
+    2020-01-01,A,100
+    2020-01-31,A,110
+    2021-12-31,A,150
+    """
+  expected = """
+    Portfolio returns, 2020-01-01 to 2021-12-31
+
+    VALUE
+    Period  Opening  Net contributions     Gains  Closing
+    2020       0.00          -1,000.00  1,000.02     0.02
+    2021       0.02               0.00      0.00     0.02
+    Total      0.00          -1,000.00  1,000.02     0.02
+
+    RETURNS, with A as the index
+    Period  Time-weighted   Index  Lead  Money-weighted   Index  Lead  Timing
+    2020           10.00%  10.00%  0.00          10.00%  10.00%  0.00    0.00
+    2021            0.00%   0.00%  0.00           0.00%   0.00%  0.00    0.00
+    Total          10.00%  10.00%  0.00          10.00%  10.00%  0.00    0.00
+    Time-weighted is how the holdings did, and money-weighted is how your money did.
+    Lead is points ahead of the index. Timing is money-weighted less time-weighted.
+
+    HOLDINGS, ranked by gain
+    Holding             Shares  Opening  Net purchases  Closing  Dividends      Gain
+    1. A                     0     0.00      -1,000.00     0.00       0.00  1,000.00
+    Interest less fees                                                          0.02
+    Total                                                                   1,000.02
+
+    """
+  expect_report(trades, quotes, expected, "--index A --max-price-age 800")
+}
+
+test "the index rests while an account is winding up, and a mix is then set again" with scenarios {
+  trades = """
+    date,type,symbol,shares,amount,ratio,trade_price
+    2026-01-05,contribution,,,10000,,
+    2026-01-05,buy,A,100,10000,,
+    2026-01-06,sell,A,100,12000,,
+    2026-01-06,withdrawal,,,11900,,
+    2026-01-20,contribution,,,9900,,
+    2026-01-20,buy,B,100,10000,,
+    """
+  quotes = """
+    date,symbol,price
+    2026-01-05,A,100
+    2026-01-05,B,100
+    2026-01-06,A,120
+    2026-01-06,B,100
+    2026-01-20,A,130
+    2026-01-20,B,100
+    2026-01-21,A,130
+    2026-01-21,B,110
+    """
+  expected = """
+    Portfolio returns, 2026-01-05 to 2026-01-21
+
+    VALUE
+    Period  Opening  Net contributions     Gains    Closing
+    Total      0.00           8,000.00  3,000.00  11,000.00
+
+    RETURNS, with 50% A + 50% B as the index
+    Period  Time-weighted   Index    Lead  Money-weighted   Index    Lead  Timing
+    Total          32.00%  15.50%  +16.50          33.07%  15.76%  +17.31   +1.07
+    Time-weighted is how the holdings did, and money-weighted is how your money did.
+    Lead is points ahead of the index. Timing is money-weighted less time-weighted.
+
+    HOLDINGS, ranked by gain
+    Holding  Shares  Opening  Net purchases    Closing  Dividends      Gain
+    1. A          0     0.00      -2,000.00       0.00       0.00  2,000.00
+    2. B        100     0.00      10,000.00  11,000.00       0.00  1,000.00
+    Total                                                          3,000.00
+
+    """
+  expect_report(trades, quotes, expected, "--mix A=50,B=50 --rebalance never")
+}
