@@ -228,6 +228,7 @@ fn Stock.value_with_sale(self, sold: Int, proceeds: Int) -> Int {
 
 data Expected {
   date: Date,
+  is_counted: Bool,
   opening: Int,
   added: Int,
   removed: Int,
@@ -254,7 +255,8 @@ fn Model.play(edit self, plan: Plan) -> Expected {
   }
 
   if @is_due and not was_index_stale { @rebalance() }
-  if opening == 0 { @is_due = true }
+  is_counted = opening > 0 and @wound_up_with is none
+  if not is_counted { @is_due = true }
   index_factor = @overnight(date, plan)
   (marked, is_marked_stale) = (@value(), @is_stale())
 
@@ -293,6 +295,7 @@ fn Model.play(edit self, plan: Plan) -> Expected {
 
   Expected {
     date: today,
+    is_counted,
     opening,
     added,
     removed,
@@ -300,8 +303,8 @@ fn Model.play(edit self, plan: Plan) -> Expected {
     is_stale: was_stale or is_marked_stale or @is_stale(),
     factor: ratio(first + for_income, opening + for_income)
       * ratio(second + for_fees, first + added + for_fees) * ratio(@value(), second - removed),
-    is_index_stale: opening > 0 and (was_index_stale or @is_index_stale()),
-    index_factor: if opening > 0 { index_factor } else { 1.0 },
+    is_index_stale: is_counted and (was_index_stale or @is_index_stale()),
+    index_factor: if is_counted { index_factor } else { 1.0 },
   }
 }
 
@@ -329,13 +332,13 @@ fn check_period(found: Period, days: [Expected]) {
 }
 
 // The money that went into an investment, less what came out, on each day. A day only earns a
-// return if it starts with money invested.
+// return if it starts with money invested, and isn't winding up.
 data Account { opening: F64, days: List<(Bool, F64)>, closing: F64 }
 
 fn own_account(days: [Expected]) -> Account {
   Account {
     opening: F64(days[0].opening),
-    days: days.map(day => (day.opening > 0, F64(day.added - day.removed))),
+    days: days.map(day => (day.is_counted, F64(day.added - day.removed))),
     closing: F64(days[days.size - 1].closing),
   }
 }
@@ -347,7 +350,7 @@ fn index_account(days: [Expected]) -> Account {
     price *= day.index_factor
     units += F64(day.added) / price
     kept = units * ratio(day.closing, day.closing + day.removed)
-    moves.push((day.opening > 0, F64(day.added) - (units - kept) * price))
+    moves.push((day.is_counted, F64(day.added) - (units - kept) * price))
     units = kept
   }
 
@@ -384,7 +387,7 @@ fn check_returns(
   expect (found.money_weighted is :undefined(:nothing_invested)) == is_empty
   if is_empty { return }
 
-  nights = days.count(day => day.opening > 0)
+  nights = days.count(day => day.is_counted)
   var factor = 1.0
   for each_factor in factors { factor *= each_factor }
   if found.time_weighted is :known(earned) {

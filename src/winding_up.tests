@@ -1,4 +1,9 @@
-import ./samples { history_of }
+import time { Date }
+import ./history { Scope }
+import ./mix { Mix, Schedule }
+import ./report { Period, Report }
+import ./returns { Return }
+import ./samples { history_of, history_of_files, ledger_header, prices_header }
 
 // The rows of each day are written as "type amount", and a trade is of one share. For each day
 // after the first, this gives the sums for its income and its fees, in dollars.
@@ -52,4 +57,70 @@ test "later withdrawals don't change the sum" {
 
 test "it can end and start again on one day, with a new sum" {
   expect sums_for([closure, "contribution 300, withdrawal 300", ""]) == "1000/0 300/300"
+}
+
+type Dollars = Int where 1 <= it <= 400
+type Wait = Int where 0 <= it <= 400
+type LateKind = dividend | interest | contribution | fee | withdrawal
+
+// Something that comes after a wait. The index has new prices on every such day.
+data Late { wait: Wait, kind: LateKind, amount: Dollars, index_prices: (Dollars, Dollars) }
+type LateRows = List<Late> where it.size <= 5
+
+// She invests 100,000, takes out 110,000 and leaves `kept`. After the late rows she may come back.
+data Story {
+  invested_for: Wait,
+  kept: Dollars?,
+  late: LateRows,
+  last_wait: Wait,
+  is_reopened: Bool,
+  rebalance: Schedule,
+}
+
+fn later(date: Date, days: Int) -> Date { date.plus_days(days) else panic("it's long before 9999") }
+
+fn Story.total(self, has_waits: Bool) -> Period {
+  first = samples.date("2026-01-01")
+  var date = later(first, @invested_for), cash = @kept else 0
+  var rows = "{first},contribution,,,100000,\n{first},buy,ACME,1000,100000,\n"
+  rows.add("{date},sell,ACME,1000,{110_000 + cash},\n{date},withdrawal,,,110000,\n")
+  var quotes = "{first},ACME,100\n{first},X,100\n{first},Y,100\n"
+  for late in @late {
+    date = later(date, if has_waits { late.wait + 1 } else { 1 })
+    is_paid_out = late.kind is :fee | :withdrawal
+    amount = if is_paid_out { min(late.amount, cash) } else { late.amount }
+    cash += if is_paid_out { -amount } else { amount }
+    rows.add(
+      "{date},{late.kind.name},{if late.kind is :dividend { "ACME" } else { "" }},,{amount},\n"
+    )
+    quotes.add("{date},X,{late.index_prices.0}\n{date},Y,{late.index_prices.1}\n")
+  }
+
+  if has_waits { date = later(date, @last_wait) }
+  if @is_reopened {
+    date = later(date, 1)
+    rows.add("{date},contribution,,,50000,\n{date},buy,ACME,500,50000,\n")
+    date = later(date, 200)
+    quotes.add("{date},ACME,120\n{date},X,130\n{date},Y,90\n")
+  }
+
+  index = Mix.parse("X=60,Y=40") else panic("it's a valid mix")
+  scope = Scope { first, last: date, max_age: 9999, index, rebalance: @rebalance }
+  Report.of(history_of_files(ledger_header + rows, prices_header + quotes, scope), :year).total
+}
+
+fn all_returns(total: Period) -> List<Return> {
+  [total.portfolio, total.index].flat_map(pair => [pair.time_weighted, pair.money_weighted])
+}
+
+// A yearly rate comes from just a return's factor and its days.
+test "once an account is winding up, quiet days change no total return or yearly rate" (
+  story: Story,
+) {
+  hurried = all_returns(story.total(has_waits: false))
+  for at, found in all_returns(story.total(has_waits: true)) {
+    expect (found, hurried[at]) is (:known(slow), :known(fast))
+      and slow.days == fast.days
+      and (slow.factor / fast.factor).is_near(1.0, 1e-9)
+  }
 }
