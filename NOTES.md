@@ -13,8 +13,8 @@ None.
 6. A row that's malformed, or that can't have happened, is pointed out to me, and there's no report.
 7. With one security, no spare cash, no costs and every trade price given, adding or withdrawing
    money doesn't change my time-weighted return, apart from rounding to the cent.
-8. Trade prices and winding up change only my own time-weighted return, with its lead and timing.
-   They change no amount, and never stand in for a missing or old price.
+8. Trade prices change only my own time-weighted return, with its lead and timing. Neither they nor
+   winding up change any amount, or ever stand in for a missing or old price.
 9. A `check` note changes no figure.
 10. If I hold exactly the index, with the same weights, rebalancing and reinvested dividends, and
     trade at closing prices with no costs, both of my leads are 0, apart from rounding.
@@ -23,6 +23,8 @@ None.
 13. `--holding-returns` changes no other figure, and the ranking keeps its rows and their order.
 14. No holding's return is below -100%. A gain never shows as a negative return, or a loss as a
     positive one.
+15. Once my account is winding up, days with no gain, loss or money moved change none of my total
+    returns, leads or yearly rates, unless an old price withholds them.
 
 ## Other rules
 - Within a day, the order is splits, dividends and interest, the closing prices, contributions,
@@ -54,7 +56,7 @@ None.
   digits with up to 2 decimal places. A symbol can't be empty, and spaces around it are part of it.
 - A mix's weights drift, and moving money leaves them as they stand. It's due to be set to my
   percentages on the report's first day, at the start of each calendar period that I chose, and after
-  any day that begins with nothing invested. It's set at the first opening with no price too old.
+  any day that begins empty or winding up. It's set at the first opening with no price too old.
 - Rebalancing doesn't spend a dividend that's still waiting for a price, even one from before the
   report or from an empty day. The cash counts in its symbol's part, and is scaled with it.
 - At trade prices, each holding is rounded to the cent, and the average price isn't rounded. If a
@@ -66,13 +68,13 @@ None.
   the shares held overnight did that day, up to their sale or the close. It does share in the day's
   fees, and in any gap between a purchase's price and the close. As far as those cancel a sale's gap,
   neither counts. If the sales are of both old and new shares, the old ones fetch their average price.
-- Days that begin with an empty account don't count toward any return, the index's included, except
-  for the time-weighted return's income and fees while winding up. They never count for "Per year",
-  and a period of nothing but empty days has no return.
+- A day that begins empty or winding up adds no time to the index, the money-weighted return or
+  "Per year", and needs no price for the index. Its gains, losses, contributions and withdrawals
+  still count. Only a period with no money in it at all has "nothing invested".
 - If income has already brought the cash to 5%, any contribution above 0 ends winding up.
 - An account can stop winding up and start again on one day, with that day's withdrawals as the sum.
 - The index stops while the portfolio is worth nothing, even if its only holding fell to 0.
-- The money-weighted return skips only empty days. A day that begins with 0.01 counts in full.
+- Unless the account is winding up, a day that begins with 0.01 counts in full.
 - There's no time-weighted return for a period in which income reaches an empty account that isn't
   winding up.
 - If several money-weighted rates fit, the search takes the first that it meets, going up from 0%

@@ -86,15 +86,16 @@ day. Only the index earns these dividends. Your own come from the ledger.
   - An account that keeps any shares isn't covered, however few. There, a late fee or dividend is
     still measured against the little that's left.
 - **Money-weighted** is the steady rate that turns your opening value and contributions into your
-  withdrawals and closing value, as a spreadsheet's XIRR is, except that days with an empty account
-  don't count. Like the other, it's for the whole period. "Per year" appears once money has been
-  invested for 365 days.
+  withdrawals and closing value, as a spreadsheet's XIRR is, except that no time passes on a day that
+  begins empty or winding up. That day's gains, losses and money moved still count. Like the other,
+  it's for the whole period. "Per year" appears once money has been invested for 365 other days.
 - **Index** is what the same money would have returned in the index, by each measure. It keeps each
   dividend as cash, and buys more of that symbol at its next price, which may be that day's.
+  - It stands still on a day that begins empty or winding up.
   - In a mix, each part grows with its own prices and dividends, so the weights drift. Contributions
     and withdrawals leave them as they stand.
   - The mix is due to be set to your percentages on the report's first day, on the first day of each
-    calendar period that `--rebalance` names, and after any day that begins with nothing invested.
+    calendar period that `--rebalance` names, and after any day that begins empty or winding up.
     It's set at the day's opening, at the previous close's values. If any of its prices is then too
     old, it waits for the first day that opens with none too old.
 - **withheld** means that a price was too old on some day of the period. A note names the first such
@@ -145,7 +146,7 @@ otherwise below. So is the size of each gain, and of nearly every time-weighted 
   such price. So no split, trade, trade price or dividend renews a price.
 - Your time-weighted and money-weighted returns, for a period or the total, are withheld exactly when
   one of its days is stale. The index's are withheld then too, and if the index is stale on a day that
-  begins with money invested.
+  begins with money, and not winding up.
 - The table shows such a return as `withheld`, "Per year" included, with no lead or timing from it.
 
 **A holding's return follows its formula.** Finding its opening value and its purchases, and whether
@@ -183,8 +184,9 @@ Only tested:
 - That the index earns each dividend and reinvests it, and that holding exactly the index gives no
   lead. That the index and the prices' dividends change none of your own figures, that `--mix A=100`
   gives the same ones as `--index A`, and that `--by` doesn't change the total.
-- When an account is winding up, and that neither this nor a trade price changes any figure but the
-  time-weighted return, its lead and its timing.
+- When an account is winding up, that this changes no amount, and that quiet days then change no
+  total return or yearly rate. That a trade price changes no figure but the time-weighted return, its
+  lead and its timing.
 - The default dates, and which period a date falls in.
 - That `--holding-returns` changes no other figure, and none of the ranking's rows or their order.
 - The printed figures and their layout, the notes, and the `~` marks.

@@ -151,8 +151,8 @@ test "a closing fee that takes the last of the cash is a small loss" with scenar
     Total      0.00            -975.00  975.00     0.00
 
     RETURNS, with IDX as the index
-    Period  Time-weighted  Index   Lead  Money-weighted  Index    Lead  Timing
-    Total           9.75%  0.00%  +9.75          20.45%  0.00%  +20.45  +10.70
+    Period  Time-weighted  Index   Lead  Money-weighted  Index   Lead  Timing
+    Total           9.75%  0.00%  +9.75           9.75%  0.00%  +9.75    0.00
     Time-weighted is how the holdings did, and money-weighted is how your money did.
     Lead is points ahead of the index. Timing is money-weighted less time-weighted.
 
@@ -194,11 +194,10 @@ test "an account that was emptied before the report is still winding up" with sc
     Total      0.00             473.00  22.00   495.00
 
     RETURNS, with IDX as the index
-    Period  Time-weighted  Index   Lead  Money-weighted  Index  Lead  Timing
-    Total          -0.73%  0.00%  -0.73             n/a  0.00%     -       -
+    Period  Time-weighted  Index   Lead  Money-weighted  Index   Lead  Timing
+    Total          -0.73%  0.00%  -0.73           4.21%  0.00%  +4.21   +4.94
     Time-weighted is how the holdings did, and money-weighted is how your money did.
     Lead is points ahead of the index. Timing is money-weighted less time-weighted.
-    n/a: no rate of return fits the money that went in and out.
 
     HOLDINGS, ranked by gain
     Holding             Shares  Opening  Net purchases  Closing  Dividends    Gain

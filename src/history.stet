@@ -51,10 +51,12 @@ pub spec fn is_unbroken(days: [Day]) -> Bool {
 
 pub fn Day.stale(self) -> Stale? { @opening.stale else @marked.stale else @closing.stale }
 
-pub fn Day.starts_invested(self) -> Bool { @opening.value > 0 }
+// Whether the day counts for the index, the money-weighted return and a yearly rate. What's left in
+// an account that's winding up isn't invested, or a few cents would keep all three running.
+pub fn Day.starts_invested(self) -> Bool { @opening.value > 0 and @winding_up.for_income == 0 }
 
 pub fn Day.has_money(self) -> Bool {
-  @starts_invested() or @contributed > 0 or @withdrawn > 0 or @closing.value > 0
+  @opening.value > 0 or @contributed > 0 or @withdrawn > 0 or @closing.value > 0
 }
 
 // What the report is to cover.
@@ -214,11 +216,10 @@ fn Replay.play(edit self, yesterday: Date, date: Date, scope: Scope) -> Day {
   closing = @portfolio.valuation(date, max_age)
   closing_gap = @portfolio.gap_to(trades)
   index_closing = @index.reading(date, max_age)
-  if opening.value <= 0 { @index.fall_due() }
   proof files_decide_at_close(self, date, today, max_age)
   proof trading_moves_the_money(@entries, date, old @entries_played, overnight_end, @entries_played)
 
-  Day {
+  day = Day {
     date,
     opening,
     marked,
@@ -233,6 +234,9 @@ fn Replay.play(edit self, yesterday: Date, date: Date, scope: Scope) -> Day {
     index_closing,
     jumps,
   }
+
+  if not day.starts_invested() { @index.fall_due() }
+  day
 }
 
 // A split with a mistyped symbol would do nothing, and the real holding would seem to crash.

@@ -34,8 +34,8 @@ test "moving money, with no gain, is a return of exactly 0" (added: u32, removed
 
 test "of several rates that fit, the one nearest to 0 is taken" {
   // These flows fit 10%, 20% and 50% a year.
-  rows = "2021-01-01,contribution 1000;2022-01-01,interest 2801;2022-01-01,withdrawal 3800;"
-    + "2023-01-01,contribution 4770;2024-01-01,fee 2791"
+  rows = "2021-01-01,contribution 1000;2022-01-01,interest 3000;2022-01-01,withdrawal 3800;"
+    + "2023-01-01,contribution 4770;2024-01-01,fee 2990"
   expect growth_for(rows, last: "2024-01-01").factor.is_near(1.331, 1e-9)
 }
 

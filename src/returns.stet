@@ -45,10 +45,12 @@ pub fn of_portfolio(days: [Day]) -> Returns {
   }
 }
 
-// The index is only needed on the days that begin with money invested.
+// The index is only needed on the days that begin with money invested, and not winding up.
 pub spec fn has_fresh_index(days: [Day]) -> Bool {
   every day in days {
-    day.opening.value <= 0 or (day.index_opening is :fresh(_) and day.index_closing is :fresh(_))
+    day.opening.value <= 0
+      or day.winding_up.for_income != 0
+      or (day.index_opening is :fresh(_) and day.index_closing is :fresh(_))
   }
 }
 
