@@ -981,3 +981,124 @@ test "the index rests while an account is winding up, and a mix is then set agai
     """
   expect_report(trades, quotes, expected, "--mix A=50,B=50 --rebalance never")
 }
+
+test "a sliver that's left by a split's fraction doesn't lose everything" with scenarios {
+  trades = """
+    date,type,symbol,shares,amount,ratio,trade_price
+    2026-01-05,contribution,,,4800,,
+    2026-01-05,buy,A,100,4800,,48
+    2026-01-06,split,A,,,1:3,
+    2026-01-06,sell,A,0.3333,48,,144
+    2026-01-07,sell,A,33,4983,,151
+    2026-01-07,withdrawal,,,5031,,
+    """
+  quotes = """
+    date,symbol,price
+    2026-01-05,A,48
+    2026-01-06,A,144
+    2026-01-07,A,151
+    2026-01-08,A,149
+    """
+  expected = """
+    Portfolio returns, 2026-01-05 to 2026-01-08
+
+    VALUE
+    Period  Opening  Net contributions   Gains  Closing
+    Total      0.00            -231.00  231.00     0.00
+
+    RETURNS, with A as the index
+    Period  Time-weighted  Index   Lead  Money-weighted  Index   Lead  Timing
+    Total           4.81%  4.86%  -0.05           4.81%  4.86%  -0.05    0.00
+    Time-weighted is how the holdings did, and money-weighted is how your money did.
+    Lead is points ahead of the index. Timing is money-weighted less time-weighted.
+
+    HOLDINGS, ranked by gain
+    Holding      Shares  Opening  Net purchases  Closing  Dividends    Gain
+    1. A     0.00003333     0.00        -231.00     0.00       0.00  231.00
+    Total                                                            231.00
+
+    """
+  expect_report(trades, quotes, expected, "--index A")
+}
+
+test "a sliver's rounding to the cent isn't the whole account's return" with scenarios {
+  trades = """
+    date,type,symbol,shares,amount,ratio,trade_price
+    2026-01-05,contribution,,,1000.01,,
+    2026-01-05,buy,A,100.001,1000.01,,10
+    2026-01-06,sell,A,100,1400,,14
+    2026-01-06,withdrawal,,,1400,,
+    """
+  quotes = """
+    date,symbol,price
+    2026-01-05,A,10
+    2026-01-06,A,14
+    2026-01-07,A,15
+    """
+  expected = """
+    Portfolio returns, 2026-01-05 to 2026-01-07
+
+    VALUE
+    Period  Opening  Net contributions   Gains  Closing
+    Total      0.00            -399.99  400.01     0.02
+
+    RETURNS, with A as the index
+    Period  Time-weighted   Index  Lead  Money-weighted   Index  Lead  Timing
+    Total          40.00%  40.00%  0.00          40.00%  40.00%  0.00    0.00
+    Time-weighted is how the holdings did, and money-weighted is how your money did.
+    Lead is points ahead of the index. Timing is money-weighted less time-weighted.
+
+    HOLDINGS, ranked by gain
+    Holding  Shares  Opening  Net purchases  Closing  Dividends    Gain
+    1. A      0.001     0.00        -399.99     0.02       0.00  400.01
+    Total                                                        400.01
+
+    """
+  expect_report(trades, quotes, expected, "--index A")
+}
+
+test "winding up starts with less than 10.00 in shares, and a sale doesn't end it" with scenarios {
+  trades = """
+    date,type,symbol,shares,amount,ratio,trade_price
+    2026-01-05,contribution,,,1000,,
+    2026-01-05,buy,A,100,1000,,10
+    2026-01-06,sell,A,99,990,,10
+    2026-01-06,withdrawal,,,990,,
+    2026-01-08,contribution,,,1089,,
+    2026-01-08,buy,A,99,1089,,11
+    2026-01-09,sell,A,99.1,1090.10,,11
+    2026-01-09,withdrawal,,,1090.10,,
+    2026-01-12,dividend,A,,22,,
+    2026-01-13,sell,A,0.9,10.80,,12
+    2026-01-14,fee,,,25,,
+    """
+  quotes = """
+    date,symbol,price
+    2026-01-05,A,10
+    2026-01-07,A,11
+    2026-01-09,A,11.1
+    2026-01-13,A,12
+    """
+  expected = """
+    Portfolio returns, 2026-01-05 to 2026-01-14
+
+    VALUE
+    Period  Opening  Net contributions  Gains  Closing
+    Total      0.00               8.90  -1.10     7.80
+
+    RETURNS, with A as the index
+    Period  Time-weighted   Index   Lead  Money-weighted  Index   Lead  Timing
+    Total           9.79%  11.00%  -1.21          -0.21%  2.08%  -2.29  -10.00
+    Time-weighted is how the holdings did, and money-weighted is how your money did.
+    Lead is points ahead of the index. Timing is money-weighted less time-weighted.
+    check: A paid you dividends, but the prices list none, so the index leaves them out.
+
+    HOLDINGS, ranked by gain
+    Holding             Shares  Opening  Net purchases  Closing  Dividends    Gain
+    1. A                     0     0.00          -1.90     0.00      22.00   23.90
+    Interest less fees                                                      -25.00
+    Total                                                                    -1.10
+
+    """
+  expect_report(trades, quotes, expected, "--index A")
+}
