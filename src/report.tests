@@ -283,8 +283,9 @@ fn Model.play(edit self, plan: Plan) -> Expected {
   removed = min(plan.withdrawal else 0, @cash)
   if plan.withdrawal is not none { @record("{date},withdrawal,,,{removed}e-2,", -removed) }
   for_fees = @wound_up_with else 0
-  is_emptied = @stocks.all(stock => stock.shares.0 == 0) and @cash * 100 < removed * 5
+  is_emptied = @value() * 100 < removed * 5 and @stocks.sum(stock => stock.value()) < 1000
   if is_emptied and @wound_up_with is none { @wound_up_with = removed }
+  for_close = @wound_up_with else 0
 
   (first, second) = if added + removed > 0 and made.all(order => order.price is not none) {
     (before_contribution.value_at(plan.security, made), @value_at(plan.security, made) + removed)
@@ -302,7 +303,8 @@ fn Model.play(edit self, plan: Plan) -> Expected {
     closing: @value(),
     is_stale: was_stale or is_marked_stale or @is_stale(),
     factor: ratio(first + for_income, opening + for_income)
-      * ratio(second + for_fees, first + added + for_fees) * ratio(@value(), second - removed),
+      * ratio(second + for_fees, first + added + for_fees)
+      * ratio(@value() + for_close, second - removed + for_close),
     is_index_stale: is_counted and (was_index_stale or @is_index_stale()),
     index_factor: if is_counted { index_factor } else { 1.0 },
   }

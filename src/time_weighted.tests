@@ -222,3 +222,43 @@ test "whatever comes after an account is closed, the return is as if the money h
   days = history_of(rows, "2026-01-05,ACME,100", first, "2026-01-20").days
   expect (growth_over(days).factor * F64(began_with) / F64(cash + withdrawn)).is_near(1.0, 1e-12)
 }
+
+// At these prices, the largest sliver is worth just under 10.00.
+type Sliver = Int where 1 <= it <= 4_997_000
+type Quoted = Int where 1 <= it <= 200
+data Aftermath { price: Quoted?, dividend: u8, fee: u8, sold_at: Quoted? }
+type Aftermaths = List<Aftermath> where it.size <= 4
+
+// She sells all but a sliver, and withdraws what that fetched. She may sell the sliver later.
+test "whatever a sliver goes on to gain or lose, the return is as if the money had stayed" (
+  sliver: Sliver,
+  sold_at: Quoted,
+  close: Quoted,
+  has_trade_prices: Bool,
+  aftermaths: Aftermaths,
+) {
+  withdrawn = 1000 * sold_at
+  var rows = """
+    2026-01-05,contribution,,,100005,,
+    2026-01-05,buy,ACME,1000.{sliver.zero_pad(8)},100005,,
+    2026-01-06,sell,ACME,1000,{withdrawn},,{if has_trade_prices { "{sold_at}" } else { "" }}
+    2026-01-06,withdrawal,,,{withdrawn},,
+
+    """
+  var prices = "2026-01-05,ACME,100\n2026-01-06,ACME,{close}\n", is_held = true
+  for at, news in aftermaths {
+    day = "2026-01-1{at}"
+    if news.price is some(price) { prices.add("{day},ACME,{price}\n") }
+    rows.add(
+      "{day},dividend,ACME,,{news.dividend},,\n{day},fee,,,{min(news.fee, news.dividend)},,\n"
+    )
+    if is_held and news.sold_at is some(price) {
+      rows.add("{day},sell,ACME,{sliver}e-8,{sliver * price / 1_000_000}e-2,,{price}\n")
+      is_held = false
+    }
+  }
+
+  days = history_of(rows, prices, "2026-01-05", "2026-01-20", header: priced_ledger_header).days
+  ended_with = F64(days[days.size - 1].closing.value) / 100.0 + F64(withdrawn)
+  expect (growth_over(days).factor * 100_005.0 / ended_with).is_near(1.0, 1e-12)
+}
