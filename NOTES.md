@@ -1,7 +1,9 @@
 # Notes
 
 ## Open questions about the spec
-None.
+- **Should an old price be able to decide whether winding up starts?** The ticket values the shares
+  "at the close", so we use the price that they carry, however old. Any period with that day in it is
+  withheld, as rule 4 asks. A later period with fresh prices is shown, and goes by that decision.
 
 ## Rules that must always hold
 1. My opening value, net contributions and gains add up to my closing value, to the cent.
@@ -12,12 +14,14 @@ None.
 5. The ranking lists my holdings from the largest gain down, and accounts for all of my gains.
 6. A row that's malformed, or that can't have happened, is pointed out to me, and there's no report.
 7. With one security, no spare cash, no costs and every trade price given, adding or withdrawing
-   money doesn't change my time-weighted return, apart from rounding to the cent.
+   money doesn't change my time-weighted return, apart from rounding to the cent. This doesn't
+   cover winding up.
 8. Trade prices change only my own time-weighted return, with its lead and timing. Neither they nor
    winding up change any amount, or ever stand in for a missing or old price.
 9. A `check` note changes no figure.
 10. If I hold exactly the index, with the same weights, rebalancing and reinvested dividends, and
-    trade at closing prices with no costs, both of my leads are 0, apart from rounding.
+    trade at closing prices with no costs, both of my leads are 0, apart from rounding. This doesn't
+    cover winding up.
 11. The index that I choose, and the dividends in the prices, change none of my own amounts or returns.
 12. `--mix A=100` gives the same figures as `--index A`, and `--by` never changes the index's total.
 13. `--holding-returns` changes no other figure, and the ranking keeps its rows and their order.
@@ -71,7 +75,10 @@ None.
 - A day that begins empty or winding up adds no time to the index, the money-weighted return or
   "Per year", and needs no price for the index. Its gains, losses, contributions and withdrawals
   still count. Only a period with no money in it at all has "nothing invested".
-- If income has already brought the cash to 5%, any contribution above 0 ends winding up.
+- Winding up starts only if all of the holdings together are worth less than 10.00. It goes on if
+  they later rise above that. They don't count toward the 5% in cash that ends it.
+- If income, or a sale on an earlier day, has already brought the cash to 5%, any contribution above
+  0 ends winding up.
 - An account can stop winding up and start again on one day, with that day's withdrawals as the sum.
 - The index stops while the portfolio is worth nothing, even if its only holding fell to 0.
 - Unless the account is winding up, a day that begins with 0.01 counts in full.

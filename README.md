@@ -62,6 +62,9 @@ above 0, with up to 8 decimal places.
 | `split` | symbol, ratio | `3:1` is three new shares for one old. Date it on the first day at the new price. |
 | `interest`, `fee` | amount | A gain or a loss that belongs to no holding. |
 
+If a split leaves a fraction of a share that's paid in cash, add a `sell`, and **write the fraction to
+8 places**, as in 0.33333333. With fewer, a sliver is left over or missing.
+
 **The prices** have the columns `date`, `symbol` and `price`. Use closing prices **as they traded on
 the day, and not adjusted for later splits or dividends**, or those would be counted twice.
 
@@ -78,13 +81,14 @@ day. Only the index earns these dividends. Your own come from the ledger.
   by shares, and the others are priced as at the close.
   - If any trade on that day has no trade price, the money moves at the closing prices. Then a large
     contribution **or withdrawal** that's traded away from them can distort the return badly.
-  - An account starts *winding up* when a day's withdrawals leave it no shares, and cash of less than
-    5% of the sum that they took. Dividends, interest and fees are then measured as if that sum were
-    still there, even if it left before the report's first day. Later withdrawals don't change it.
-    That lasts until a purchase, or until contributions bring the cash to at least that 5%. On that
-    day it covers dividends and interest, but not fees.
-  - An account that keeps any shares isn't covered, however few. There, a late fee or dividend is
-    still measured against the little that's left.
+  - An account starts *winding up* when a day's withdrawals leave it worth, at the close, less than
+    5% of the sum that they took, with less than 10.00 of that in shares. From those withdrawals on,
+    every gain and loss is measured as if that sum were still there, even if it left before the
+    report's first day. Later withdrawals don't change it. That lasts until a purchase, or until
+    contributions bring the cash to at least that 5%, so a sale doesn't end it. On that day it covers
+    what was held overnight, with its dividends and interest, but not fees.
+  - An account that keeps 10.00 or more in shares isn't covered. There, a late fee or dividend is
+    still measured against the little that's left. And even a sliver's old price withholds returns.
 - **Money-weighted** is the steady rate that turns your opening value and contributions into your
   withdrawals and closing value, as a spreadsheet's XIRR is, except that no time passes on a day that
   begins empty or winding up. That day's gains, losses and money moved still count. Like the other,
@@ -180,10 +184,11 @@ Only tested:
 - The time-weighted, money-weighted and index returns, which use floating point. That includes two
   rules for the time-weighted one. A contribution doesn't change what the shares held overnight return,
   even if they're sold that day. With one security, no spare cash, no costs and every trade price,
-  moving money changes it only by rounding to the cent. That can be huge if only cents are left.
+  moving money changes it only by rounding to the cent, unless the account is winding up. That
+  rounding can still be huge in an account that's worth only cents.
 - That the index earns each dividend and reinvests it, and that holding exactly the index gives no
-  lead. That the index and the prices' dividends change none of your own figures, that `--mix A=100`
-  gives the same ones as `--index A`, and that `--by` doesn't change the total.
+  lead, outside winding up. That the index and the prices' dividends change none of your own figures,
+  that `--mix A=100` gives the same ones as `--index A`, and that `--by` doesn't change the total.
 - When an account is winding up, that this changes no amount, and that quiet days then change no
   total return or yearly rate. That a trade price changes no figure but the time-weighted return, its
   lead and its timing.

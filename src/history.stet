@@ -53,7 +53,7 @@ pub fn Day.stale(self) -> Stale? { @opening.stale else @marked.stale else @closi
 
 // Whether the day counts for the index, the money-weighted return and a yearly rate. What's left in
 // an account that's winding up isn't invested, or a few cents would keep all three running.
-pub fn Day.starts_invested(self) -> Bool { @opening.value > 0 and @winding_up.for_income == 0 }
+pub fn Day.starts_invested(self) -> Bool { @opening.value > 0 and @winding_up.at_opening == 0 }
 
 pub fn Day.has_money(self) -> Bool {
   @opening.value > 0 or @contributed > 0 or @withdrawn > 0 or @closing.value > 0

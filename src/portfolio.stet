@@ -226,7 +226,11 @@ pub fn Portfolio.dividends_from(self, symbol: Str) -> Cents {
   @positions.get(symbol)?.dividends else 0
 }
 
-pub fn Portfolio.has_shares(self) -> Bool { @positions.any((_, held) => held.holding.is_held()) }
+pub fn Portfolio.value_of_shares(self) -> Cents {
+  var value: Cents = 0
+  for _, position in @positions { value += position.holding.value }
+  value
+}
 
 pub spec fn Portfolio.is_priced(self, today: Date, max_age: Int) -> Bool {
   every _, position in @positions {

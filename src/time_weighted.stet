@@ -34,9 +34,11 @@ pub fn growth_over(days: [Day]) -> Growth {
 
     (before_contributions, before_withdrawals) = values_between(day)
     after_contributions = before_contributions + day.contributed
-    factor *= change(day.opening.value, before_contributions, day.date, day.winding_up.for_income)
-    factor *= change(after_contributions, before_withdrawals, day.date, day.winding_up.for_fees)
-    factor *= change(before_withdrawals - day.withdrawn, day.closing.value, day.date)
+    after_withdrawals = before_withdrawals - day.withdrawn
+    departed = day.winding_up
+    factor *= change(day.opening.value, before_contributions, day.date, departed.at_opening)
+    factor *= change(after_contributions, before_withdrawals, day.date, departed.after_purchases)
+    factor *= change(after_withdrawals, day.closing.value, day.date, departed.at_close)
   }
 
   Growth.of(factor, days.count(day => day.starts_invested()))
@@ -60,7 +62,7 @@ fn old_money_at_close(day: Day) -> Cents {
 }
 
 // A step is measured as if the `departed` sum were still in the account.
-fn change(before: Cents, after: Cents, date: Date, departed: Cents = 0) -> F64 {
+fn change(before: Cents, after: Cents, date: Date, departed: Cents) -> F64 {
   if after == before { return 1.0 }
   if before + departed == 0 { fail Undefined.gain_on_nothing(date) }
   F64(after + departed) / F64(before + departed)

@@ -1,12 +1,12 @@
-// When an account is winding up, and the sum that its late income and fees are measured against.
+// When an account is winding up, and the sum that its late gains and losses are measured against.
 import ./amounts { Cents }
 import ./portfolio { Portfolio }
 
 // The sum that was withdrawn, at three points of one day. It's 0 unless the account is winding up.
 pub type WindingUp {
-  pub readonly for_income: Cents = 0,
-  pub readonly for_fees: Cents = 0,
-  at_close: Cents = 0,
+  pub readonly at_opening: Cents = 0,
+  pub readonly after_purchases: Cents = 0,
+  pub readonly at_close: Cents = 0,
 }
 
 // What the owner did on one day.
@@ -19,18 +19,26 @@ pub data Activity {
 
 pub fn WindingUp.new() -> WindingUp { WindingUp {} }
 
-// Income comes before the contributions and purchases that can end it, and fees come after them.
-// An account that's back in use may start winding up again at that day's close.
+// Income and prices come before the contributions and purchases that can end it, and fees come
+// after them. An account that's back in use may start winding up again at that day's close.
 pub fn WindingUp.next_day(self, activity: Activity, closing: Portfolio) -> WindingUp {
   sum = @at_close
   is_refilled = activity.contributed > 0 and not is_remnant(activity.cash_with_contributions, sum)
   if sum > 0 and not is_refilled and not activity.has_purchase {
-    return WindingUp { for_income: sum, for_fees: sum, at_close: sum }
+    return WindingUp { at_opening: sum, after_purchases: sum, at_close: sum }
   }
 
-  starts = is_remnant(closing.cash, activity.withdrawn) and not closing.has_shares()
-  WindingUp { for_income: sum, at_close: if starts { activity.withdrawn } else { 0 } }
+  starts = activity.withdrawn > 0 and is_emptied(closing, activity.withdrawn)
+  WindingUp { at_opening: sum, at_close: if starts { activity.withdrawn } else { 0 } }
 }
 
-// Whether the cash is less than 5% of the sum.
-fn is_remnant(cash: Cents, sum: Cents) -> Bool { cash * 20 < sum }
+// Shares that are worth less than this in all are only a sliver.
+const sliver_limit = 1000
+
+fn is_emptied(closing: Portfolio, withdrawn: Cents) -> Bool {
+  in_shares = closing.value_of_shares()
+  in_shares < sliver_limit and is_remnant(closing.cash + in_shares, withdrawn)
+}
+
+// Whether what's left is less than 5% of the sum.
+fn is_remnant(left: Cents, sum: Cents) -> Bool { left * 20 < sum }

@@ -7,7 +7,7 @@ import ./samples { history_of, history_of_files, ledger_header, prices_header }
 
 // The rows of each day are written as "type amount", and a trade is of one share. For each day
 // after the first, this gives the sums for its income and its fees, in dollars.
-fn sums_for(days: [Str]) -> Text {
+fn sums_for(days: [Str], price: Str = "0") -> Text {
   var rows = ""
   for at, day in days {
     for row in day.split_text(", ") {
@@ -17,9 +17,9 @@ fn sums_for(days: [Str]) -> Text {
     }
   }
 
-  played = history_of(rows, "2026-01-01,ACME,0", "2026-01-02", "2026-01-0{days.size}")
+  played = history_of(rows, "2026-01-01,ACME,{price}", "2026-01-02", "2026-01-0{days.size}")
   sums = played.days.map(day => day.winding_up)
-  sums.map(sum => "{sum.for_income / 100}/{sum.for_fees / 100}").join(" ")
+  sums.map(sum => "{sum.at_opening / 100}/{sum.after_purchases / 100}").join(" ")
 }
 
 const closure = "contribution 1000, withdrawal 1000"
@@ -29,8 +29,36 @@ test "it starts when less than 5% of the day's withdrawals is left" {
   expect sums_for(["contribution 1050, withdrawal 1000", ""]) == "0/0"
 }
 
-test "it doesn't start if any shares are kept, even worthless ones" {
-  expect sums_for(["{closure}, buy 0", ""]) == "0/0"
+test "it starts with less than 10.00 in shares, and no more" {
+  expect sums_for(["{closure}, buy 0", ""]) == "1000/1000"
+  expect sums_for(["{closure}, buy 0", ""], price: "9.99") == "1000/1000"
+  expect sums_for(["{closure}, buy 0", ""], price: "10") == "0/0"
+}
+
+test "the 10.00 is for all of the holdings together" {
+  rows = """
+    2026-01-01,contribution,,,1010,
+    2026-01-01,buy,ACME,1,5,
+    2026-01-01,buy,BOLT,1,5,
+    2026-01-01,withdrawal,,,1000,
+    """
+  expect history_of(rows, "", "2026-01-01", "2026-01-01").days[0].winding_up.at_close == 0
+}
+
+test "shares count toward the 5% that starts it, but not toward the cash that ends it" {
+  expect sums_for(["contribution 1041, buy 0, withdrawal 1000", ""], price: "9") == "0/0"
+  days: List<Str> = ["contribution 1040.99, buy 0, withdrawal 1000", "contribution 9", ""]
+  expect sums_for(days, price: "9") == "1000/1000 1000/1000"
+}
+
+test "a sale doesn't end it" {
+  expect sums_for(["{closure}, buy 0", "sell 900", ""], price: "9") == "1000/1000 1000/1000"
+}
+
+test "a sliver's old price still withholds returns" {
+  rows = "2026-01-01,contribution,,,100,\n2026-01-01,buy,ACME,1,0,\n2026-01-01,withdrawal,,,100,"
+  played = history_of(rows, "2026-01-01,ACME,0", "2026-01-01", "2026-01-09")
+  expect all_returns(Report.of(played, :year).total).all(found => found is :withheld(_))
 }
 
 test "it doesn't start when a fee, and not a withdrawal, takes the cash" {
@@ -67,10 +95,12 @@ type LateKind = dividend | interest | contribution | fee | withdrawal
 data Late { wait: Wait, kind: LateKind, amount: Dollars, index_prices: (Dollars, Dollars) }
 type LateRows = List<Late> where it.size <= 5
 
-// She invests 100,000, takes out 110,000 and leaves `kept`. After the late rows she may come back.
+// She invests 100,000, takes out 110,000, and leaves `kept` and perhaps a sliver of a share. After
+// the late rows she may come back.
 data Story {
   invested_for: Wait,
   kept: Dollars?,
+  has_sliver: Bool,
   late: LateRows,
   last_wait: Wait,
   is_reopened: Bool,
@@ -83,7 +113,8 @@ fn Story.total(self, has_waits: Bool) -> Period {
   first = samples.date("2026-01-01")
   var date = later(first, @invested_for), cash = @kept else 0
   var rows = "{first},contribution,,,100000,\n{first},buy,ACME,1000,100000,\n"
-  rows.add("{date},sell,ACME,1000,{110_000 + cash},\n{date},withdrawal,,,110000,\n")
+  sold = if @has_sliver { "999.95" } else { "1000" }
+  rows.add("{date},sell,ACME,{sold},{110_000 + cash},\n{date},withdrawal,,,110000,\n")
   var quotes = "{first},ACME,100\n{first},X,100\n{first},Y,100\n"
   for late in @late {
     date = later(date, if has_waits { late.wait + 1 } else { 1 })
