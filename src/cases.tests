@@ -1102,3 +1102,54 @@ test "winding up starts with less than 10.00 in shares, and a sale doesn't end i
     """
   expect_report(trades, quotes, expected, "--index A")
 }
+
+test "trades that are far from their prices, and large dividends, are pointed out" with scenarios {
+  trades = """
+    date,type,symbol,shares,amount,ratio,trade_price
+    2026-01-02,contribution,,,3000,,
+    2026-01-02,buy,B,10,1000,,
+    2026-01-05,buy,A,10,1000,,100
+    2026-01-05,buy,B,10,1000,,
+    2026-01-06,contribution,,,11000,,
+    2026-01-06,buy,A,50,5500,,11
+    2026-01-06,buy,A,50,5500,,11
+    2026-01-07,split,A,,,2:1,
+    2026-01-07,sell,A,4,154,,
+    2026-01-07,buy,A,1,77,,
+    2026-01-08,sell,A,1,38.49,,55
+    """
+  quotes = """
+    date,symbol,price,dividend
+    2026-01-02,A,100,
+    2026-01-02,B,25,
+    2026-01-06,A,110,
+    2026-01-06,B,25,50
+    2026-01-07,A,,11
+    2026-01-08,A,55,11.01
+    """
+  expected = """
+    Portfolio returns, 2026-01-05 to 2026-01-08
+
+    VALUE
+    Period   Opening  Net contributions    Gains    Closing
+    Total   2,250.00          11,000.00  -754.51  12,495.49
+
+    RETURNS, with A as the index
+    Period  Time-weighted   Index     Lead  Money-weighted   Index    Lead  Timing
+    Total         -70.82%  54.02%  -124.84          -9.57%  80.94%  -90.51  +61.25
+    Time-weighted is how the holdings did, and money-weighted is how your money did.
+    Lead is points ahead of the index. Timing is money-weighted less time-weighted.
+    check: B's trade on 2026-01-05 is far from its price. Is a number mistyped, or are its prices adjusted?
+    check: A's trade on 2026-01-06 is far from its price. Is a number mistyped, or are its prices adjusted?
+    check: A's trade on 2026-01-08 is far from its price. Is a number mistyped, or are its prices adjusted?
+    check: A's dividend on 2026-01-08 is large for its price. Is it mistyped?
+
+    HOLDINGS, ranked by gain
+    Holding  Shares  Opening  Net purchases    Closing  Dividends     Gain
+    1. A        216     0.00      11,884.51  11,880.00       0.00    -4.51
+    2. B         20   250.00       1,000.00     500.00       0.00  -750.00
+    Total                                                          -754.51
+
+    """
+  expect_report(trades, quotes, expected, "--index A --from 2026-01-05")
+}
