@@ -1,4 +1,6 @@
-import ./samples { history_of }
+import ./history { Scope }
+import ./mix { Mix }
+import ./samples { dividends_header, history_of, history_of_files, priced_ledger_header }
 
 // Spaces are squeezed, since main.tests checks the columns' widths.
 fn lines_for(
@@ -200,3 +202,87 @@ test "there's a note for just the prices that the ledger's splits don't explain"
 }
 
 const question = "Is a split missing, or are its prices adjusted?"
+
+// A trade of `shares`, for `paid` each. A sale is of shares that were bought long before.
+data Deal { is_sale: Bool, shares: Few, paid: Level, trade_price: Level? }
+type Deals = List<Deal> where it.size <= 2
+
+// A dividend is a fifth of a Level, so it too falls on each side of its limit.
+data Typed { split: (Few, Few)?, level: Level?, deals: Deals, dividend: Level? }
+type TypedWeek = List<[Typed; 3]> where it.size <= 7
+
+test "there's a note for just the trades and the index's dividends that don't fit their price" (
+  week: TypedWeek,
+  is_reported_from_start: Bool,
+) {
+  first = if is_reported_from_start { 1 } else { 3 }
+  var rows = "2025-12-31,contribution,,,1000000,,\n", quotes = ""
+  for security in Security.all {
+    rows.add("2025-12-31,buy,{security.name},1000000,0,,\n")
+    quotes.add("2026-02-01,{security.name},1,\n")
+  }
+
+  var watched = [Watched {}, Watched {}, Watched {}]
+  var trade_notes = List<Text>(), dividend_notes = List<Text>()
+  for at, day in week {
+    date = "2026-01-0{at + 1}"
+    for which, typed in day {
+      symbol = Security.all[which].name
+      is_index = Security.all[which] is not :acme
+      edit known = watched[which]
+      if typed.split is some((new, was)) {
+        rows.add("{date},split,{symbol},,,{new}:{was},\n")
+        known.price = known.price.map(((top, bottom)) => (top * was, bottom * new))
+      }
+
+      if typed.level is some(level) and not (is_index and level is :nothing) {
+        quotes.add("{date},{symbol},{level.price},\n")
+        known.price = (level.price, 1)
+      }
+
+      var traded_at = List<Int>()
+      for deal in typed.deals {
+        price = deal.trade_price?.price else 0
+        cells =
+          "{deal.shares},{deal.shares * deal.paid.price},,{if price > 0 { "{price}" } else { "" }}"
+        rows = "{date},{if deal.is_sale { "sell" } else { "buy" }},{symbol},{cells}\n{rows}"
+        traded_at.push(deal.paid.price)
+        if price > 0 { traded_at.push(price) }
+      }
+
+      fifths = typed.dividend?.price else 0
+      if fifths > 0 { quotes = "{date},{symbol},,{fifths * 2}e-1\n{quotes}" }
+
+      (top, bottom) = known.price else continue
+      if not (first <= at + 1 <= 6) { continue }
+      if traded_at.any(price => not (70 * top <= 100 * price * bottom <= 140 * top)) {
+        trade_notes.push(
+          "check: {symbol}'s trade on {date} is far from its price. {trade_question}"
+        )
+      }
+
+      if is_index and fifths * bottom > top {
+        dividend_notes.push(
+          "check: {symbol}'s dividend on {date} is large for its price. Is it mistyped?"
+        )
+      }
+    }
+  }
+
+  scope = Scope {
+    first: samples.date("2026-01-0{first}"),
+    last: samples.date("2026-01-06"),
+    max_age: 1,
+    index: Mix.parse("zinc=50,index=50") else panic("it's a valid mix"),
+    rebalance: :month,
+  }
+
+  played = history_of_files(priced_ledger_header + rows, dividends_header + quotes, scope)
+  lines = text(Report.of(played, :year)).lines()
+  end = (lines.find("HOLDINGS, ranked by gain") else panic("every report has a ranking")) - 1
+  expected = trade_notes + dividend_notes
+  expect lines.count(line => line.contains("mistyped")) == expected.size
+  expect lines[end - expected.size..end].join("\n") == expected.join("\n")
+}
+
+const trade_question = "Is a number mistyped, or are its prices adjusted?"
