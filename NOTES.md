@@ -93,8 +93,11 @@
   in my order. All that are already too old when it opens are tied, whichever is the oldest.
 - A `check` note compares with the previous price however old it is, even from before the report. A
   symbol's first price gets no note, and any rise from 0 gets one.
-- A symbol in the index gets the last kind of `check` note, by symbol, if the ledger's dividends from
+- A symbol in the index gets a `check` note after the jumps, by symbol, if the ledger's dividends from
   it within the report come to more than 0, and the prices list none for it on any date.
+- The notes for trades come next, and then those for large dividends. Each kind goes by date and then
+  by symbol, once for each, even if returns are withheld. With no price yet, there's none. Against a
+  price of 0, any amount or trade price above 0 gets one.
 - The ranking is by money gained over the whole report, with dividends and sales. Ties go by symbol.
 - The ranking leaves out a security that's held at neither end, and had no gain, loss or dividend.
 - A holding's return is its gain, divided by its opening value plus all its purchases within the

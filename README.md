@@ -116,6 +116,11 @@ day. Only the index earns these dividends. Your own come from the ledger.
   no figure, and a real move of that size gets one too. A smaller split, such as 5:4, can pass
   unnoticed. Another note names any symbol in the index that paid you dividends within the report,
   if the prices list none for it on any date.
+  - A trade within the report gets a note if its trade price, or its amount divided by its shares, is
+    below 70% or above 140% of the symbol's latest price at that day's close. That price may be of any
+    age, and the ledger's splits are allowed for. A number may be mistyped, or the prices adjusted.
+    A commission that's large for its trade gets one too.
+  - So does a dividend in the prices, for a symbol in the index, that's above 20% of that price.
 
 ## What's proved, and what's tested
 The proofs start from the rows that were read, and hold for any such rows. Reading the files, handing
@@ -167,12 +172,13 @@ a value rests on an old price and so is marked `~`, are only tested.
   right date and your own limit, which days it's due on, and its new weights are only tested.
 - A dividend that's listed twice in the prices, for one symbol and date, is never kept twice.
 
-**Trade prices and jumps are worked out exactly.** Which trades and prices are looked at, and what's
-done with the answers, are only tested.
+**Trade prices and the notes' limits are worked out exactly.** Which trades, prices and dividends are
+looked at, and what's done with the answers, are only tested.
 - A holding's value at a day's trade prices is its shares times their average, weighted by shares,
   to the nearest cent.
-- A price counts as a jump exactly when it's below 70% or above 140% of the last one, allowing for the
-  ledger's splits. A first price never does.
+- A closing price, a trade price or a trade's amount for each share counts as far off exactly when it's
+  below 70% or above 140% of the last price, allowing for the ledger's splits. A dividend counts as
+  large exactly when it's above 20% of it. With no price yet, none of them does.
 
 **A mistake that's found stops the report.** There's no report if any day, up to its last, ends
 overdrawn or sells more than is held. Later days aren't checked for either.

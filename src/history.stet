@@ -16,8 +16,10 @@ import ./winding_up { Activity, WindingUp }
 // A mistake that only shows when the two files are put together.
 pub type Conflict = in_ledger(Mistake) | in_prices(Mistake)
 
-// A price that's far from the last one, which may mean that a split is missing or counted twice.
-pub data Jump { date: Date, symbol: Text }
+// A number that doesn't fit its symbol's latest price. It may be mistyped, or a split may be
+// missing or counted twice.
+pub data Doubt { date: Date, symbol: Text, about: Doubted }
+pub type Doubted = price | trade | dividend
 
 // A day has two parts. First, what was held overnight is split, gets the day's prices and earns its
 // income, which gives `marked`. Then the owner moves money and trades, which gives `closing`.
@@ -34,7 +36,7 @@ pub type Day {
   pub readonly winding_up: WindingUp,
   pub readonly index_opening: Reading,
   pub readonly index_closing: Reading,
-  pub readonly jumps: List<Jump>,
+  pub readonly doubts: List<Doubt>,  // those of each kind are by symbol
 }
   // The money that the returns count is the money that the statement does, and none of it moves in
   // the first part of the day, where it would pass for growth.
@@ -203,6 +205,7 @@ fn Replay.play(edit self, yesterday: Date, date: Date, scope: Scope) -> Day {
   index_opening = @index.reading(yesterday, max_age)
   proof files_decide_at_close(self, yesterday, today - 1, max_age)
 
+  first_dividend = @dividends_played
   jumps = @mark(date)
   marked = @portfolio.valuation(date, max_age)
   proof files_decide(self, today - 1, date, today, max_age)
@@ -211,6 +214,8 @@ fn Replay.play(edit self, yesterday: Date, date: Date, scope: Scope) -> Day {
   sale_gain = @portfolio.gain_on_selling(sales)
   trades = purchases + sales
   marked_gap = @portfolio.gap_to(trades)
+  paid = @dividends[first_dividend..@dividends_played]
+  doubts = jumps + @doubted_trades(date, trades) + @doubted_dividends(paid)
 
   (contributed, withdrawn) = @trade(date)
   closing = @portfolio.valuation(date, max_age)
@@ -232,7 +237,7 @@ fn Replay.play(edit self, yesterday: Date, date: Date, scope: Scope) -> Day {
     winding_up: @winding_up,
     index_opening,
     index_closing,
-    jumps,
+    doubts,
   }
 
   if not day.starts_invested() { @index.fall_due() }
@@ -300,12 +305,39 @@ fn Replay.trades_to_come(self, date: Date) -> (List<Trade>, List<Trade>) {
   (purchases, sales)
 }
 
+// These two are for a day whose closing prices have been played.
+fn Replay.doubted_trades(self, date: Date, trades: [Trade]) -> List<Doubt> {
+  var doubts = List<Doubt>()
+  for trade in trades {
+    position = @portfolio.positions.get(trade.symbol) else continue
+    if position.holding.is_far_amount(trade.shares, trade.amount)
+        or (trade.price is some(price) and position.holding.is_far_price(price)) {
+      doubts.push(Doubt { date, symbol: trade.symbol, about: :trade })
+    }
+  }
+
+  doubts.sort_by(doubt => doubt.symbol[..])
+  doubts
+}
+
+fn Replay.doubted_dividends(self, dividends: [Dividend]) -> List<Doubt> {
+  var doubts = List<Doubt>()
+  for paid in dividends {
+    position = @portfolio.positions.get(paid.symbol) else continue
+    if @index.has(paid.symbol) and position.holding.is_large_dividend(paid.per_share) {
+      doubts.push(Doubt { date: paid.date, symbol: paid.symbol, about: :dividend })
+    }
+  }
+
+  doubts
+}
+
 fn is_overnight(event: Event) -> Bool { event is :split(_, _) | :dividend(_, _) | :interest(_) }
 
 // Splits come first, since that day's dividend and price are those of a new share. Prices come
 // last, since they reinvest the index's dividends. Returns the jumps in the prices of the index and
 // of what's held, in the quotes' order.
-fn Replay.mark(edit self, date: Date) -> List<Jump> {
+fn Replay.mark(edit self, date: Date) -> List<Doubt> {
   claim @portfolio.net_contributions == old @portfolio.net_contributions
   claim @portfolio.cash >= old @portfolio.cash
   claim @plays_on_from(old self) and @portfolio.builds_on(old @portfolio)
@@ -336,14 +368,14 @@ fn Replay.mark(edit self, date: Date) -> List<Jump> {
     @dividends_played += 1
   }
 
-  var jumps = List<Jump>()
+  var jumps = List<Doubt>()
   while @quotes.get(@quotes_played) is some(quote) and quote.date == date {
     is_index = @index.has(quote.symbol)
     if is_index and quote.price == 0 { fail in_prices(quote, "the index's price can't be 0") }
     if @portfolio.positions.get(quote.symbol) is some(position)
         and (is_index or position.holding.is_held())
-        and position.holding.is_jump(quote.price) {
-      jumps.push(Jump { date, symbol: quote.symbol })
+        and position.holding.is_far_price(quote.price) {
+      jumps.push(Doubt { date, symbol: quote.symbol, about: :price })
     }
 
     @portfolio.set_price(quote.symbol, date, quote.price) catch _ {

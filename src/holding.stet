@@ -4,7 +4,7 @@
 // leaves 33 1/3 of them, and nothing is rounded until the value is put in cents.
 import big { Nat }
 import time { Date }
-import ./amounts { Amount, Cents, PriceSteps, Ratio, ShareSteps, TradePrice }
+import ./amounts { Amount, Cents, Positive, PriceSteps, Ratio, ShareSteps, TradePrice }
 
 const steps_per_share = 100_000_000
 
@@ -120,8 +120,8 @@ pub fn Holding.is_held(self) -> Bool { not @units.is_zero() }
 // The shares as a statement would show them, to the nearest step.
 pub fn Holding.share_steps(self) -> Nat { nearest(@units, @units_per_step) }
 
-// Whether a new price is too far from the last one, which any splits since have divided.
-pub fn Holding.is_jump(self, price: PriceSteps) -> Bool {
+// Whether a price is too far from the last one, which any splits since have divided.
+pub fn Holding.is_far_price(self, price: PriceSteps) -> Bool {
   spec last = @price()
   claim result
     == (@priced_on is not none
@@ -136,10 +136,41 @@ pub fn Holding.is_jump(self, price: PriceSteps) -> Bool {
     return not (70 * i128(quoted) <= 100 * i128(price) <= 140 * i128(quoted))
   }
 
-  // The floor is 70% of the last price, so twice the floor is 140%.
-  floor = @lot_cents.mul(@units_per_step).mul(Nat.from_u64(steps_per_lot / 100 * 70))
-  offered = @lot_units.mul(nat(price))
-  offered.compare(floor) < 0 or offered.compare(floor.add(floor)) > 0
+  is_far(
+    @lot_units.mul(nat(price)),
+    @lot_cents.mul(@units_per_step).mul(Nat.from_u64(steps_per_lot)),
+  )
+}
+
+// The same, for the price that a trade's amount comes to for each of its shares.
+pub fn Holding.is_far_amount(self, shares: ShareSteps, amount: Amount) -> Bool {
+  spec last = @price()
+  spec paid = Fraction { top: amount * steps_per_lot, bottom: shares }
+  claim result
+    == (@priced_on is not none
+      and not (70 * last.top * paid.bottom
+        <= 100 * paid.top * last.bottom
+        <= 140 * last.top * paid.bottom))
+
+  if @priced_on is none { return false }
+  is_far(@lot_units.mul(nat(amount)), @lot_cents.mul(@units_per_step).mul(nat(shares)))
+}
+
+fn is_far(found: Nat, expected: Nat) -> Bool {
+  claim result == not (70 * expected.value() <= 100 * found.value() <= 140 * expected.value())
+
+  // The floor is 70%, so twice the floor is 140%.
+  (percent, floor) = (found.mul(nat(100)), expected.mul(nat(70)))
+  percent.compare(floor) < 0 or percent.compare(floor.add(floor)) > 0
+}
+
+pub fn Holding.is_large_dividend(self, per_share: Positive) -> Bool {
+  spec last = @price()
+  claim result == (@priced_on is not none and 100 * per_share * last.bottom > 20 * last.top)
+
+  if @priced_on is none { return false }
+  limit = @lot_cents.mul(@units_per_step).mul(Nat.from_u64(steps_per_lot / 100 * 20))
+  @lot_units.mul(nat(per_share)).compare(limit) > 0
 }
 
 pub fn Holding.set_price(edit self, date: Date, price: PriceSteps) {

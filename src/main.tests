@@ -278,7 +278,7 @@ test "there's a note for each symbol of the index whose dividends are only in th
   (ledger_row, price_row, named) = each(
     ("2026-01-06,dividend,B,,1,\n2026-01-07,dividend,A,,0.01,", "", "A B"),
     ("2026-01-06,dividend,A,,1,\n2026-01-07,dividend,A,,1,", "2026-01-06,A,1,0", "A"),
-    ("2026-01-06,dividend,A,,1,", "2026-01-06,B,,1", "A"),
+    ("2026-01-06,dividend,A,,1,", "2026-01-06,B,,0.1", "A"),
     ("2026-01-06,dividend,A,,1,", "2020-01-01,A,,1", ""),
     ("2026-01-06,dividend,A,,1,", "2030-01-01,A,,1", ""),
     ("2026-01-05,dividend,A,,1,\n2026-01-08,dividend,B,,1,", "", ""),

@@ -4,6 +4,7 @@ import printf
 import unicode
 import ./amounts { Cents, money_text, shares_text }
 import ./growth { Growth }
+import ./history { Doubted }
 import ./ranking { HoldingReturn, Standing }
 import ./report { Period, Report }
 import ./returns { Return, Returns }
@@ -145,7 +146,7 @@ fn percent_text(outcome: Return) -> Text {
   }
 }
 
-// Says why any returns aren't shown, giving each reason once, and then which prices to check.
+// Says why any returns aren't shown, and then which numbers to check. Each line is given once.
 fn notes(figures: Report) -> Text {
   var lines = Set<Text>()
   for period in shown_periods(figures) {
@@ -156,17 +157,30 @@ fn notes(figures: Report) -> Text {
     }
   }
 
-  for jump in figures.jumps {
-    question = "Is a split missing, or are its prices adjusted?"
-    _ = lines.add("check: {jump.symbol}'s price jumps on {jump.date}. {question}")
-  }
-
+  lines.extend(checks(figures, :price))
   for symbol in figures.unlisted_payers {
     outcome = "so the index leaves them out"
     _ = lines.add("check: {symbol} paid you dividends, but the prices list none, {outcome}.")
   }
 
+  lines.extend(checks(figures, :trade))
+  lines.extend(checks(figures, :dividend))
   lines.map(line => "{printf.replace_control_chars(line)}\n").join("")
+}
+
+fn checks(figures: Report, about: Doubted) -> List<Text> {
+  figures.doubts.filter(doubt => doubt.about == about).map(doubt => {
+    (finding, question) = match about {
+      :price => ("price jumps on {doubt.date}", "Is a split missing, or are its prices adjusted?")
+      :trade => (
+        "trade on {doubt.date} is far from its price",
+        "Is a number mistyped, or are its prices adjusted?",
+      )
+      :dividend => ("dividend on {doubt.date} is large for its price", "Is it mistyped?")
+    }
+
+    "check: {doubt.symbol}'s {finding}. {question}"
+  })
 }
 
 fn note(outcome: Return, figures: Report) -> Text? {

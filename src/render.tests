@@ -156,6 +156,7 @@ test "there's a note for just the prices that the ledger's splits don't explain"
   first = if is_reported_from_start { 1 } else { 3 }
   var rows = "2025-12-31,contribution,,,1,\n", quotes = ""
   var watched = [Watched {}, Watched {}, Watched {}], expected = List<Text>()
+  var trade_notes = List<Text>()
   for at, day in week {
     date = "2026-01-0{at + 1}"
     for which, news in day {
@@ -188,9 +189,16 @@ test "there's a note for just the prices that the ledger's splits don't explain"
         (kind, shares) = if top > 0 { ("sell", top / bottom) } else { ("buy", 6.pow(6)) }
         rows.add("{date},{kind},{symbol},{shares},0,\n")
         known.shares = (if top > 0 { 0 } else { shares }, 1)
+
+        // An amount of 0 is far from any price but 0.
+        if known.price is some((price, _)) and price > 0 and first <= at + 1 <= 6 {
+          trade_notes.push(trade_note(symbol, date))
+        }
       }
     }
   }
+
+  expected.append(trade_notes)
 
   // A price after the report makes each symbol known.
   for security in Security.all { quotes.add("2026-02-01,{security.name.upper_ascii()},1\n") }
@@ -256,9 +264,7 @@ test "there's a note for just the trades and the index's dividends that don't fi
       (top, bottom) = known.price else continue
       if not (first <= at + 1 <= 6) { continue }
       if traded_at.any(price => not (70 * top <= 100 * price * bottom <= 140 * top)) {
-        trade_notes.push(
-          "check: {symbol}'s trade on {date} is far from its price. {trade_question}"
-        )
+        trade_notes.push(trade_note(symbol, date))
       }
 
       if is_index and fifths * bottom > top {
@@ -285,4 +291,7 @@ test "there's a note for just the trades and the index's dividends that don't fi
   expect lines[end - expected.size..end].join("\n") == expected.join("\n")
 }
 
-const trade_question = "Is a number mistyped, or are its prices adjusted?"
+fn trade_note(symbol: Str, date: Str) -> Text {
+  "check: {symbol}'s trade on {date} is far from its price. "
+    + "Is a number mistyped, or are its prices adjusted?"
+}

@@ -1,6 +1,6 @@
 // Divides a history into periods, and works out each one's figures.
 import time { Date }
-import ./history { Day, History, Jump, Scope, is_unbroken }
+import ./history { Day, Doubt, History, Scope, is_unbroken }
 import ./portfolio { Valuation }
 import ./ranking { Ranking }
 import ./returns { Returns, has_fresh_index, has_fresh_prices }
@@ -16,7 +16,7 @@ pub type Report {
   pub readonly periods: List<Period>,
   pub readonly total: Period,
   pub readonly ranking: Ranking,
-  pub readonly jumps: List<Jump>,
+  pub readonly doubts: List<Doubt>,
   pub readonly unlisted_payers: List<Text>,
 }
   // Each period opens where the last one closed, from the total's opening value to its closing one.
@@ -99,7 +99,7 @@ pub fn Report.of(played: History, interval: Interval) -> Report {
     periods,
     total: period("Total", days),
     ranking: Ranking.of(played),
-    jumps: days.flat_map(day => day.jumps),
+    doubts: days.flat_map(day => day.doubts),
     unlisted_payers: played.unlisted_payers,
   }
 }
