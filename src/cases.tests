@@ -1153,3 +1153,38 @@ test "trades that are far from their prices, and large dividends, are pointed ou
     """
   expect_report(trades, quotes, expected, "--index A --from 2026-01-05")
 }
+
+test "the two optional columns are read under names that are nearly right" with scenarios {
+  trades = """
+    date,type,symbol,shares,amount,ratio,Trade Price
+    2026-01-05,contribution,,,1000,,
+    2026-01-05,buy,A,10,1000,,100
+    2026-01-06,contribution,,,11000,,
+    2026-01-06,buy,A,100,11000,,110
+    """
+  quotes = """
+    date,symbol,price,Dividends,Volume
+    2026-01-05,A,100,,900
+    2026-01-07,A,110,1.1,800
+    """
+  expected = """
+    Portfolio returns, 2026-01-05 to 2026-01-07
+
+    VALUE
+    Period  Opening  Net contributions   Gains    Closing
+    Total      0.00          12,000.00  100.00  12,100.00
+
+    RETURNS, with A as the index
+    Period  Time-weighted   Index   Lead  Money-weighted   Index    Lead  Timing
+    Total          10.00%  11.10%  -1.10           1.54%  21.37%  -19.83   -8.46
+    Time-weighted is how the holdings did, and money-weighted is how your money did.
+    Lead is points ahead of the index. Timing is money-weighted less time-weighted.
+
+    HOLDINGS, ranked by gain
+    Holding  Shares  Opening  Net purchases    Closing  Dividends    Gain
+    1. A        110     0.00      12,000.00  12,100.00       0.00  100.00
+    Total                                                          100.00
+
+    """
+  expect_report(trades, quotes, expected, "--index A")
+}
