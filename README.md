@@ -48,6 +48,9 @@ option or an unreadable file, and 3 if the report couldn't be written (141 for a
 
 ## The files
 Both are CSV with a header, in one currency, with dates such as 2026-01-31. Rows may be in any order.
+Headings may be in any case, and **columns that aren't named below are ignored**. In the names of the
+two optional columns, spaces, hyphens, underscores and a final s make no difference, so `Trade Price`
+and `Dividends` are read. Two headings for one column are refused.
 
 **The ledger** has the columns `date`, `type`, `symbol`, `shares`, `amount` and `ratio`. An amount is
 the cash that moved, with no sign. Leave empty the cells that a type doesn't use. It may also have

@@ -53,7 +53,7 @@ pub fn parse(text: Str) -> List<Entry> {
 
   var entries = List<(Kind, Entry)>()
   var splits = Set<(Date, Text)>()
-  rows.each_row(text, ["date", "type", "amount"], row => {
+  rows.each_row(text, ["date", "type", "amount"], optional: "trade_price", row => {
     date = row.date()
     kind = read_kind(row)
     reject_extra_cells(row, kind)

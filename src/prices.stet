@@ -43,7 +43,7 @@ pub fn parse(text: Str) -> Prices {
   }
 
   var quotes = List<Quote>(), dividends = List<Dividend>()
-  rows.each_row(text, ["date", "symbol", "price"], row => {
+  rows.each_row(text, ["date", "symbol", "price"], optional: "dividend", row => {
     (date, symbol, line) = (row.date(), row.symbol(), row.line())
     if read_dividend(row) is some(per_share) {
       dividends.push(Dividend { date, symbol, per_share, line })

@@ -9,11 +9,16 @@ pub data Mistake { line: Int?, message: Text }
 
 pub type Row { reader: read csv.Reader }
 
-// Columns are found by name, in any order or case, and those that nobody asks for are ignored.
-pub fn each_row(text: Str, required: [Str], handle: fn(Row) fails Mistake) {
+// Columns are found by name, in any order or case, and those that nobody asks for are ignored. So
+// the `optional` one is matched loosely, since nothing would say that it had been missed.
+pub fn each_row(text: Str, required: [Str], optional: Str, handle: fn(Row) fails Mistake) {
   {
     var reader = csv.named_reader(text, ',')
-    reader.rename_columns(name => name.trim().lower_ascii())
+    reader.rename_columns(heading => {
+      name = heading.trim().lower_ascii()
+      if stem(name) == stem(optional) { optional } else { name }
+    })
+
     for column in required {
       if not reader.names.any(name => name == column) {
         fail Mistake { line: none, message: "the header has no column named {column}" }
@@ -26,6 +31,10 @@ pub fn each_row(text: Str, required: [Str], handle: fn(Row) fails Mistake) {
   } catch csv.ParseError(e) {
     fail Mistake { line: e.line, message: "{e.kind.message()}" }
   }
+}
+
+fn stem(name: Str) -> Text {
+  name.replace(" ", "").replace("-", "").replace("_", "").trim_suffix("s")
 }
 
 pub fn Row.line(self) -> Int { @reader.line }
