@@ -29,6 +29,7 @@
     positive one.
 15. Once my account is winding up, days with no gain, loss or money moved change none of my total
     returns, leads or yearly rates, unless an old price withholds them.
+16. The order of the rows in either file changes no figure, or whether the files are accepted.
 
 ## Other rules
 - Within a day, the order is splits, dividends and interest, the closing prices, contributions,
@@ -49,6 +50,8 @@
   average cost of the shares still held, and counts as stale.
 - A split keeps fractions of a share exactly. Cash in place of a fraction is a `sell`. If a sale
   leaves a whole number of shares to 8 decimal places, or none, it leaves exactly that.
+- A sale that would by itself leave whole shares, after the day's split and purchases, goes before
+  that day's other sales. Those go from the smallest up.
 - A holding's price may be 0, but not that of any symbol in the index. Their splits go in the ledger.
 - A dividend in the prices is what one share paid on its ex-dividend date, after any split that day.
   The index keeps it as cash until that symbol's next price, which may be that day's, and then buys

@@ -66,7 +66,8 @@ above 0, with up to 8 decimal places.
 | `interest`, `fee` | amount | A gain or a loss that belongs to no holding. |
 
 If a split leaves a fraction of a share that's paid in cash, add a `sell`, and **write the fraction to
-8 places**, as in 0.33333333. With fewer, a sliver is left over or missing.
+8 places**, as in 0.33333333. With fewer, a sliver is left over or missing. A sale that would by itself
+leave whole shares goes before that day's other sales, wherever its row is.
 
 **The prices** have the columns `date`, `symbol` and `price`. Use closing prices **as they traded on
 the day, and not adjusted for later splits or dividends**, or those would be counted twice.
@@ -190,6 +191,7 @@ Only tested:
 - Reading the files and the mix, finding the other mistakes, and that good ones are accepted.
 - The size of each gain: that a holding carries the right price, that each row moves the right cash,
   and the order of rows within a day.
+- That the order of the rows in the files changes no figure, or whether they're accepted.
 - The time-weighted, money-weighted and index returns, which use floating point. That includes two
   rules for the time-weighted one. A contribution doesn't change what the shares held overnight return,
   even if they're sold that day. With one security, no spare cash, no costs and every trade price,

@@ -210,6 +210,17 @@ pub fn Holding.buy(edit self, shares: ShareSteps, cost: Amount) {
   @units = units
 }
 
+fn is_whole(steps: Nat) -> Bool {
+  claim result == (steps.value() % steps_per_share == 0)
+
+  shares = steps.div_rem(nat(steps_per_share)) else panic("a share has steps")
+  shares.remainder.is_zero()
+}
+
+pub fn Holding.is_whole_after_selling(self, shares: ShareSteps) -> Bool {
+  @share_steps().checked_sub(nat(shares)) is some(shown) and is_whole(shown)
+}
+
 // A sale that leaves a whole number of shares also clears a fraction too small to write, which a
 // later split would magnify. Returns none if there aren't enough shares.
 fn Holding.units_after_selling(self, sold: Nat) -> Nat? {
@@ -217,8 +228,7 @@ fn Holding.units_after_selling(self, sold: Nat) -> Nat? {
   claim if result is some(units) { units.value() == left } else { left < 0 }
 
   shown = try @share_steps().checked_sub(sold)
-  shares = shown.div_rem(nat(steps_per_share)) else panic("a share has steps")
-  if shares.remainder.is_zero() { return @units_per_step.mul(shown) }
+  if is_whole(shown) { return @units_per_step.mul(shown) }
   @units.checked_sub(@units_per_step.mul(sold))
 }
 
