@@ -42,11 +42,20 @@ sed '/^HOLDINGS/,$ { s/  Return$//; s/  40.30%$//; /^Return is/d; }' with_return
 awk -F, '{ print $0 "," (NR == 1 ? "trade_price" : $2 == "buy" ? $5 : "") }' ledger.csv > priced.csv
 "$PROGRAM" priced.csv prices.csv --index F0 --by month | cmp - out
 
+# With every trade price ten times too high, each of the 48,000 purchases gets a note.
+awk -F, -v OFS=, '$2 == "buy" { $7 = sprintf("%.1f", $5 * 10) } 1' priced.csv > mistyped.csv
+"$PROGRAM" mistyped.csv prices.csv --index F0 > out
+[ "$(grep -c '^check: .* trade on ' out)" = 48000 ] || { echo "expected 48,000 notes"; exit 1; }
+
 # Each of the 100 funds gets a split that its prices don't show, and one note.
 awk 'BEGIN { for (n = 0; n < 100; n++) print "2000-06-15,split,F" n ",,,2:1," }' >> priced.csv
 "$PROGRAM" priced.csv prices.csv --index F0 > out
 [ "$(grep -c '^check: ' out)" = 100 ] || { echo "expected 100 notes"; exit 1; }
 expect_line "check: F99's price jumps on 2000-06-15. .*"
+
+# The rows' order makes no difference.
+{ head -n 1 priced.csv; tail -n +2 priced.csv | sort -r; } > reversed.csv
+"$PROGRAM" reversed.csv prices.csv --index F0 | cmp - out
 
 # The funds all move together, so a mix of all 100 has the same figures as any one.
 mix=$(awk 'BEGIN { for (n = 0; n < 100; n++) printf "%sF%d=1", n ? "," : "", n }')
