@@ -92,9 +92,11 @@
 - In the index's money-weighted return, a withdrawal takes the same fraction as it did of the portfolio.
 - A stale index withholds only the index's returns. A stale holding withholds those too. A mix is
   stale whenever any of its symbols is.
+- If several holdings' prices become too old on one day, the note names the one that the files mention
+  first. Among those that first appear on one date, that can go by the order of the ledger's rows.
 - A stale mix's note names the symbol whose price is the first to be too old in the period, with ties
   in my order. All that are already too old when it opens are tied, whichever is the oldest.
-- A `check` note compares with the previous price however old it is, even from before the report. A
+- A note for a jump compares with the previous price however old it is, even from before the report. A
   symbol's first price gets no note, and any rise from 0 gets one.
 - A symbol in the index gets a `check` note after the jumps, by symbol, if the ledger's dividends from
   it within the report come to more than 0, and the prices list none for it on any date.

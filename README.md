@@ -96,7 +96,7 @@ day. Only the index earns these dividends. Your own come from the ledger.
 - **Money-weighted** is the steady rate that turns your opening value and contributions into your
   withdrawals and closing value, as a spreadsheet's XIRR is, except that no time passes on a day that
   begins empty or winding up. That day's gains, losses and money moved still count. Like the other,
-  it's for the whole period. "Per year" appears once money has been invested for 365 other days.
+  it's for the whole period. "Per year" skips those days too, and appears once 365 have counted.
 - **Index** is what the same money would have returned in the index, by each measure. It keeps each
   dividend as cash, and buys more of that symbol at its next price, which may be that day's.
   - It stands still on a day that begins empty or winding up.
@@ -159,7 +159,7 @@ otherwise below. So is the size of each gain, and of nearly every time-weighted 
   such price. So no split, trade, trade price or dividend renews a price.
 - Your time-weighted and money-weighted returns, for a period or the total, are withheld exactly when
   one of its days is stale. The index's are withheld then too, and if the index is stale on a day that
-  begins with money, and not winding up.
+  begins with money and isn't winding up.
 - The table shows such a return as `withheld`, "Per year" included, with no lead or timing from it.
 
 **A holding's return follows its formula.** Finding its opening value and its purchases, and whether
