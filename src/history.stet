@@ -43,6 +43,9 @@ pub type Day {
   claim @marked.net_contributions == @opening.net_contributions
   claim @closing.net_contributions == @opening.net_contributions + @contributed - @withdrawn
 
+  // Later days are measured by the sum, so a close that rests on an old price never sets it.
+  claim @closing.stale is none or @winding_up.at_close == @winding_up.after_purchases
+
 // Whether each day opens where the last one closed.
 pub spec fn is_unbroken(days: [Day]) -> Bool {
   every at in 1..days.size {

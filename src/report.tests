@@ -284,7 +284,7 @@ fn Model.play(edit self, plan: Plan) -> Expected {
   if plan.withdrawal is not none { @record("{date},withdrawal,,,{removed}e-2,", -removed) }
   for_fees = @wound_up_with else 0
   is_emptied = @value() * 100 < removed * 5 and @stocks.sum(stock => stock.value()) < 1000
-  if is_emptied and @wound_up_with is none { @wound_up_with = removed }
+  if is_emptied and not @is_stale() and @wound_up_with is none { @wound_up_with = removed }
   for_close = @wound_up_with else 0
 
   (first, second) = if added + removed > 0 and made.all(order => order.price is not none) {
