@@ -1,9 +1,7 @@
 # Notes
 
 ## Open questions about the spec
-- **Should an old price be able to decide whether winding up starts?** The ticket values the shares
-  "at the close", so we use the price that they carry, however old. Any period with that day in it is
-  withheld, as rule 4 asks. A later period with fresh prices is shown, and goes by that decision.
+None.
 
 ## Rules that must always hold
 1. My opening value, net contributions and gains add up to my closing value, to the cent.
@@ -83,6 +81,7 @@
 - If income, or a sale on an earlier day, has already brought the cash to 5%, any contribution above
   0 ends winding up.
 - An account can stop winding up and start again on one day, with that day's withdrawals as the sum.
+  If a holding's price is then too old, it stops and doesn't start again.
 - The index stops while the portfolio is worth nothing, even if its only holding fell to 0.
 - Unless the account is winding up, a day that begins with 0.01 counts in full.
 - There's no time-weighted return for a period in which income reaches an empty account that isn't

@@ -91,8 +91,14 @@ day. Only the index earns these dividends. Your own come from the ledger.
     report's first day. Later withdrawals don't change it. That lasts until a purchase, or until
     contributions bring the cash to at least that 5%, so a sale doesn't end it. On that day it covers
     what was held overnight, with its dividends and interest, but not fees.
-  - An account that keeps 10.00 or more in shares isn't covered. There, a late fee or dividend is
-    still measured against the little that's left. And even a sliver's old price withholds returns.
+  - Winding up doesn't start at a close when anything that you still hold has a price that's too old,
+    or none, even before the report's first day. So **a sliver needs a price for the day that you close
+    your account**, which may be an earlier one within your limit. The age of the index's prices, and
+    of what you no longer hold, doesn't matter. A price that arrives afterwards doesn't start it, but a
+    later withdrawal can, with its own sum. Once it has started, an old price neither ends it nor
+    changes its sum, though even a sliver's old price withholds returns.
+  - An account that keeps 10.00 or more in shares, or a sliver with no such price, isn't covered.
+    There, a late fee or dividend is still measured against the little that's left.
 - **Money-weighted** is the steady rate that turns your opening value and contributions into your
   withdrawals and closing value, as a spreadsheet's XIRR is, except that no time passes on a day that
   begins empty or winding up. That day's gains, losses and money moved still count. Like the other,
@@ -161,6 +167,8 @@ otherwise below. So is the size of each gain, and of nearly every time-weighted 
   one of its days is stale. The index's are withheld then too, and if the index is stale on a day that
   begins with money and isn't winding up.
 - The table shows such a return as `withheld`, "Per year" included, with no lead or timing from it.
+- On a day of the report, winding up never starts, or takes a new sum, if something that you hold at
+  the close has no price within your limit. That earlier days go by your limit too is only tested.
 
 **A holding's return follows its formula.** Finding its opening value and its purchases, and whether
 a value rests on an old price and so is marked `~`, are only tested.

@@ -144,7 +144,7 @@ pub fn replay(entries: [Entry], market: Prices, scope: Scope) -> History {
     invariant state.is_before(scope.first.day_number())
 
     _ = state.mark(date)
-    _ = state.trade(date)
+    _ = state.trade(date, scope.max_age)
   }
 
   opening = state.portfolio
@@ -220,7 +220,7 @@ fn Replay.play(edit self, yesterday: Date, date: Date, scope: Scope) -> Day {
   paid = @dividends[first_dividend..@dividends_played]
   doubts = jumps + @doubted_trades(date, trades) + @doubted_dividends(paid)
 
-  (contributed, withdrawn) = @trade(date)
+  (contributed, withdrawn) = @trade(date, max_age)
   closing = @portfolio.valuation(date, max_age)
   closing_gap = @portfolio.gap_to(trades)
   index_closing = @index.reading(date, max_age)
@@ -393,7 +393,7 @@ fn Replay.mark(edit self, date: Date) -> List<Doubt> {
 }
 
 // Returns the money that was contributed, and the money that was withdrawn.
-fn Replay.trade(edit self, date: Date) -> (Cents, Cents) {
+fn Replay.trade(edit self, date: Date, max_age: MaxAge) -> (Cents, Cents) {
   // A day that would end overdrawn is refused.
   claim if succeeds and old @portfolio.cash >= 0 { @portfolio.cash >= 0 }
   claim if succeeds {
@@ -413,6 +413,12 @@ fn Replay.trade(edit self, date: Date) -> (Cents, Cents) {
       and result.1 == played.sum(entry => entry.paid_out())
   }
 
+  // The sum carries over from the last day played, and an old price never sets a new one.
+  claim if succeeds { @winding_up.at_opening == old @winding_up.at_close }
+  claim if succeeds and not @portfolio.is_priced(date, max_age) {
+    @winding_up.at_close == @winding_up.after_purchases
+  }
+
   marked_cash = @portfolio.cash
   var contributed: Cents = 0, withdrawn: Cents = 0, has_purchase = false
   while @entries.get(@entries_played) is some(entry) and entry.date == date {
@@ -430,8 +436,8 @@ fn Replay.trade(edit self, date: Date) -> (Cents, Cents) {
   }
 
   cash_with_contributions = marked_cash + contributed
-  activity = Activity { contributed, cash_with_contributions, has_purchase, withdrawn }
-  @winding_up = @winding_up.next_day(activity, @portfolio)
+  activity = Activity { date, contributed, cash_with_contributions, has_purchase, withdrawn }
+  @winding_up = @winding_up.next_day(activity, @portfolio, max_age)
   (contributed, withdrawn)
 }
 

@@ -3,9 +3,7 @@ import time { Date }
 import ./growth { Growth }
 import ./history { Scope }
 import ./mix { Mix }
-import ./ranking { HoldingReturn }
 import ./report { Interval, Report }
-import ./returns { Return }
 import ./samples { history_of_files, ledger_header, prices_header }
 
 type Dollars = Int where 1 <= it <= 400

@@ -226,7 +226,11 @@ pub fn Portfolio.dividends_from(self, symbol: Str) -> Cents {
   @positions.get(symbol)?.dividends else 0
 }
 
-pub fn Portfolio.value_of_shares(self) -> Cents {
+// Returns none if that would rest on a price that's too old, or on none.
+pub fn Portfolio.value_of_shares(self, today: Date, max_age: MaxAge) -> Cents? {
+  claim (result is not none) == @is_priced(today, max_age)
+
+  if @first_stale(today, max_age) is not none { return none }
   var value: Cents = 0
   for _, position in @positions { value += position.holding.value }
   value

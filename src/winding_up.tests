@@ -7,7 +7,7 @@ import ./samples { history_of, history_of_files, ledger_header, prices_header }
 
 // The rows of each day are written as "type amount", and a trade is of one share. For each day
 // after the first, this gives the sums for its income and its fees, in dollars.
-fn sums_for(days: [Str], price: Str = "0") -> Text {
+fn sums_for(days: [Str], price: Str = "0", max_age: Size = 7) -> Text {
   var rows = ""
   for at, day in days {
     for row in day.split_text(", ") {
@@ -17,7 +17,8 @@ fn sums_for(days: [Str], price: Str = "0") -> Text {
     }
   }
 
-  played = history_of(rows, "2026-01-01,ACME,{price}", "2026-01-02", "2026-01-0{days.size}")
+  quotes = "2026-01-01,ACME,{price}"
+  played = history_of(rows, quotes, "2026-01-02", "2026-01-0{days.size}", max_age)
   sums = played.days.map(day => day.winding_up)
   sums.map(sum => "{sum.at_opening / 100}/{sum.after_purchases / 100}").join(" ")
 }
@@ -42,7 +43,9 @@ test "the 10.00 is for all of the holdings together" {
     2026-01-01,buy,BOLT,1,5,
     2026-01-01,withdrawal,,,1000,
     """
-  expect history_of(rows, "", "2026-01-01", "2026-01-01").days[0].winding_up.at_close == 0
+  (price, sum) = each(("5", 0), ("4.99", 100_000))
+  quotes = "2026-01-01,ACME,5\n2026-01-01,BOLT,{price}"
+  expect history_of(rows, quotes, "2026-01-01", "2026-01-01").days[0].winding_up.at_close == sum
 }
 
 test "shares count toward the 5% that starts it, but not toward the cash that ends it" {
@@ -85,6 +88,29 @@ test "later withdrawals don't change the sum" {
 
 test "it can end and start again on one day, with a new sum" {
   expect sums_for([closure, "contribution 300, withdrawal 300", ""]) == "1000/0 300/300"
+}
+
+test "with an old price, it can end but can't start again" {
+  days: List<Str> = ["{closure}, buy 0", "contribution 300, withdrawal 300", ""]
+  expect sums_for(days, max_age: 1) == "1000/0 300/300"
+  expect sums_for(days, max_age: 0) == "1000/0 0/0"
+}
+
+test "the limit on a price's age is the same before the report as within it" {
+  rows = "2026-01-01,contribution,,,100,\n2026-01-01,buy,ACME,1,0,\n2026-01-04,withdrawal,,,100,"
+  (max_age, sum) = each((2, 0), (3, 10_000))
+  first = each("2026-01-01", "2026-01-05", "2026-01-09")
+  days = history_of(rows, "2026-01-01,ACME,1\n2026-01-05,ACME,1", first, "2026-01-09", max_age).days
+  expect days[days.size - 1].winding_up.at_opening == sum
+}
+
+test "if a sliver's old price stops it, the index needs its prices on the days that follow" {
+  rows = "2026-01-01,contribution,,,100,\n2026-01-01,buy,ACME,1,0,\n2026-01-09,withdrawal,,,100,"
+  (priced_on, is_withheld) = each(("2026-01-01", true), ("2026-01-02", false))
+  played = history_of(rows, "{priced_on},ACME,1\n2026-01-10,ACME,1", "2026-01-11", "2026-01-12")
+  total = Report.of(played, :year).total
+  expect total.portfolio.time_weighted is :known(_)
+  expect (total.index.time_weighted is :withheld(_)) == is_withheld
 }
 
 type Dollars = Int where 1 <= it <= 400
