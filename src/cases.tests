@@ -1473,3 +1473,49 @@ test "the old price of what's been sold, or of the index, doesn't stop winding u
     """
   expect_report(trades, quotes, expected, "--index A --by month")
 }
+
+test "shares that an old price values at 0 don't make a mix due" with scenarios {
+  trades = """
+    date,type,symbol,shares,amount,ratio
+    2026-01-20,buy,A,10,0,
+    2026-01-31,contribution,,,1000,
+    """
+  quotes = """
+    date,symbol,price
+    2026-01-05,A,0
+    2026-01-19,X,100
+    2026-01-19,Y,100
+    2026-01-25,X,125
+    2026-01-25,Y,100
+    2026-01-31,A,0
+    2026-01-31,X,150
+    2026-01-31,Y,100
+    2026-02-05,X,180
+    2026-02-05,Y,100
+    """
+  expected = """
+    Portfolio returns, 2026-01-20 to 2026-02-05
+
+    VALUE
+    Period    Opening  Net contributions  Gains   Closing
+    2026-01      0.00           1,000.00   0.00  1,000.00
+    2026-02  1,000.00               0.00   0.00  1,000.00
+    Total        0.00           1,000.00   0.00  1,000.00
+
+    RETURNS, with 50% X + 50% Y as the index
+    Period   Time-weighted     Index    Lead  Money-weighted     Index    Lead  Timing
+    2026-01       withheld  withheld       -        withheld  withheld       -       -
+    2026-02          0.00%    12.00%  -12.00           0.00%    12.00%  -12.00    0.00
+    Total         withheld  withheld       -        withheld  withheld       -       -
+    Time-weighted is how the holdings did, and money-weighted is how your money did.
+    Lead is points ahead of the index. Timing is money-weighted less time-weighted.
+    withheld: A's price from 2026-01-05 is needed more than 7 days later.
+
+    HOLDINGS, ranked by gain
+    Holding  Shares  Opening  Net purchases  Closing  Dividends  Gain
+    1. A         10     0.00           0.00     0.00       0.00  0.00
+    Total                                                        0.00
+
+    """
+  expect_report(trades, quotes, expected, "--mix X=50,Y=50 --rebalance never --by month")
+}
