@@ -2,7 +2,7 @@
 import time { Date }
 import ./growth { Growth }
 import ./history { Scope }
-import ./mix { Mix }
+import ./mix { Mix, Schedule }
 import ./report { Interval, Report }
 import ./samples { history_of_files, ledger_header, prices_header }
 
@@ -27,17 +27,17 @@ type Move =
 
 type Moves = List<Move> where it.size <= 3
 
-// What she does on one day, and that day's prices.
+// What she does on one day, and that day's prices. The other half of the index stays at 100.
 data Plan { moves: Moves, price: Price, index_price: Dollars }
 type Plans = List<Plan> where 1 <= it.size <= 3
 
 // She gets a share of ACME just as its last price becomes too old. It has no new price on the
 // `unpriced` days, and one on each of the `priced` days. Then she sells it.
-data Spell { old_price: Price, cash: Dollars, unpriced: Plans, priced: Plans }
+data Spell { old_price: Price, cash: Dollars?, unpriced: Plans, priced: Plans }
 type Spells = List<Spell> where 1 <= it.size <= 3
 
 // The report leaves out `skipped` days at the start.
-data Story { spells: Spells, limit: Limit, skipped: u8? }
+data Story { spells: Spells, limit: Limit, rebalance: Schedule, skipped: u8? }
 
 data Files { today: Date, cash: Int = 0, ledger_rows: Text = "", price_rows: Text = "" }
 
@@ -59,7 +59,7 @@ fn Files.make(edit self, move: Move) {
 fn Files.quote(edit self, price: Price) { @price_rows.add("{@today},ACME,{price.text}\n") }
 
 fn Files.end_day(edit self, index_price: Dollars = 100) {
-  @price_rows.add("{@today},X,{index_price}\n")
+  @price_rows.add("{@today},X,{index_price}\n{@today},Y,100\n")
   @today = later(@today, 1)
 }
 
@@ -67,7 +67,7 @@ fn Files.play(edit self, spell: Spell, old_price: Price, limit: Limit) {
   @quote(old_price)
   for _ in 0..=limit { @end_day() }
 
-  @make(:contribute(spell.cash))
+  if spell.cash is some(amount) { @make(:contribute(amount)) }
   @ledger_rows.add("{@today},buy,ACME,1,0,\n")
   for at, plan in spell.unpriced + spell.priced {
     if at >= spell.unpriced.size { @quote(plan.price) }
@@ -90,8 +90,8 @@ fn Story.report(self, interval: Interval, instead: Price? = none) -> Report {
     first: later(start, Int(@skipped else 0) % days),
     last: later(start, days - 1),
     max_age: @limit,
-    index: Mix.of_one("X"),
-    rebalance: :never,
+    index: Mix.parse("X=50,Y=50") else panic("it's a valid mix"),
+    rebalance: @rebalance,
   }
 
   (ledger_text, prices_text) = (ledger_header + files.ledger_rows, prices_header + files.price_rows)

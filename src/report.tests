@@ -256,7 +256,7 @@ fn Model.play(edit self, plan: Plan) -> Expected {
 
   if @is_due and not was_index_stale { @rebalance() }
   is_counted = opening > 0 and @wound_up_with is none
-  if not is_counted { @is_due = true }
+  if @wound_up_with is not none or (opening == 0 and not was_stale) { @is_due = true }
   index_factor = @overnight(date, plan)
   (marked, is_marked_stale) = (@value(), @is_stale())
 
