@@ -28,6 +28,9 @@ None.
 15. Once my account is winding up, days with no gain, loss or money moved change none of my total
     returns, leads or yearly rates, unless an old price withholds them.
 16. The order of the rows in either file changes no figure, or whether the files are accepted.
+17. If a price outside the index is too old whenever it values my shares, changing it changes no
+    return that I'm shown, in any period.
+18. The rules for when an old price stops winding up, or keeps a mix from being due, change no amount.
 
 ## Other rules
 - Within a day, the order is splits, dividends and interest, the closing prices, contributions,
@@ -61,7 +64,8 @@ None.
   digits with up to 2 decimal places. A symbol can't be empty, and spaces around it are part of it.
 - A mix's weights drift, and moving money leaves them as they stand. It's due to be set to my
   percentages on the report's first day, at the start of each calendar period that I chose, and after
-  any day that begins empty or winding up. It's set at the first opening with no price too old.
+  any day that begins winding up, or begins empty with no holding's price too old or missing. It's
+  set at the first opening with none of its own prices too old.
 - Rebalancing doesn't spend a dividend that's still waiting for a price, even one from before the
   report or from an empty day. The cash counts in its symbol's part, and is scaled with it.
 - At trade prices, each holding is rounded to the cent, and the average price isn't rounded. If a

@@ -112,6 +112,8 @@ day. Only the index earns these dividends. Your own come from the ledger.
     calendar period that `--rebalance` names, and after any day that begins empty or winding up.
     It's set at the day's opening, at the previous close's values. If any of its prices is then too
     old, it waits for the first day that opens with none too old.
+  - A day that opens with a holding whose price is too old, or missing, doesn't make the mix due by
+    beginning empty. One that begins winding up still does.
 - **withheld** means that a price was too old on some day of the period. A note names the first such
   price. Amounts are still shown, with `~` if they rest on one.
 - **Return**, with `--holding-returns`, is a holding's gain divided by its opening value plus all its
@@ -211,6 +213,8 @@ Only tested:
 - When an account is winding up, that this changes no amount, and that quiet days then change no
   total return or yearly rate. That a trade price changes no figure but the time-weighted return, its
   lead and its timing.
+- That a price outside the index changes no return that's shown, in any period, if it's too old
+  whenever it values your shares.
 - The default dates, and which period a date falls in.
 - That `--holding-returns` changes no other figure, and none of the ranking's rows or their order.
 - The printed figures and their layout, the notes, and the `~` marks.

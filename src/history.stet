@@ -60,6 +60,11 @@ pub fn Day.stale(self) -> Stale? { @opening.stale else @marked.stale else @closi
 // an account that's winding up isn't invested, or a few cents would keep all three running.
 pub fn Day.starts_invested(self) -> Bool { @opening.value > 0 and @winding_up.at_opening == 0 }
 
+// A mix's weights carry into later periods, so an old price can't be what says that it began empty.
+fn Day.makes_mix_due(self) -> Bool {
+  @winding_up.at_opening > 0 or (@opening.value == 0 and @opening.stale is none)
+}
+
 pub fn Day.has_money(self) -> Bool {
   @opening.value > 0 or @contributed > 0 or @withdrawn > 0 or @closing.value > 0
 }
@@ -243,7 +248,7 @@ fn Replay.play(edit self, yesterday: Date, date: Date, scope: Scope) -> Day {
     doubts,
   }
 
-  if not day.starts_invested() { @index.fall_due() }
+  if day.makes_mix_due() { @index.fall_due() }
   day
 }
 

@@ -1,4 +1,4 @@
-// Tells one story twice, with different figures for the prices that are too old to rely on.
+// A price that's too old withholds its own periods, and has to decide nothing for the later ones.
 import time { Date }
 import ./growth { Growth }
 import ./history { Scope }
@@ -42,6 +42,8 @@ data Story { spells: Spells, limit: Limit, rebalance: Schedule, skipped: u8? }
 data Files { today: Date, cash: Int = 0, ledger_rows: Text = "", price_rows: Text = "" }
 
 fn later(date: Date, days: Int) -> Date { date.plus_days(days) else panic("it's long before 9999") }
+
+fn halves() -> Mix { Mix.parse("X=50,Y=50") else panic("it's a valid mix") }
 
 fn Files.make(edit self, move: Move) {
   (kind, change) = match move {
@@ -90,7 +92,7 @@ fn Story.report(self, interval: Interval, instead: Price? = none) -> Report {
     first: later(start, Int(@skipped else 0) % days),
     last: later(start, days - 1),
     max_age: @limit,
-    index: Mix.parse("X=50,Y=50") else panic("it's a valid mix"),
+    index: halves(),
     rebalance: @rebalance,
   }
 
@@ -123,4 +125,35 @@ test "a price that's too old whenever it values her shares changes no return tha
       expect shown_for_holdings(retold) == shown_for_holdings(told)
     }
   }
+}
+
+// She holds worthless shares from January 20, and contributes on the 31st. Returns February's
+// growth in the index, which is 1.1 if the mix was set again at January's end, and 1.12 if it
+// drifted.
+fn mix_growth(ledger_rows: Str, price_rows: Str) -> F64 {
+  rows = "2026-01-20,buy,ACME,10,0,\n2026-01-31,contribution,,,1000,\n{ledger_rows}"
+  var quotes = "2026-01-31,ACME,0\n"
+  for (day, price) in [("01-19", 100), ("01-25", 125), ("01-31", 150), ("02-05", 180)] {
+    quotes.add("2026-{day},X,{price}\n2026-{day},Y,100\n")
+  }
+
+  (first, last) = (samples.date("2026-01-20"), samples.date("2026-02-05"))
+  scope = Scope { first, last, max_age: 7, index: halves(), rebalance: :never }
+  played = history_of_files(ledger_header + rows, prices_header + quotes + price_rows, scope)
+  :known(earned) = Report.of(played, :month).periods[1].index.time_weighted
+    else panic("February's prices are fresh")
+  earned.factor
+}
+
+test "a day that begins empty makes a mix due only if its holdings open with fresh prices" {
+  expect mix_growth("", "2026-01-23,ACME,0").is_near(1.1, 1e-12)
+  expect mix_growth("", "").is_near(1.12, 1e-12)
+
+  // This price is too old when the 31st opens, so the mix is last set with X at 125.
+  expect mix_growth("", "2026-01-22,ACME,0").is_near(1.0 + 0.2 * 1.2 / 2.2, 1e-12)
+}
+
+test "a day that begins winding up makes a mix due, however old its holdings' prices are" {
+  closure = "2026-01-20,contribution,,,100,\n2026-01-20,withdrawal,,,100,"
+  expect mix_growth(closure, "2026-01-13,ACME,0").is_near(1.1, 1e-12)
 }
