@@ -114,4 +114,6 @@ None.
 - If that sum is 0, the holding's return is `n/a`, with no note, even if its price is too old.
   Otherwise it's `withheld` if its own opening or closing value rests on an old price, or on none,
   so that its gain is marked `~`. A price that's too old only between those two doesn't withhold it.
+- Where there's no figure either way, an old price can still decide the words: `n/a` or `withheld` for
+  a holding's return, and whether a `withheld:` note names a symbol of the index.
 - There's no "Per year" row if both of the portfolio's total returns are withheld or n/a.

@@ -1,8 +1,9 @@
 # Reviews
 
 Both bugs below are fixed. Of the cases for the owner, so are the first review's 1 (with less than 10.00
-in shares), 3 and the headings in 6, and the second's 2. The first's 5 (but not its 5:4 split) and the
-second's 1 and 5 now get a `check` note, and README.md covers the second's 6. The rest still stand.
+in shares, at prices that aren't too old), 3 and the headings in 6, and the second's 2. The first's 5 (but
+not its 5:4 split) and the second's 1 and 5 now get a `check` note, and README.md covers the second's 6.
+The rest still stand.
 
 ## 2027-01-07, of b230df1
 One bug was found. Each case is run with `--index A`.
