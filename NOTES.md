@@ -8,29 +8,29 @@ None.
 2. Money that I put in or take out is never counted as a gain or a loss.
 3. A share split never makes me richer or poorer, even if it leaves a fraction of a share or the
    next price comes days later.
-4. I'm never shown a return that rests on a price older than my limit.
+4. I'm never shown a return that rests on a price older than my limit. Neither a trade price nor
+   winding up stands in for a price that's missing or old. If a price outside the index is too old
+   whenever it values my shares, changing it changes no return that I'm shown, in any period.
 5. The ranking lists my holdings from the largest gain down, and accounts for all of my gains.
 6. A row that's malformed, or that can't have happened, is pointed out to me, and there's no report.
 7. With one security, no spare cash, no costs and every trade price given, adding or withdrawing
    money doesn't change my time-weighted return, apart from rounding to the cent. This doesn't
+   cover winding up, or a day on which a dividend is reinvested at one price and a contribution is
+   invested at another.
+8. How returns are measured, compared or shown changes no amount, and no row of the ranking. Winding
+   up changes only returns, and trade prices only my own time-weighted one, with its lead and
+   timing. The index, its rebalancing and the dividends in the prices change none of my own returns.
+   A `check` note and `--holding-returns` change no other figure.
+9. If I hold exactly the index, with the same weights, rebalancing and reinvested dividends, and
+   trade at closing prices with no costs, both of my leads are 0, apart from rounding. This doesn't
    cover winding up.
-8. Trade prices change only my own time-weighted return, with its lead and timing. Neither they nor
-   winding up change any amount, or ever stand in for a missing or old price.
-9. A `check` note changes no figure.
-10. If I hold exactly the index, with the same weights, rebalancing and reinvested dividends, and
-    trade at closing prices with no costs, both of my leads are 0, apart from rounding. This doesn't
-    cover winding up.
-11. The index that I choose, and the dividends in the prices, change none of my own amounts or returns.
-12. `--mix A=100` gives the same figures as `--index A`, and `--by` never changes the index's total.
-13. `--holding-returns` changes no other figure, and the ranking keeps its rows and their order.
-14. No holding's return is below -100%. A gain never shows as a negative return, or a loss as a
+10. The same question gets the same answer, however I put it. The order of the rows in either file
+    changes no figure, or whether the files are accepted. `--mix A=100` gives the same figures as
+    `--index A`, and `--by` never changes the index's total.
+11. No holding's return is below -100%. A gain never shows as a negative return, or a loss as a
     positive one.
-15. Once my account is winding up, days with no gain, loss or money moved change none of my total
+12. Once my account is winding up, days with no gain, loss or money moved change none of my total
     returns, leads or yearly rates, unless an old price withholds them.
-16. The order of the rows in either file changes no figure, or whether the files are accepted.
-17. If a price outside the index is too old whenever it values my shares, changing it changes no
-    return that I'm shown, in any period.
-18. The rules for when an old price stops winding up, or keeps a mix from being due, change no amount.
 
 ## Other rules
 - Within a day, the order is splits, dividends and interest, the closing prices, contributions,
