@@ -1,0 +1,11 @@
+// Runs the real main for the owner's own examples. Each of the other files here has one topic.
+import server/scenarios { CommandResult, run_command, write_file }
+import /src/main
+
+pub fn expect_report(trades: Str, quotes: Str, expected: Str, options: Str = "--index IDX") {
+  scenarios.run(main.main, autostart: false, () => {
+    write_file("ledger.csv", trades)
+    write_file("prices.csv", quotes)
+    expect run_command("ledger.csv prices.csv {options}") == CommandResult { stdout: expected }
+  })
+}
