@@ -188,3 +188,51 @@ test "trades that are far from their prices, and large dividends, are pointed ou
     """
   expect_report(trades, quotes, expected, "--index A --from 2026-01-05")
 }
+
+test "the notes go from jumps to unlisted dividends, trades and large dividends" with scenarios {
+  trades = """
+    date,type,symbol,shares,amount,ratio,trade_price
+    2026-01-05,contribution,,,3000,,
+    2026-01-05,buy,X,10,1000,,100
+    2026-01-05,buy,A,10,1000,,100
+    2026-01-07,buy,X,5,50,,
+    2026-01-07,buy,A,5,500,,10
+    2026-01-08,dividend,X,,15,,
+    """
+  quotes = """
+    date,symbol,price,dividend
+    2026-01-05,A,100,
+    2026-01-05,X,100,
+    2026-01-05,Y,100,
+    2026-01-06,Y,100,25
+    2026-01-09,A,50,
+    2026-01-09,X,102,
+    2026-01-09,Y,100,
+    """
+  expected = """
+    Portfolio returns, 2026-01-05 to 2026-01-09
+
+    VALUE
+    Period  Opening  Net contributions    Gains   Closing
+    Total      0.00           3,000.00  -255.00  2,745.00
+
+    RETURNS, with 50% X + 50% Y as the index
+    Period  Time-weighted   Index    Lead  Money-weighted   Index    Lead  Timing
+    Total          -8.50%  13.50%  -22.00          -8.50%  13.50%  -22.00    0.00
+    Time-weighted is how the holdings did, and money-weighted is how your money did.
+    Lead is points ahead of the index. Timing is money-weighted less time-weighted.
+    check: A's price jumps on 2026-01-09. Is a split missing, or are its prices adjusted?
+    check: X paid you dividends, but the prices list none, so the index leaves them out.
+    check: A's trade on 2026-01-07 is far from its price. Is a number mistyped, or are its prices adjusted?
+    check: X's trade on 2026-01-07 is far from its price. Is a number mistyped, or are its prices adjusted?
+    check: Y's dividend on 2026-01-06 is large for its price. Is it mistyped?
+
+    HOLDINGS, ranked by gain
+    Holding  Shares  Opening  Net purchases   Closing  Dividends     Gain
+    1. X         15     0.00       1,050.00  1,530.00      15.00   495.00
+    2. A         15     0.00       1,500.00    750.00       0.00  -750.00
+    Total                                                         -255.00
+
+    """
+  expect_report(trades, quotes, expected, "--mix X=50,Y=50")
+}

@@ -227,3 +227,72 @@ test "a mix that's due waits for a day that opens with no old price" with scenar
     """
   expect_report(trades, quotes, expected, "--mix STOCK=50,BOND=50 --by day --max-price-age 2")
 }
+
+test "a mix that's set each quarter is compared by quarter, and per year" with scenarios {
+  trades = """
+    date,type,symbol,shares,amount,ratio
+    2024-12-31,contribution,,,1000,
+    2024-12-31,buy,A,10,1000,
+    2025-06-30,contribution,,,990,
+    2025-06-30,buy,A,10,990,
+    2025-12-31,sell,A,5,600,
+    2025-12-31,withdrawal,,,600,
+    """
+  quotes = """
+    date,symbol,price
+    2024-12-31,A,100
+    2024-12-31,X,100
+    2024-12-31,Y,50
+    2025-03-31,A,110
+    2025-03-31,X,110
+    2025-03-31,Y,50
+    2025-06-30,A,99
+    2025-06-30,X,121
+    2025-06-30,Y,51
+    2025-09-30,A,108
+    2025-09-30,X,110
+    2025-09-30,Y,51
+    2025-12-31,A,120
+    2025-12-31,X,121
+    2025-12-31,Y,50
+    2026-03-31,A,126
+    2026-03-31,X,133.1
+    2026-03-31,Y,50
+    """
+  expected = """
+    Portfolio returns, 2025-01-01 to 2026-03-31
+
+    VALUE
+    Period    Opening  Net contributions    Gains   Closing
+    2025-Q1  1,000.00               0.00   100.00  1,100.00
+    2025-Q2  1,100.00             990.00  -110.00  1,980.00
+    2025-Q3  1,980.00               0.00   180.00  2,160.00
+    2025-Q4  2,160.00            -600.00   240.00  1,800.00
+    2026-Q1  1,800.00               0.00    90.00  1,890.00
+    Total    1,000.00             390.00   500.00  1,890.00
+
+    RETURNS, with 60% X + 40% Y as the index
+    Period    Time-weighted   Index    Lead  Money-weighted   Index    Lead  Timing
+    2025-Q1          10.00%   6.00%   +4.00          10.00%   6.00%   +4.00    0.00
+    2025-Q2         -10.00%   6.80%  -16.80         -10.00%   6.80%  -16.80    0.00
+    2025-Q3           9.09%  -5.45%  +14.54           9.09%  -5.45%  +14.54    0.00
+    2025-Q4          11.11%   5.22%   +5.89          11.11%   5.22%   +5.89    0.00
+    2026-Q1           5.00%   6.00%   -1.00           5.00%   6.00%   -1.00    0.00
+    Total            26.00%  19.37%   +6.63          34.35%  14.58%  +19.77   +8.35
+    Per year         20.37%  15.26%   +5.11          26.72%  11.54%  +15.18   +6.35
+    Time-weighted is how the holdings did, and money-weighted is how your money did.
+    Lead is points ahead of the index. Timing is money-weighted less time-weighted.
+
+    HOLDINGS, ranked by gain
+    Holding  Shares   Opening  Net purchases   Closing  Dividends    Gain
+    1. A         15  1,000.00         390.00  1,890.00       0.00  500.00
+    Total                                                          500.00
+
+    """
+  expect_report(
+    trades,
+    quotes,
+    expected,
+    "--mix X=60,Y=40 --rebalance quarter --from 2025-01-01 --by quarter --max-price-age 92",
+  )
+}

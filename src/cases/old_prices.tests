@@ -291,3 +291,93 @@ test "shares that an old price values at 0 don't make a mix due" with scenarios 
     """
   expect_report(trades, quotes, expected, "--mix X=50,Y=50 --rebalance never --by month")
 }
+
+test "one holding's old price withholds its period, but not another holding's return"
+    with scenarios {
+  trades = """
+    date,type,symbol,shares,amount,ratio
+    2026-01-26,contribution,,,2000,
+    2026-01-26,buy,A,10,1000,
+    2026-01-26,buy,B,20,1000,
+    """
+  quotes = """
+    date,symbol,price
+    2026-01-26,A,100
+    2026-01-26,B,50
+    2026-01-26,IDX,100
+    2026-01-31,A,104
+    2026-01-31,B,49
+    2026-01-31,IDX,102
+    2026-02-05,A,106
+    2026-02-05,IDX,103
+    2026-02-10,A,110
+    2026-02-10,IDX,105
+    """
+  expected = """
+    Portfolio returns, 2026-01-26 to 2026-02-10
+
+    VALUE
+    Period    Opening  Net contributions   Gains    Closing
+    2026-01      0.00           2,000.00   20.00   2,020.00
+    2026-02  2,020.00               0.00  ~60.00  ~2,080.00
+    Total        0.00           2,000.00  ~80.00  ~2,080.00
+    ~ An estimate: a holding has no price within 7 days.
+
+    RETURNS, with IDX as the index
+    Period   Time-weighted     Index   Lead  Money-weighted     Index   Lead  Timing
+    2026-01          1.00%     2.00%  -1.00           1.00%     2.00%  -1.00    0.00
+    2026-02       withheld  withheld      -        withheld  withheld      -       -
+    Total         withheld  withheld      -        withheld  withheld      -       -
+    Time-weighted is how the holdings did, and money-weighted is how your money did.
+    Lead is points ahead of the index. Timing is money-weighted less time-weighted.
+    withheld: B's price from 2026-01-31 is needed more than 7 days later.
+
+    HOLDINGS, ranked by gain
+    Holding  Shares  Opening  Net purchases   Closing  Dividends     Gain    Return
+    1. A         10     0.00       1,000.00  1,100.00       0.00   100.00    10.00%
+    2. B         20     0.00       1,000.00   ~980.00       0.00  ~-20.00  withheld
+    Total                                                          ~80.00
+    Return is the gain, as a percentage of the opening value plus all purchases.
+    ~ An estimate: a holding has no price within 7 days.
+
+    """
+  expect_report(trades, quotes, expected, "--index IDX --by month --holding-returns")
+}
+
+test "a holding that never has a price is valued at its average cost" with scenarios {
+  trades = """
+    date,type,symbol,shares,amount,ratio
+    2026-01-05,contribution,,,3000,
+    2026-01-05,buy,A,10,1000,
+    2026-01-06,buy,A,10,1400,
+    2026-01-07,sell,A,5,700,
+    """
+  quotes = """
+    date,symbol,price
+    2026-01-05,IDX,100
+    2026-01-08,IDX,101
+    """
+  expected = """
+    Portfolio returns, 2026-01-05 to 2026-01-08
+
+    VALUE
+    Period  Opening  Net contributions    Gains    Closing
+    Total      0.00           3,000.00  ~100.00  ~3,100.00
+    ~ An estimate: a holding has no price within 7 days.
+
+    RETURNS, with IDX as the index
+    Period  Time-weighted     Index  Lead  Money-weighted     Index  Lead  Timing
+    Total        withheld  withheld     -        withheld  withheld     -       -
+    Time-weighted is how the holdings did, and money-weighted is how your money did.
+    Lead is points ahead of the index. Timing is money-weighted less time-weighted.
+    withheld: A has to be valued before it has any price.
+
+    HOLDINGS, ranked by gain
+    Holding  Shares  Opening  Net purchases    Closing  Dividends     Gain
+    1. A         15     0.00       1,700.00  ~1,800.00       0.00  ~100.00
+    Total                                                          ~100.00
+    ~ An estimate: a holding has no price within 7 days.
+
+    """
+  expect_report(trades, quotes, expected)
+}
