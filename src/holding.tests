@@ -1,5 +1,4 @@
-const one = 100_000_000  // One share, or a price of 1.00, in steps.
-const monday = Date { year: 2026, month: 1, day: 5 }
+import ./samples { monday, one }
 
 fn holding_of(shares: ShareSteps, price: PriceSteps) -> Holding {
   var holding = Holding.new()

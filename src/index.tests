@@ -1,8 +1,7 @@
 // An owner copies the index with real trades, so the program values the same thing in two ways.
-import ./history { Scope }
 import ./mix { Schedule }
 import ./report { Report }
-import ./samples { dividends_header, history_of_files, ledger_header }
+import ./samples { dividends_header, history_of_files, later, ledger_header, mix_of }
 
 type Few = Int where 1 <= it <= 3
 type Price = Int where 20 <= it <= 200
@@ -123,18 +122,21 @@ test "an owner who holds exactly the mix has no lead, in any period" (
 
   var date = first
   for at, plan in plans {
-    date = date.plus_days(1) else panic("it's long before the year 9999")
+    date = later(date, 1)
     for which, news in plan.news { owner.hear(date, which, news) }
     if plan.move is some(move) { owner.make(move) }
     if at == 3 and start.due_for.contains(schedule.name) { owner.set_weights(owner.value()) }
     owner.trade(date)
   }
 
-  index = Mix.parse("A={percent},B={100 - percent}") else panic("it's a valid mix")
   played = history_of_files(
     ledger_header + owner.ledger_rows,
     dividends_header + owner.price_rows,
-    Scope { first, last: date, max_age: 10, index, rebalance: schedule },
+    first,
+    last: date,
+    max_age: 10,
+    index: mix_of("A={percent},B={100 - percent}"),
+    rebalance: schedule,
   )
 
   // Each day rounds two holdings, two trades, two dividends and her cash, each by half a cent.

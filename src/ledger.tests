@@ -1,4 +1,4 @@
-const header = "date,type,symbol,shares,amount,ratio\n"
+import ./samples { ledger_header, priced_ledger_header }
 
 fn events(text: Str) -> List<Event> { parse(text).map(entry => entry.event) }
 
@@ -28,7 +28,7 @@ test "rows are put in order of date, and then of type" {
     :withdrawal(100),
     :split("ACME", Ratio { new_shares: 3, old_shares: 2 }),
   ]
-  expect events(header + text) == expected
+  expect events(ledger_header + text) == expected
 }
 
 test "a spreadsheet's spaces, capitals, extra columns and empty rows are accepted" {
@@ -52,10 +52,8 @@ test "a bad cell is named, with its line" {
     ("2026-01-05,dividend,ACME,2,1,", `shares is "2", but should be empty`),
     ("2026-01-05,fee,,,1,000.00,", "a row"),
   )
-  expect mistake_in(header + row).starts_with("2: {message}")
+  expect mistake_in(ledger_header + row).starts_with("2: {message}")
 }
-
-const priced_header = "date,type,symbol,shares,amount,ratio,trade_price\n"
 
 test "a purchase or a sale may give its trade price" {
   rows =
@@ -65,12 +63,12 @@ test "a purchase or a sale may give its trade price" {
     :sell(Trade { symbol: "A", shares: 100_000_000, amount: 200, price: 1 }),
     :buy(Trade { symbol: "A", shares: 100_000_000, amount: 100, price: none }),
   ]
-  expect events(priced_header + rows) == expected
+  expect events(priced_ledger_header + rows) == expected
 }
 
 test "a trade price is above 0, with at most 8 decimal places" {
   price = each("0", "-1", "1.000000001", "ten", "99999999999999999999")
-  expect mistake_in("{priced_header}2026-01-05,{each("buy", "sell")},A,1,1,,{price}")
+  expect mistake_in("{priced_ledger_header}2026-01-05,{each("buy", "sell")},A,1,1,,{price}")
     == "2: trade_price is \"{price}\", but should be a number above 0, with at most 8 decimal places"
 }
 
@@ -83,12 +81,12 @@ test "no other type of row may give a trade price" {
     ("fee", ",,5,"),
     ("withdrawal", ",,5,"),
   )
-  expect mistake_in("{priced_header}2026-01-05,{kind},{cells},100")
+  expect mistake_in("{priced_ledger_header}2026-01-05,{kind},{cells},100")
     == "2: trade_price is \"100\", but should be empty when the type is {kind}"
 }
 
-expect mistake_in(header) == "0: the ledger has no entries"
+expect mistake_in(ledger_header) == "0: the ledger has no entries"
 expect mistake_in("") == "0: the header has no column named date"
 
-expect mistake_in(header + "2026-01-05,split,ACME,,,2:1\n".repeat(2))
+expect mistake_in(ledger_header + "2026-01-05,split,ACME,,,2:1\n".repeat(2))
   == "3: ACME already has a split on 2026-01-05"

@@ -31,8 +31,8 @@ fn with_files(scene: fn()) {
   })
 }
 
-fn returns(options: Str = "") -> CommandResult {
-  run_command("ledger.csv prices.csv --index WORLD {options}")
+fn returns(options: Str = "", index: Str = "--index WORLD") -> CommandResult {
+  run_command("ledger.csv prices.csv {index} {options}")
 }
 
 fn refusal(exit_code: u8, message: Str) -> CommandResult {
@@ -228,19 +228,17 @@ test "a command that can't be followed exits with 2" with scenarios {
   })
 }
 
-fn returns_with(options: Str) -> CommandResult { run_command("ledger.csv prices.csv {options}") }
-
 test "the index is either one symbol or a mix that adds up" with scenarios {
   with_files(() => {
-    for options in ["", "--index WORLD --mix WORLD=100"] {
-      refused = returns_with(options)
+    for index in ["", "--index WORLD --mix WORLD=100"] {
+      refused = returns(index: index)
       expect refused.exit_code == 2 and refused.stdout.is_empty()
       expect refused.stderr.contains("give either --index or --mix, but not both")
     }
 
     // A bad option comes before any mistake in a file.
     write_file("ledger.csv", "")
-    refused = returns_with("--mix STOCK=60,BOND=39.99")
+    refused = returns(index: "--mix STOCK=60,BOND=39.99")
     expect refused.exit_code == 2 and refused.stdout.is_empty()
     expect refused.stderr.starts_with("returns: --mix has to be like STOCK=60,BOND=40")
   })
@@ -248,26 +246,26 @@ test "the index is either one symbol or a mix that adds up" with scenarios {
 
 test "each symbol of a mix needs prices, all above 0" with scenarios {
   with_files(() => {
-    expect returns_with("--mix WORLD=50,ZINC=25,BOND=25")
+    expect returns(index: "--mix WORLD=50,ZINC=25,BOND=25")
       == refusal(1, "prices.csv: there are no prices for the index, ZINC")
     write_file("prices.csv", prices_header + price_rows + "2025-01-01,BOND,0")
-    expect returns_with("--mix WORLD=50,BOND=50")
+    expect returns(index: "--mix WORLD=50,BOND=50")
       == refusal(1, "prices.csv:8: the index's price can't be 0")
   })
 }
 
 test "a stale mix's note names the first old price, with ties in the owner's order" with scenarios {
-  (options, price_row, named) = each(
-    ("--mix A=50,B=50", "", "A's price from 2026-01-01"),
-    ("--mix B=50,A=50", "", "B's price from 2026-01-01"),
-    ("--mix A=50,B=50", "2026-01-02,A,1", "B's price from 2026-01-01"),
-    ("--mix A=50,B=50 --from 2026-01-10", "2026-01-02,A,1", "B's price from 2026-01-01"),
-    ("--mix A=50,B=50 --from 2026-01-11", "2026-01-02,A,1", "A's price from 2026-01-02"),
+  (index, options, price_row, named) = each(
+    ("--mix A=50,B=50", "", "", "A's price from 2026-01-01"),
+    ("--mix B=50,A=50", "", "", "B's price from 2026-01-01"),
+    ("--mix A=50,B=50", "", "2026-01-02,A,1", "B's price from 2026-01-01"),
+    ("--mix A=50,B=50", "--from 2026-01-10", "2026-01-02,A,1", "B's price from 2026-01-01"),
+    ("--mix A=50,B=50", "--from 2026-01-11", "2026-01-02,A,1", "A's price from 2026-01-02"),
   )
   with_files(() => {
     write_file("ledger.csv", ledger_header + "2026-01-01,contribution,,,5,")
     write_file("prices.csv", prices_header + "2026-01-01,A,1\n2026-01-01,B,1\n" + price_row)
-    lines = returns_with("{options} --to 2026-01-31").stdout.lines()
+    lines = returns("{options} --to 2026-01-31", index).stdout.lines()
     expect lines.filter_map(line => line.strip_prefix("withheld: ")).join("\n")
       == "{named} is needed more than 7 days later."
   })
@@ -289,7 +287,7 @@ test "there's a note for each symbol of the index whose dividends are only in th
   with_files(() => {
     write_file("ledger.csv", ledger_header + purchases + ledger_row)
     write_file("prices.csv", dividends_header + quotes + price_row)
-    lines = returns_with("--mix B=50,A=50 --from 2026-01-06 --to 2026-01-07").stdout.lines()
+    lines = returns("--from 2026-01-06 --to 2026-01-07", "--mix B=50,A=50").stdout.lines()
     expect lines.has("HOLDINGS, ranked by gain")
     ending = "paid you dividends, but the prices list none, so the index leaves them out."
     expect lines.filter(line => line.starts_with("check:")).join("\n")

@@ -1,10 +1,9 @@
 // A price that's too old withholds its own periods, and has to decide nothing for the later ones.
 import time { Date }
 import ./growth { Growth }
-import ./history { Scope }
-import ./mix { Mix, Schedule }
+import ./mix { Schedule }
 import ./report { Interval, Report }
-import ./samples { history_of_files, ledger_header, prices_header }
+import ./samples { all_returns, history_of_files, later, ledger_header, mix_of, prices_header }
 
 type Dollars = Int where 1 <= it <= 400
 type Limit = Int where 0 <= it <= 3
@@ -41,9 +40,7 @@ data Story { spells: Spells, limit: Limit, rebalance: Schedule, skipped: u8? }
 
 data Files { today: Date, cash: Int = 0, ledger_rows: Text = "", price_rows: Text = "" }
 
-fn later(date: Date, days: Int) -> Date { date.plus_days(days) else panic("it's long before 9999") }
-
-fn halves() -> Mix { Mix.parse("X=50,Y=50") else panic("it's a valid mix") }
+const halves = "X=50,Y=50"
 
 fn Files.make(edit self, move: Move) {
   (kind, change) = match move {
@@ -88,23 +85,22 @@ fn Story.report(self, interval: Interval, instead: Price? = none) -> Report {
   for spell in @spells { files.play(spell, instead else spell.old_price, @limit) }
 
   days = time.days_between(start, files.today)
-  scope = Scope {
+  played = history_of_files(
+    ledger_header + files.ledger_rows,
+    prices_header + files.price_rows,
     first: later(start, Int(@skipped else 0) % days),
     last: later(start, days - 1),
     max_age: @limit,
-    index: halves(),
+    index: mix_of(halves),
     rebalance: @rebalance,
-  }
-
-  (ledger_text, prices_text) = (ledger_header + files.ledger_rows, prices_header + files.price_rows)
-  Report.of(history_of_files(ledger_text, prices_text, scope), interval)
+  )
+  Report.of(played, interval)
 }
 
 // Each period's four returns, with none where there's no figure.
 fn shown(figures: Report) -> List<Growth?> {
   (figures.periods + [figures.total])
-    .flat_map(period => [period.portfolio, period.index])
-    .flat_map(pair => [pair.time_weighted, pair.money_weighted])
+    .flat_map(period => all_returns(period))
     .map(found => if found is :known(earned) { earned } else { none })
 }
 
@@ -137,9 +133,15 @@ fn mix_growth(ledger_rows: Str, price_rows: Str) -> F64 {
     quotes.add("2026-{day},X,{price}\n2026-{day},Y,100\n")
   }
 
-  (first, last) = (samples.date("2026-01-20"), samples.date("2026-02-05"))
-  scope = Scope { first, last, max_age: 7, index: halves(), rebalance: :never }
-  played = history_of_files(ledger_header + rows, prices_header + quotes + price_rows, scope)
+  played = history_of_files(
+    ledger_header + rows,
+    prices_header + quotes + price_rows,
+    first: samples.date("2026-01-20"),
+    last: samples.date("2026-02-05"),
+    max_age: 7,
+    index: mix_of(halves),
+    rebalance: :never,
+  )
   :known(earned) = Report.of(played, :month).periods[1].index.time_weighted
     else panic("February's prices are fresh")
   earned.factor

@@ -1,15 +1,14 @@
-import ./samples { dividends_header }
-
-const header = "date,symbol,price\n"
+import ./samples { dividends_header, prices_header }
 
 test "prices are put in order of date" {
-  quotes = parse(header + "2026-01-06,A,1.5\n2026-01-05,B,0\n2026-01-05,A,0.00000001\n").quotes
+  quotes =
+    parse(prices_header + "2026-01-06,A,1.5\n2026-01-05,B,0\n2026-01-05,A,0.00000001\n").quotes
   expect quotes.map(quote => "{quote.date} {quote.symbol} {quote.price}").join(", ")
     == "2026-01-05 A 1, 2026-01-05 B 0, 2026-01-06 A 150000000"
 }
 
 test "a price may be repeated, but not contradicted" {
-  first = header + "2026-01-05,A,2\n2026-01-05,B,3\n"
+  first = prices_header + "2026-01-05,A,2\n2026-01-05,B,3\n"
   expect parse(first + "2026-01-05,A,2.00\n").quotes.size == 3
   expect parse(first + "2026-01-05,A,2.01\n") fails Mistake {
     line: some(4),
@@ -19,7 +18,7 @@ test "a price may be repeated, but not contradicted" {
 
 test "a bad price is refused" {
   expect parse(
-    header + "2026-01-05,A," + each("", "-1", "null", "1.000000001", "1e99")
+    prices_header + "2026-01-05,A," + each("", "-1", "null", "1.000000001", "1e99")
   ) fails Mistake { line: some(2), .. }
 }
 

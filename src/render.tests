@@ -1,6 +1,4 @@
-import ./history { Scope }
-import ./mix { Mix }
-import ./samples { dividends_header, history_of, history_of_files, priced_ledger_header }
+import ./samples { dividends_header, history_of, history_of_files, mix_of, priced_ledger_header }
 
 // Spaces are squeezed, since main.tests checks the columns' widths.
 fn lines_for(
@@ -275,15 +273,14 @@ test "there's a note for just the trades and the index's dividends that don't fi
     }
   }
 
-  scope = Scope {
+  played = history_of_files(
+    priced_ledger_header + rows,
+    dividends_header + quotes,
     first: samples.date("2026-01-0{first}"),
     last: samples.date("2026-01-06"),
     max_age: 1,
-    index: Mix.parse("zinc=50,index=50") else panic("it's a valid mix"),
-    rebalance: :month,
-  }
-
-  played = history_of_files(priced_ledger_header + rows, dividends_header + quotes, scope)
+    index: mix_of("zinc=50,index=50"),
+  )
   lines = text(Report.of(played, :year)).lines()
   end = (lines.find("HOLDINGS, ranked by gain") else panic("every report has a ranking")) - 1
   expected = trade_notes + dividend_notes

@@ -2,7 +2,7 @@
 import ./mix { Mix, Schedule }
 import ./ranking { HoldingReturn }
 import ./render
-import ./samples { dividends_header, history_of_files, priced_ledger_header }
+import ./samples { dividends_header, history_of_files, later, mix_of, priced_ledger_header }
 
 type Security = acme | bolt | index
 type Few = Int where 1 <= it <= 3
@@ -75,8 +75,6 @@ table Blend | option: Str                       | percentages: [F64; 3] {
   three     | "BOLT=0.01,INDEX=87.49,ACME=12.5" | [12.5, 0.01, 87.49]
 }
 
-fn Blend.mix(self) -> Mix { Mix.parse(@option) else panic("it's a valid mix") }
-
 data Model {
   max_age: Int,
   blend: Blend,
@@ -105,7 +103,7 @@ fn Model.new(start: Start, max_age: Int, blend: Blend, schedule: Schedule) -> Mo
     max_age,
     blend,
     schedule,
-    today: samples.date(start.eve).plus_days(1) else panic("it's long before the year 9999"),
+    today: later(samples.date(start.eve), 1),
     ledger_rows: "{start.eve},contribution,,,0,,\n",
     price_rows: Security.all.map(security => "{start.eve},{security.symbol()},1,\n").join(""),
   }
@@ -246,11 +244,11 @@ fn ratio(after: Int, before: Int) -> F64 {
 fn Model.play(edit self, plan: Plan) -> Expected {
   today = @today
   date = "{today}"
-  @today = today.plus_days(1) else panic("it's long before the year 9999")
+  @today = later(today, 1)
   (opening, was_stale) = (@value(), @is_stale())
   was_index_stale = @is_index_stale()
   if Interval.from_name(@schedule.name) is some(interval) {
-    yesterday = today.plus_days(-1) else panic("it's long after the year 0")
+    yesterday = later(today, -1)
     if name_of_period(today, interval) != name_of_period(yesterday, interval) { @is_due = true }
   }
 
@@ -502,17 +500,14 @@ test "every figure agrees with the model's" (
     if at == last { closing = model }
   }
 
-  (first_date, last_date) = (expected[first].date, expected[last].date)
   played = history_of_files(
     priced_ledger_header + model.ledger_rows,
     dividends_header + model.price_rows,
-    Scope {
-      first: first_date,
-      last: last_date,
-      max_age: limit.days,
-      index: blend.mix(),
-      rebalance: schedule,
-    },
+    first: expected[first].date,
+    last: expected[last].date,
+    max_age: limit.days,
+    index: mix_of(blend.option),
+    rebalance: schedule,
   )
   for interval in Interval.all {
     figures = Report.of(played, interval)
@@ -528,7 +523,11 @@ fn report_on(plans: [Plan], index: Mix, rebalance: Schedule, interval: Interval)
   played = history_of_files(
     priced_ledger_header + model.ledger_rows,
     dividends_header + model.price_rows,
-    Scope { first: days[0].date, last: days[days.size - 1].date, max_age: 2, index, rebalance },
+    first: days[0].date,
+    last: days[days.size - 1].date,
+    max_age: 2,
+    index: index,
+    rebalance: rebalance,
   )
   Report.of(played, interval)
 }
@@ -540,7 +539,7 @@ test "neither the index nor the listed dividends change the owner's own figures"
 ) {
   unlisted = plans.map(plan => Plan { ..plan, listed_dividends: [none, none, none] })
   plain = report_on(unlisted, Mix.of_one("ACME"), :never, :day)
-  other = report_on(plans, blend.mix(), schedule, :day)
+  other = report_on(plans, mix_of(blend.option), schedule, :day)
   expect plain.ranking == other.ranking
   expect (plain.periods + [plain.total]).map(found => (found.statement, found.portfolio))
     == (other.periods + [other.total]).map(found => (found.statement, found.portfolio))
@@ -551,7 +550,7 @@ test "a mix of one symbol has exactly that symbol's figures, however it's rebala
   schedule: Schedule,
 ) {
   plain = report_on(plans, Mix.of_one("INDEX"), :never, :day)
-  other = report_on(plans, Blend.one.mix(), schedule, :day)
+  other = report_on(plans, mix_of(Blend.one.option), schedule, :day)
   expect (plain.periods, plain.total) == (other.periods, other.total)
 }
 
@@ -561,8 +560,8 @@ test "the length of the periods doesn't change the total" (
   schedule: Schedule,
   interval: Interval,
 ) {
-  expect report_on(plans, blend.mix(), schedule, interval).total
-    == report_on(plans, blend.mix(), schedule, :year).total
+  expect report_on(plans, mix_of(blend.option), schedule, interval).total
+    == report_on(plans, mix_of(blend.option), schedule, :year).total
 }
 
 test "the holdings' returns add one column and one line, and change nothing else" (plans: Plans) {

@@ -1,12 +1,9 @@
 // The order of the rows in the two files makes no difference.
 import random
-import ./history { History, Scope }
-import ./mix { Mix }
+import ./history { History }
 import ./render
 import ./report { Report }
-import ./samples { dividends_header, history_of_files, priced_ledger_header }
-
-const one = 100_000_000  // One share, in steps.
+import ./samples { dividends_header, history_of_files, mix_of, one, priced_ledger_header }
 
 type Few = Int where 1 <= it <= 3
 type Divisor = Int where 1 <= it <= 7
@@ -95,16 +92,14 @@ fn Files.shuffled(take self, seed: u32) -> Files {
 
 // Returns none if the files are refused.
 fn Files.played(self) -> History? {
-  scope = Scope {
+  history_of_files(
+    priced_ledger_header + @ledger_rows.join("\n"),
+    dividends_header + @price_rows.join("\n"),
     first: samples.date("2026-01-01"),
     last: samples.date("2026-01-09"),
     max_age: 10,
-    index: Mix.parse("A=50,B=50") else panic("it's a valid mix"),
-    rebalance: :month,
-  }
-
-  ledger_text = priced_ledger_header + @ledger_rows.join("\n")
-  history_of_files(ledger_text, dividends_header + @price_rows.join("\n"), scope) catch _ {
+    index: mix_of("A=50,B=50"),
+  ) catch _ {
     return none
   }
 }

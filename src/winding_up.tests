@@ -1,9 +1,8 @@
-import time { Date }
-import ./history { Scope }
-import ./mix { Mix, Schedule }
+import ./mix { Schedule }
 import ./report { Period, Report }
-import ./returns { Return }
-import ./samples { history_of, history_of_files, ledger_header, prices_header }
+import ./samples {
+  all_returns, history_of, history_of_files, later, ledger_header, mix_of, prices_header,
+}
 
 // The rows of each day are written as "type amount", and a trade is of one share. For each day
 // after the first, this gives the sums for its income and its fees, in dollars.
@@ -133,8 +132,6 @@ data Story {
   rebalance: Schedule,
 }
 
-fn later(date: Date, days: Int) -> Date { date.plus_days(days) else panic("it's long before 9999") }
-
 fn Story.total(self, has_waits: Bool) -> Period {
   first = samples.date("2026-01-01")
   var date = later(first, @invested_for), cash = @kept else 0
@@ -161,13 +158,16 @@ fn Story.total(self, has_waits: Bool) -> Period {
     quotes.add("{date},ACME,120\n{date},X,130\n{date},Y,90\n")
   }
 
-  index = Mix.parse("X=60,Y=40") else panic("it's a valid mix")
-  scope = Scope { first, last: date, max_age: 9999, index, rebalance: @rebalance }
-  Report.of(history_of_files(ledger_header + rows, prices_header + quotes, scope), :year).total
-}
-
-fn all_returns(total: Period) -> List<Return> {
-  [total.portfolio, total.index].flat_map(pair => [pair.time_weighted, pair.money_weighted])
+  played = history_of_files(
+    ledger_header + rows,
+    prices_header + quotes,
+    first,
+    last: date,
+    max_age: 9999,
+    index: mix_of("X=60,Y=40"),
+    rebalance: @rebalance,
+  )
+  Report.of(played, :year).total
 }
 
 // A yearly rate comes from just a return's factor and its days.
