@@ -147,6 +147,23 @@ type Week = List<[News; 3]> where it.size <= 7
 // Shares and the last price are fractions, in today's shares.
 data Watched { shares: (Int, Int) = (0, 1), price: (Int, Int)? = none }
 
+fn Watched.split(edit self, new: Few, was: Few) {
+  @shares = (@shares.0 * new, @shares.1 * was)
+  @price = @price.map(((top, bottom)) => (top * was, bottom * new))
+}
+
+fn Watched.is_far(self, price: Int) -> Bool {
+  @price is some((top, bottom)) and not (70 * top <= 100 * price * bottom <= 140 * top)
+}
+
+// The notes end with those that are expected, and no other line has the `word` that they share.
+fn expect_last_notes(figures: Report, word: Str, expected: [Text]) {
+  lines = text(figures).lines()
+  end = (lines.find("HOLDINGS, ranked by gain") else panic("every report has a ranking")) - 1
+  expect lines.count(line => line.contains(word)) == expected.size
+  expect lines[end - expected.size..end].join("\n") == expected.join("\n")
+}
+
 test "there's a note for just the prices that the ledger's splits don't explain" (
   week: Week,
   is_reported_from_start: Bool,
@@ -163,18 +180,14 @@ test "there's a note for just the prices that the ledger's splits don't explain"
       edit known = watched[which]
       if news.split is some((new, was)) {
         rows.add("{date},split,{symbol},,,{new}:{was}\n")
-        known.shares = (known.shares.0 * new, known.shares.1 * was)
-        known.price = known.price.map(((top, bottom)) => (top * was, bottom * new))
+        known.split(new, was)
       }
 
       // The index's price can't be 0.
       if news.level is some(level) and not (is_index and level is :nothing) {
         quotes =
           "{date},{symbol},{level.price}\n".repeat(if news.is_repeated { 2 } else { 1 }) + quotes
-        if known.price is some((top, bottom))
-            and not (70 * top <= 100 * level.price * bottom <= 140 * top)
-            and (is_index or known.shares.0 > 0)
-            and first <= at + 1 <= 6 {
+        if known.is_far(level.price) and (is_index or known.shares.0 > 0) and first <= at + 1 <= 6 {
           expected.push("check: {symbol}'s price jumps on {date}. {question}")
         }
 
@@ -201,10 +214,7 @@ test "there's a note for just the prices that the ledger's splits don't explain"
   // A price after the report makes each symbol known.
   for security in Security.all { quotes.add("2026-02-01,{security.name.upper_ascii()},1\n") }
   played = history_of(rows, quotes, "2026-01-0{first}", "2026-01-06")
-  lines = text(Report.of(played, each(:year, :day))).lines()
-  end = (lines.find("HOLDINGS, ranked by gain") else panic("every report has a ranking")) - 1
-  expect lines.count(line => line.starts_with("check:")) == expected.size
-  expect lines[end - expected.size..end].join("\n") == expected.join("\n")
+  expect_last_notes(Report.of(played, each(:year, :day)), "check:", expected)
 }
 
 const question = "Is a split missing, or are its prices adjusted?"
@@ -238,7 +248,7 @@ test "there's a note for just the trades and the index's dividends that don't fi
       edit known = watched[which]
       if typed.split is some((new, was)) {
         rows.add("{date},split,{symbol},,,{new}:{was},\n")
-        known.price = known.price.map(((top, bottom)) => (top * was, bottom * new))
+        known.split(new, was)
       }
 
       if typed.level is some(level) and not (is_index and level is :nothing) {
@@ -261,9 +271,7 @@ test "there's a note for just the trades and the index's dividends that don't fi
 
       (top, bottom) = known.price else continue
       if not (first <= at + 1 <= 6) { continue }
-      if traded_at.any(price => not (70 * top <= 100 * price * bottom <= 140 * top)) {
-        trade_notes.push(trade_note(symbol, date))
-      }
+      if traded_at.any(price => known.is_far(price)) { trade_notes.push(trade_note(symbol, date)) }
 
       if is_index and fifths * bottom > top {
         dividend_notes.push(
@@ -281,11 +289,7 @@ test "there's a note for just the trades and the index's dividends that don't fi
     max_age: 1,
     index: mix_of("zinc=50,index=50"),
   )
-  lines = text(Report.of(played, :year)).lines()
-  end = (lines.find("HOLDINGS, ranked by gain") else panic("every report has a ranking")) - 1
-  expected = trade_notes + dividend_notes
-  expect lines.count(line => line.contains("mistyped")) == expected.size
-  expect lines[end - expected.size..end].join("\n") == expected.join("\n")
+  expect_last_notes(Report.of(played, :year), "mistyped", trade_notes + dividend_notes)
 }
 
 fn trade_note(symbol: Str, date: Str) -> Text {

@@ -1,4 +1,4 @@
-import ./samples { date, history_of, priced_ledger_header }
+import ./samples { history_of, priced_ledger_header }
 
 const purchase = "2026-01-05,contribution,,,1000,\n2026-01-05,buy,ACME,10,1000,\n"
 const quotes = "2026-01-05,ACME,100\n2026-01-06,ACME,110\n2026-01-08,ACME,99"
@@ -17,14 +17,6 @@ test "however much is added at the day's price, the return is the holding's" (sh
 test "selling out ends the return at the price that was received" {
   sale = "2026-01-06,sell,ACME,10,1050,\n2026-01-06,withdrawal,,,1050,\n"
   expect factor_for(purchase + sale) == "1.05"
-
-  // A late dividend is a percentage of what was withdrawn.
-  expect factor_for(purchase + sale + "2026-01-08,dividend,ACME,,5,") == "1.055"
-}
-
-test "late interest in an emptied account is measured against what was withdrawn" {
-  closure = "2026-01-06,sell,ACME,10,1100,\n2026-01-06,withdrawal,,,1100,\n"
-  expect factor_for(purchase + closure + "2026-01-08,interest,,,0.02,") == "1.10002"
 }
 
 test "a contribution doesn't turn a sale at cost into a gain or a loss" {
@@ -189,76 +181,4 @@ test "a trade price that makes a holding too large to count leaves no return" {
 
   // With no money moved, the trade price isn't needed.
   expect factor_with_trade_prices(rows) == 1.0
-}
-
-type LateKind = dividend | interest | fee
-type LateRows = List<(LateKind, Dollars)> where it.size <= 6
-
-// She sells out on the 6th, and a late row comes on each day from the 10th. The report starts
-// before the sale, or on any of those days that has money in it.
-test "whatever comes after an account is closed, the return is as if the money had stayed" (
-  proceeds: Dollars,
-  kept: Dollars,
-  late: LateRows,
-  skipped: u8?,
-) {
-  // This leaves less than 5% of what's withdrawn.
-  var cash = kept % (proceeds / 21 + 1)
-  withdrawn = proceeds + 1 - cash
-  var rows = purchase + "2026-01-06,sell,ACME,10,{proceeds + 1},\n"
-  rows.add("2026-01-06,withdrawal,,,{withdrawn},\n")
-  var first = "2026-01-05", began_with = 1000
-  for at, (kind, wanted) in late {
-    day = "2026-01-1{at}"
-    if skipped is some(count) and at == Int(count) % late.size and (cash > 0 or kind is not :fee) {
-      (first, began_with) = (day, cash + withdrawn)
-    }
-
-    amount = if kind is :fee { min(wanted, cash) } else { wanted + 1 }
-    rows.add("{day},{kind.name},{if kind is :dividend { "ACME" } else { "" }},,{amount},\n")
-    cash += if kind is :fee { -amount } else { amount }
-  }
-
-  days = history_of(rows, "2026-01-05,ACME,100", first, "2026-01-20").days
-  expect (growth_over(days).factor * F64(began_with) / F64(cash + withdrawn)).is_near(1.0, 1e-12)
-}
-
-// At these prices, the largest sliver is worth just under 10.00.
-type Sliver = Int where 1 <= it <= 4_997_000
-type Quoted = Int where 1 <= it <= 200
-data Aftermath { price: Quoted?, dividend: u8, fee: u8, sold_at: Quoted? }
-type Aftermaths = List<Aftermath> where it.size <= 4
-
-// She sells all but a sliver, and withdraws what that fetched. She may sell the sliver later.
-test "whatever a sliver goes on to gain or lose, the return is as if the money had stayed" (
-  sliver: Sliver,
-  sold_at: Quoted,
-  close: Quoted,
-  has_trade_prices: Bool,
-  aftermaths: Aftermaths,
-) {
-  withdrawn = 1000 * sold_at
-  var rows = """
-    2026-01-05,contribution,,,100005,,
-    2026-01-05,buy,ACME,1000.{sliver.zero_pad(8)},100005,,
-    2026-01-06,sell,ACME,1000,{withdrawn},,{if has_trade_prices { "{sold_at}" } else { "" }}
-    2026-01-06,withdrawal,,,{withdrawn},,
-
-    """
-  var prices = "2026-01-05,ACME,100\n2026-01-06,ACME,{close}\n", is_held = true
-  for at, news in aftermaths {
-    day = "2026-01-1{at}"
-    if news.price is some(price) { prices.add("{day},ACME,{price}\n") }
-    rows.add(
-      "{day},dividend,ACME,,{news.dividend},,\n{day},fee,,,{min(news.fee, news.dividend)},,\n"
-    )
-    if is_held and news.sold_at is some(price) {
-      rows.add("{day},sell,ACME,{sliver}e-8,{sliver * price / 1_000_000}e-2,,{price}\n")
-      is_held = false
-    }
-  }
-
-  days = history_of(rows, prices, "2026-01-05", "2026-01-20", header: priced_ledger_header).days
-  ended_with = F64(days[days.size - 1].closing.value) / 100.0 + F64(withdrawn)
-  expect (growth_over(days).factor * 100_005.0 / ended_with).is_near(1.0, 1e-12)
 }

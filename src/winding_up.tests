@@ -1,8 +1,10 @@
 import ./mix { Schedule }
 import ./report { Period, Report }
 import ./samples {
-  all_returns, history_of, history_of_files, later, ledger_header, mix_of, prices_header,
+  all_returns, history_of, history_of_files, later, ledger_header, mix_of, priced_ledger_header,
+  prices_header,
 }
+import ./time_weighted
 
 // The rows of each day are written as "type amount", and a trade is of one share. For each day
 // after the first, this gives the sums for its income and its fees, in dollars.
@@ -110,6 +112,94 @@ test "if a sliver's old price stops it, the index needs its prices on the days t
   total = Report.of(played, :year).total
   expect total.portfolio.time_weighted is :known(_)
   expect (total.index.time_weighted is :withheld(_)) == is_withheld
+}
+
+const purchase = "2026-01-05,contribution,,,1000,\n2026-01-05,buy,ACME,10,1000,\n"
+
+test "late income in an emptied account is measured against what was withdrawn" {
+  (proceeds, late_row, factor) =
+    each((1050, "dividend,ACME,,5,", "1.055"), (1100, "interest,,,0.02,", "1.10002"))
+  sale = "2026-01-06,sell,ACME,10,{proceeds},\n2026-01-06,withdrawal,,,{proceeds},\n"
+  quotes = "2026-01-05,ACME,100\n2026-01-06,ACME,110\n2026-01-08,ACME,99"
+  days =
+    history_of("{purchase}{sale}2026-01-08,{late_row}", quotes, "2026-01-01", "2026-01-09").days
+  expect time_weighted.growth_over(days).factor.to_fixed(9).without_trailing_zeros() == factor
+}
+
+type Sum = Int where 0 <= it <= 20_000
+type GainKind = dividend | interest | fee
+type LateGains = List<(GainKind, Sum)> where it.size <= 6
+
+// She sells out on the 6th, and a late row comes on each day from the 10th. The report starts
+// before the sale, or on any of those days that has money in it.
+test "whatever comes after an account is closed, the return is as if the money had stayed" (
+  proceeds: Sum,
+  kept: Sum,
+  late: LateGains,
+  skipped: u8?,
+) {
+  // This leaves less than 5% of what's withdrawn.
+  var cash = kept % (proceeds / 21 + 1)
+  withdrawn = proceeds + 1 - cash
+  var rows = purchase + "2026-01-06,sell,ACME,10,{proceeds + 1},\n"
+  rows.add("2026-01-06,withdrawal,,,{withdrawn},\n")
+  var first = "2026-01-05", began_with = 1000
+  for at, (kind, wanted) in late {
+    day = "2026-01-1{at}"
+    if skipped is some(count) and at == Int(count) % late.size and (cash > 0 or kind is not :fee) {
+      (first, began_with) = (day, cash + withdrawn)
+    }
+
+    amount = if kind is :fee { min(wanted, cash) } else { wanted + 1 }
+    rows.add("{day},{kind.name},{if kind is :dividend { "ACME" } else { "" }},,{amount},\n")
+    cash += if kind is :fee { -amount } else { amount }
+  }
+
+  days = history_of(rows, "2026-01-05,ACME,100", first, "2026-01-20").days
+  expect (time_weighted.growth_over(days).factor * F64(began_with) / F64(cash + withdrawn)).is_near(
+    1.0,
+    1e-12,
+  )
+}
+
+// At these prices, the largest sliver is worth just under 10.00.
+type Sliver = Int where 1 <= it <= 4_997_000
+type Quoted = Int where 1 <= it <= 200
+data Aftermath { price: Quoted?, dividend: u8, fee: u8, sold_at: Quoted? }
+type Aftermaths = List<Aftermath> where it.size <= 4
+
+// She sells all but a sliver, and withdraws what that fetched. She may sell the sliver later.
+test "whatever a sliver goes on to gain or lose, the return is as if the money had stayed" (
+  sliver: Sliver,
+  sold_at: Quoted,
+  close: Quoted,
+  has_trade_prices: Bool,
+  aftermaths: Aftermaths,
+) {
+  withdrawn = 1000 * sold_at
+  var rows = """
+    2026-01-05,contribution,,,100005,,
+    2026-01-05,buy,ACME,1000.{sliver.zero_pad(8)},100005,,
+    2026-01-06,sell,ACME,1000,{withdrawn},,{if has_trade_prices { "{sold_at}" } else { "" }}
+    2026-01-06,withdrawal,,,{withdrawn},,
+
+    """
+  var prices = "2026-01-05,ACME,100\n2026-01-06,ACME,{close}\n", is_held = true
+  for at, news in aftermaths {
+    day = "2026-01-1{at}"
+    if news.price is some(price) { prices.add("{day},ACME,{price}\n") }
+    rows.add(
+      "{day},dividend,ACME,,{news.dividend},,\n{day},fee,,,{min(news.fee, news.dividend)},,\n"
+    )
+    if is_held and news.sold_at is some(price) {
+      rows.add("{day},sell,ACME,{sliver}e-8,{sliver * price / 1_000_000}e-2,,{price}\n")
+      is_held = false
+    }
+  }
+
+  days = history_of(rows, prices, "2026-01-05", "2026-01-20", header: priced_ledger_header).days
+  ended_with = F64(days[days.size - 1].closing.value) / 100.0 + F64(withdrawn)
+  expect (time_weighted.growth_over(days).factor * 100_005.0 / ended_with).is_near(1.0, 1e-12)
 }
 
 type Dollars = Int where 1 <= it <= 400
