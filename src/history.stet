@@ -3,6 +3,7 @@ part history_rules, history_proofs
 
 import time { Date }
 import ./amounts { Cents, money_text, shares_text }
+import ./conflicts { in_ledger, in_prices }
 import ./freshness { MaxAge, Stale }
 import ./holding { Fraction }
 import ./index { Index, Reading }
@@ -10,11 +11,7 @@ import ./ledger { Entry }
 import ./mix { Mix, Schedule }
 import ./portfolio { Event, Gap, Portfolio, Trade, Valuation }
 import ./prices { Dividend, Prices, Quote, has_price }
-import ./rows { Mistake }
 import ./winding_up { Activity, WindingUp }
-
-// A mistake that only shows when the two files are put together.
-pub type Conflict = in_ledger(Mistake) | in_prices(Mistake)
 
 // A number that doesn't fit its symbol's latest price. It may be mistyped, or a split may be
 // missing or counted twice.
@@ -134,8 +131,7 @@ pub fn replay(entries: [Entry], market: Prices, scope: Scope) -> History {
   }
 
   quotes = market.quotes
-  check_symbols(entries, quotes)
-  check_dividends(entries)
+  conflicts.check(entries, quotes)
   var state = Replay {
     portfolio: Portfolio.new(),
     index: Index.new(scope.index),
@@ -250,45 +246,6 @@ fn Replay.play(edit self, yesterday: Date, date: Date, scope: Scope) -> Day {
 
   if day.makes_mix_due() { @index.fall_due() }
   day
-}
-
-// A split with a mistyped symbol would do nothing, and the real holding would seem to crash.
-fn check_symbols(entries: [Entry], quotes: [Quote]) {
-  var known = Set<Text>()
-  for quote in quotes { _ = known.add(quote.symbol) }
-  for entry in entries {
-    if entry.event is :buy(trade) { _ = known.add(trade.symbol) }
-  }
-
-  for entry in entries {
-    if entry.event is :split(symbol, _) | :dividend(symbol, _) and not known.has(symbol) {
-      fail in_ledger(entry, "{symbol} is never bought, and has no prices")
-    }
-  }
-}
-
-// A dividend may come after the shares are sold, but not before any were bought.
-fn check_dividends(entries: [Entry]) {
-  var bought = Set<Text>()
-  for day in entries.chunks_by(entry => entry.date) {
-    for entry in day {
-      if entry.event is :buy(trade) { _ = bought.add(trade.symbol) }
-    }
-
-    for entry in day {
-      if entry.event is :dividend(symbol, _) and not bought.has(symbol) {
-        fail in_ledger(entry, "this dividend comes before any purchase of {symbol}")
-      }
-    }
-  }
-}
-
-fn in_ledger(entry: Entry, message: Str) -> Conflict {
-  :in_ledger(Mistake { line: entry.line, message })
-}
-
-fn in_prices(quote: Quote, message: Str) -> Conflict {
-  :in_prices(Mistake { line: quote.line, message })
 }
 
 fn Replay.next_date(self) -> Date? {
