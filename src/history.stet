@@ -4,6 +4,7 @@ part history_rules, history_proofs
 import time { Date }
 import ./amounts { Cents, money_text, shares_text }
 import ./conflicts { in_ledger, in_prices }
+import ./doubts { Doubt }
 import ./freshness { MaxAge, Stale }
 import ./holding { Fraction }
 import ./index { Index, Reading }
@@ -12,11 +13,6 @@ import ./mix { Mix, Schedule }
 import ./portfolio { Event, Gap, Portfolio, Trade, Valuation }
 import ./prices { Dividend, Prices, Quote, has_price }
 import ./winding_up { Activity, WindingUp }
-
-// A number that doesn't fit its symbol's latest price. It may be mistyped, or a split may be
-// missing or counted twice.
-pub data Doubt { date: Date, symbol: Text, about: Doubted }
-pub type Doubted = price | trade | dividend
 
 // A day has two parts. First, what was held overnight is split, gets the day's prices and earns its
 // income, which gives `marked`. Then the owner moves money and trades, which gives `closing`.
@@ -33,7 +29,6 @@ pub type Day {
   pub readonly winding_up: WindingUp,
   pub readonly index_opening: Reading,
   pub readonly index_closing: Reading,
-  pub readonly doubts: List<Doubt>,  // those of each kind are by symbol
 }
   // The money that the returns count is the money that the statement does, and none of it moves in
   // the first part of the day, where it would pass for growth.
@@ -78,7 +73,7 @@ pub type History {
   pub readonly days: List<Day>,
   pub readonly opening: Portfolio,
   pub readonly closing: Portfolio,
-  pub readonly unlisted_payers: List<Text>,
+  pub readonly doubts: List<Doubt>,  // in the order of their notes
 }
   // The days lead from the opening portfolio to the closing one.
   claim @days.size > 0 and is_unbroken(@days)
@@ -144,12 +139,13 @@ pub fn replay(entries: [Entry], market: Prices, scope: Scope) -> History {
     invariant state.is_playing(entries, quotes, scope.index) and state.portfolio.cash >= 0
     invariant state.is_before(scope.first.day_number())
 
-    _ = state.mark(date)
+    state.play_overnight(date)
+    state.play_prices(date)
     _ = state.trade(date, scope.max_age)
   }
 
   opening = state.portfolio
-  var days = List<Day>()
+  var days = List<Day>(), doubted = List<Doubt>()
   for at, date in scope.first.through(scope.last) {
     invariant state.is_at_close_of(scope.first.day_number() + at - 1)
     invariant days.size == at and is_unbroken(days)
@@ -167,28 +163,23 @@ pub fn replay(entries: [Entry], market: Prices, scope: Scope) -> History {
       days[0].opening.is_of(opening) and days[at - 1].closing.is_of(state.portfolio)
     }
 
-    days.push(state.play(days.last()?.date else scope.eve(), date, scope))
+    days.push(state.play(days.last()?.date else scope.eve(), date, scope, edit doubted))
   }
 
   closing = state.portfolio
-  unlisted_payers = find_unlisted_payers(scope.index, market.dividends, opening, closing)
-  History { scope, days, opening, closing, unlisted_payers }
+  doubted.append(doubts.unlisted_dividends(market.dividends, opening, closing, scope.index))
+  doubts.sort_by_kind(edit doubted)
+  History { scope, days, opening, closing, doubts: doubted }
 }
 
-// The index's symbols that paid the owner dividends within the report, and have none in the prices.
-fn find_unlisted_payers(
-  index: Mix,
-  listed: [Dividend],
-  opening: Portfolio,
-  closing: Portfolio,
-) -> List<Text> {
-  index.percentages.keys().sorted().filter(symbol => {
-    closing.dividends_from(symbol) > opening.dividends_from(symbol)
-      and not listed.any(paid => paid.symbol == symbol)
-  })
-}
-
-fn Replay.play(edit self, yesterday: Date, date: Date, scope: Scope) -> Day {
+// Plays a day of the report, and adds its doubts to `doubted`.
+fn Replay.play(
+  edit self,
+  yesterday: Date,
+  date: Date,
+  scope: Scope,
+  edit doubted: List<Doubt>,
+) -> Day {
   spec today = date.day_number()
   proved require @is_at_close_of(today - 1) and is_eve(yesterday, date)
   proved require @index.is_of(scope.index)
@@ -210,7 +201,9 @@ fn Replay.play(edit self, yesterday: Date, date: Date, scope: Scope) -> Day {
   proof files_decide_at_close(self, yesterday, today - 1, max_age)
 
   first_dividend = @dividends_played
-  jumps = @mark(date)
+  @play_overnight(date)
+  doubted.append(doubts.price_jumps(@quotes_to_come(date), @portfolio, scope.index))
+  @play_prices(date)
   marked = @portfolio.valuation(date, max_age)
   proof files_decide(self, today - 1, date, today, max_age)
   spec overnight_end = @entries_played
@@ -219,7 +212,8 @@ fn Replay.play(edit self, yesterday: Date, date: Date, scope: Scope) -> Day {
   trades = purchases + sales
   marked_gap = @portfolio.gap_to(trades)
   paid = @dividends[first_dividend..@dividends_played]
-  doubts = jumps + @doubted_trades(date, trades) + @doubted_dividends(paid)
+  doubted.append(doubts.far_trades(date, trades, @portfolio))
+  doubted.append(doubts.large_dividends(paid, @portfolio, scope.index))
 
   (contributed, withdrawn) = @trade(date, max_age)
   closing = @portfolio.valuation(date, max_age)
@@ -241,7 +235,6 @@ fn Replay.play(edit self, yesterday: Date, date: Date, scope: Scope) -> Day {
     winding_up: @winding_up,
     index_opening,
     index_closing,
-    doubts,
   }
 
   if day.makes_mix_due() { @index.fall_due() }
@@ -270,39 +263,16 @@ fn Replay.trades_to_come(self, date: Date) -> (List<Trade>, List<Trade>) {
   (purchases, sales)
 }
 
-// These two are for a day whose closing prices have been played.
-fn Replay.doubted_trades(self, date: Date, trades: [Trade]) -> List<Doubt> {
-  var doubts = List<Doubt>()
-  for trade in trades {
-    position = @portfolio.positions.get(trade.symbol) else continue
-    if position.holding.is_far_amount(trade.shares, trade.amount)
-        or (trade.price is some(price) and position.holding.is_far_price(price)) {
-      doubts.push(Doubt { date, symbol: trade.symbol, about: :trade })
-    }
-  }
-
-  doubts.sort_by(doubt => doubt.symbol[..])
-  doubts
-}
-
-fn Replay.doubted_dividends(self, dividends: [Dividend]) -> List<Doubt> {
-  var doubts = List<Doubt>()
-  for paid in dividends {
-    position = @portfolio.positions.get(paid.symbol) else continue
-    if @index.has(paid.symbol) and position.holding.is_large_dividend(paid.per_share) {
-      doubts.push(Doubt { date: paid.date, symbol: paid.symbol, about: :dividend })
-    }
-  }
-
-  doubts
+fn Replay.quotes_to_come(self, date: Date) -> [Quote] {
+  rest = @quotes[@quotes_played..]
+  rest[..rest.find_where(quote => quote.date != date) else rest.size]
 }
 
 fn is_overnight(event: Event) -> Bool { event is :split(_, _) | :dividend(_, _) | :interest(_) }
 
-// Splits come first, since that day's dividend and price are those of a new share. Prices come
-// last, since they reinvest the index's dividends. Returns the jumps in the prices of the index and
-// of what's held, in the quotes' order.
-fn Replay.mark(edit self, date: Date) -> List<Doubt> {
+// Plays the day's splits and income. Splits come first, since that day's dividend is for a new
+// share.
+fn Replay.play_overnight(edit self, date: Date) {
   claim @portfolio.net_contributions == old @portfolio.net_contributions
   claim @portfolio.cash >= old @portfolio.cash
   claim @plays_on_from(old self) and @portfolio.builds_on(old @portfolio)
@@ -310,14 +280,9 @@ fn Replay.mark(edit self, date: Date) -> List<Doubt> {
     (@portfolio.shares(symbol).top == 0) == ((old @portfolio).shares(symbol).top == 0)
   }
 
-  claim @entries_played >= old @entries_played and @quotes_played >= old @quotes_played
+  claim @entries_played >= old @entries_played and @quotes_played == old @quotes_played
   claim every at in old @entries_played..@entries_played {
     @entries[at].date == date and is_overnight(@entries[at].event)
-  }
-
-  claim every at in old @quotes_played..@quotes_played { @quotes[at].date == date }
-  claim if succeeds {
-    @quotes_played == @quotes.size or @quotes[@quotes_played].date != date
   }
 
   while @entries.get(@entries_played) is some(entry)
@@ -332,17 +297,24 @@ fn Replay.mark(edit self, date: Date) -> List<Doubt> {
     @index.earn(paid.symbol, paid.per_share)
     @dividends_played += 1
   }
+}
 
-  var jumps = List<Doubt>()
+// These come after `play_overnight`, since they're the prices of a new share, and they reinvest the
+// index's dividends.
+fn Replay.play_prices(edit self, date: Date) {
+  claim @portfolio.net_contributions == old @portfolio.net_contributions
+  claim @portfolio.cash == old @portfolio.cash
+  claim @plays_on_from(old self) and @portfolio.builds_on(old @portfolio)
+  claim every symbol: Text { @portfolio.shares(symbol) == (old @portfolio).shares(symbol) }
+  claim @entries_played == old @entries_played and @quotes_played >= old @quotes_played
+  claim every at in old @quotes_played..@quotes_played { @quotes[at].date == date }
+  claim if succeeds {
+    @quotes_played == @quotes.size or @quotes[@quotes_played].date != date
+  }
+
   while @quotes.get(@quotes_played) is some(quote) and quote.date == date {
     is_index = @index.has(quote.symbol)
     if is_index and quote.price == 0 { fail in_prices(quote, "the index's price can't be 0") }
-    if @portfolio.positions.get(quote.symbol) is some(position)
-        and (is_index or position.holding.is_held())
-        and position.holding.is_far_price(quote.price) {
-      jumps.push(Doubt { date, symbol: quote.symbol, about: :price })
-    }
-
     @portfolio.set_price(quote.symbol, date, quote.price) catch _ {
       fail in_prices(quote, too_large)
     }
@@ -350,8 +322,6 @@ fn Replay.mark(edit self, date: Date) -> List<Doubt> {
     if is_index { @index.set_price(quote.symbol, date, quote.price) }
     @quotes_played += 1
   }
-
-  jumps
 }
 
 // Returns the money that was contributed, and the money that was withdrawn.

@@ -3,8 +3,8 @@ import decimal
 import printf
 import unicode
 import ./amounts { Cents, money_text, shares_text }
+import ./doubts { Doubt }
 import ./growth { Growth }
-import ./history { Doubted }
 import ./ranking { HoldingReturn, Standing }
 import ./report { Period, Report }
 import ./returns { Return, Returns }
@@ -157,30 +157,21 @@ fn notes(figures: Report) -> Text {
     }
   }
 
-  lines.extend(checks(figures, :price))
-  for symbol in figures.unlisted_payers {
-    outcome = "so the index leaves them out"
-    _ = lines.add("check: {symbol} paid you dividends, but the prices list none, {outcome}.")
-  }
-
-  lines.extend(checks(figures, :trade))
-  lines.extend(checks(figures, :dividend))
+  for doubt in figures.doubts { _ = lines.add(check_note(doubt)) }
   lines.map(line => "{printf.replace_control_chars(line)}\n").join("")
 }
 
-fn checks(figures: Report, about: Doubted) -> List<Text> {
-  figures.doubts.filter(doubt => doubt.about == about).map(doubt => {
-    (finding, question) = match about {
-      :price => ("price jumps on {doubt.date}", "Is a split missing, or are its prices adjusted?")
-      :trade => (
-        "trade on {doubt.date} is far from its price",
-        "Is a number mistyped, or are its prices adjusted?",
-      )
-      :dividend => ("dividend on {doubt.date} is large for its price", "Is it mistyped?")
-    }
-
-    "check: {doubt.symbol}'s {finding}. {question}"
-  })
+fn check_note(doubt: Doubt) -> Text {
+  match doubt {
+    :price_jump(symbol, date) =>
+      "check: {symbol}'s price jumps on {date}. Is a split missing, or are its prices adjusted?"
+    :unlisted_dividends(symbol) =>
+      "check: {symbol} paid you dividends, but the prices list none, so the index leaves them out."
+    :far_trade(symbol, date) => "check: {symbol}'s trade on {date} is far from its price. "
+      + "Is a number mistyped, or are its prices adjusted?"
+    :large_dividend(symbol, date) =>
+      "check: {symbol}'s dividend on {date} is large for its price. Is it mistyped?"
+  }
 }
 
 fn note(outcome: Return, figures: Report) -> Text? {

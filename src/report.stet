@@ -1,6 +1,7 @@
 // Divides a history into periods, and works out each one's figures.
 import time { Date }
-import ./history { Day, Doubt, History, Scope, is_unbroken }
+import ./doubts { Doubt }
+import ./history { Day, History, Scope, is_unbroken }
 import ./portfolio { Valuation }
 import ./ranking { Ranking }
 import ./returns { Returns, has_fresh_index, has_fresh_prices }
@@ -17,7 +18,6 @@ pub type Report {
   pub readonly total: Period,
   pub readonly ranking: Ranking,
   pub readonly doubts: List<Doubt>,
-  pub readonly unlisted_payers: List<Text>,
 }
   // Each period opens where the last one closed, from the total's opening value to its closing one.
   claim @periods.size > 0
@@ -99,8 +99,7 @@ pub fn Report.of(played: History, interval: Interval) -> Report {
     periods,
     total: period("Total", days),
     ranking: Ranking.of(played),
-    doubts: days.flat_map(day => day.doubts),
-    unlisted_payers: played.unlisted_payers,
+    doubts: played.doubts,
   }
 }
 
