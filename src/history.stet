@@ -5,8 +5,8 @@ import time { Date }
 import ./amounts { Cents, money_text, shares_text }
 import ./conflicts { in_ledger, in_prices }
 import ./doubts { Doubt }
+import ./exact { Fraction }
 import ./freshness { MaxAge, Stale }
-import ./holding { Fraction }
 import ./index { Index, Reading }
 import ./ledger { Entry }
 import ./mix { Mix, Schedule }

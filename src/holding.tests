@@ -78,7 +78,7 @@ test "an owner who takes cash for each fraction has the whole shares that her br
       (whole * new_shares % old_shares).mul_div(one, old_shares, :half_up) else panic("it's small")
     whole = whole * new_shares / old_shares
     if fraction > 0 { holding.sell(fraction) }
-    expect amounts.shares_text(holding.share_steps()) == "{whole}"
+    expect amounts.shares_text(holding.count.steps()) == "{whole}"
     expect holding.is_held() == (whole > 0)
   }
 }

@@ -2,7 +2,8 @@
 import decimal
 import time { Date }
 import ./amounts { Amount, Positive, Ratio, ShareSteps, TradePrice }
-import ./holding { Fraction, Holding }
+import ./exact { Fraction }
+import ./holding { Holding }
 import ./portfolio { Event, Trade }
 import ./rows { Mistake, Row }
 
@@ -101,7 +102,7 @@ fn order_sales(edit entries: [Entry], split_symbols: [Text]) {
 fn sale_rank(holdings: Map<Text, Holding>, event: Event) -> Int {
   :sell(trade) = event else panic("only sales are ranked")
   held = holdings.get(trade.symbol) else return 0
-  if held.is_whole_after_selling(trade.shares) { 0 } else { trade.shares }
+  if held.count.is_whole_after_selling(trade.shares) { 0 } else { trade.shares }
 }
 
 // These holdings have no price and no cost, since only their shares matter.

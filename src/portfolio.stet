@@ -1,8 +1,10 @@
 // The cash and holdings at one moment, and what each event in the ledger does to them.
 import time { Date }
 import ./amounts { Amount, Cents, PriceSteps, Ratio, ShareSteps, TradePrice }
+import ./exact { Fraction }
 import ./freshness { MaxAge, Stale }
-import ./holding { Fraction, Holding }
+import ./holding { Holding }
+import ./share_count { left_by_sale }
 
 // The amount is the cash that moved. The price, if it's given, is what one share traded at.
 pub data Trade { symbol: Text, shares: ShareSteps, amount: Amount, price: TradePrice? = none }
@@ -79,7 +81,7 @@ pub spec fn shares_after(event: Event, symbol: Str, before: Fraction) -> Fractio
   match event {
     :split(_, ratio) => before.times(ratio)
     :buy(trade) => before.plus(trade.shares)
-    :sell(trade) => before.after_selling(trade.shares)
+    :sell(trade) => left_by_sale(before, trade.shares)
     else => before
   }
 }
@@ -238,7 +240,7 @@ pub fn Portfolio.value_of_shares(self, today: Date, max_age: MaxAge) -> Cents? {
 
 pub spec fn Portfolio.is_priced(self, today: Date, max_age: Int) -> Bool {
   every _, position in @positions {
-    position.holding.units.value() == 0
+    position.holding.count.units.value() == 0
       or freshness.is_within(position.holding.priced_on, today, max_age)
   }
 }

@@ -34,6 +34,6 @@ test "a split changes its own holding's shares, and no other's" {
 
   portfolio.apply(:split("ACME", Ratio { new_shares: 3, old_shares: 2 }))
   portfolio.apply(:split("CORE", Ratio { new_shares: 5, old_shares: 1 }))
-  shares = portfolio.positions.map((_, held) => amounts.shares_text(held.holding.share_steps()))
+  shares = portfolio.positions.map((_, held) => amounts.shares_text(held.holding.count.steps()))
   expect shares == ["15", "10", "0"]
 }

@@ -165,7 +165,7 @@ fn by_symbol(played: History) -> Map<Text, Standing> {
     }
 
     edit standing = standings.get_or_insert(symbol, Standing { symbol })
-    standing.shares = position.holding.share_steps()
+    standing.shares = position.holding.count.steps()
     standing.closing = position.holding.value
     standing.purchases += position.purchases
     standing.net_purchases += position.net_purchases
