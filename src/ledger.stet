@@ -3,9 +3,9 @@ import decimal
 import time { Date }
 import ./amounts { Amount, Positive, Ratio, ShareSteps, TradePrice }
 import ./exact { Fraction }
-import ./holding { Holding }
 import ./portfolio { Event, Trade }
 import ./rows { Mistake, Row }
+import ./sale_order
 
 pub data Entry { date: Date, line: Int, event: Event }
 
@@ -72,52 +72,8 @@ pub fn parse(text: Str) -> List<Entry> {
 
   entries.sort_by(((kind, entry)) => (entry.date, Int(kind)))
   var ordered = entries.map(((_, entry)) => entry)
-  order_sales(edit ordered, splits.map(((_, symbol)) => symbol))
+  sale_order.arrange(edit ordered, splits.map(((_, symbol)) => symbol))
   ordered
-}
-
-// A split can leave a fraction that's too small to write, and a sale clears that if it leaves whole
-// shares. So a day's sales of a symbol that's ever split mustn't go by their order in the file.
-fn order_sales(edit entries: [Entry], split_symbols: [Text]) {
-  claim every at, entry in entries { entry.date == (old entries)[at].date }
-
-  var holdings = Map.of(split_symbols, symbol => (symbol, Holding.new()))
-  var end = 0
-  for at in 0..entries.size {
-    if at >= end {
-      date = entries[at].date
-      end = at
-      while end < entries.size and entries[end].date == date and entries[end].event is :sell(_) {
-        end += 1
-      }
-
-      entries[at..end].sort_by_int(entry => sale_rank(holdings, entry.event))
-    }
-
-    count_shares(edit holdings, entries[at].event)
-  }
-}
-
-// A sale that would by itself leave whole shares goes first, and the others from the smallest up.
-fn sale_rank(holdings: Map<Text, Holding>, event: Event) -> Int {
-  :sell(trade) = event else panic("only sales are ranked")
-  held = holdings.get(trade.symbol) else return 0
-  if held.count.is_whole_after_selling(trade.shares) { 0 } else { trade.shares }
-}
-
-// These holdings have no price and no cost, since only their shares matter.
-fn count_shares(edit holdings: Map<Text, Holding>, event: Event) {
-  match event {
-    :split(symbol, ratio) => if edit holdings.get(symbol) is some(held) { held.split(ratio) }
-    :buy(trade) => if edit holdings.get(trade.symbol) is some(held) {
-      held.buy(trade.shares, 0) catch _ { panic("shares with no value aren't too large") }
-    }
-    :sell(trade) => if edit holdings.get(trade.symbol) is some(held) {
-      // The replay refuses a sale of too many shares, if the report reaches its date.
-      held.sell(trade.shares) catch _ {}
-    }
-    else => {}
-  }
 }
 
 fn read_kind(row: Row) -> Kind {

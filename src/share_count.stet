@@ -45,7 +45,7 @@ pub fn ShareCount.split(edit self, ratio: Ratio) {
 pub fn ShareCount.after_buying(self, bought: ShareSteps) -> ShareCount {
   claim result.shares() == @shares().plus(bought)
 
-  ShareCount { ..self, units: @units.add(@units_per_step.mul(nat(bought))) }
+  ShareCount { ..copy self, units: @units.add(@units_per_step.mul(nat(bought))) }
 }
 
 // A sale that leaves a whole number of shares also clears a fraction too small to write, which a
@@ -56,10 +56,10 @@ pub fn ShareCount.after_selling(self, sold: Nat) -> ShareCount? {
 
   shown = try @steps().checked_sub(sold)
   if is_whole(shown) {
-    return ShareCount { ..self, units: @units_per_step.mul(shown) }
+    return ShareCount { ..copy self, units: @units_per_step.mul(shown) }
   }
 
-  ShareCount { ..self, units: try @units.checked_sub(@units_per_step.mul(sold)) }
+  ShareCount { ..copy self, units: try @units.checked_sub(@units_per_step.mul(sold)) }
 }
 
 pub fn ShareCount.is_whole_after_selling(self, sold: ShareSteps) -> Bool {
