@@ -14,8 +14,13 @@ import ./portfolio { Event, Gap, Portfolio, Trade, Valuation }
 import ./prices { Dividend, Prices, Quote, has_price }
 import ./winding_up { Activity, WindingUp }
 
-// A day has two parts. First, what was held overnight is split, gets the day's prices and earns its
-// income, which gives `marked`. Then the owner moves money and trades, which gives `closing`.
+// A day is valued three times. `opening` is the last close. Then what was held overnight is split,
+// earns its income and gets the day's prices, which gives `marked`. Then the owner moves money and
+// trades, which gives `closing`.
+//
+// The time-weighted return cuts the day where the money moves instead, into three steps: up to the
+// contributions, from there to the withdrawals, and from there to the close. `sale_gain` and the
+// two gaps are for finding the values at those cuts, and `winding_up` has a payout for each step.
 pub type Day {
   pub readonly date: Date,
   pub readonly opening: Valuation,
@@ -35,8 +40,8 @@ pub type Day {
   claim @marked.net_contributions == @opening.net_contributions
   claim @closing.net_contributions == @opening.net_contributions + @contributed - @withdrawn
 
-  // Later days are measured by the sum, so a close that rests on an old price never sets it.
-  claim @closing.stale is none or @winding_up.at_close == @winding_up.after_purchases
+  // Later days are measured by the payout, so a close that rests on an old price never sets it.
+  claim @closing.stale is none or @winding_up.at_close == @winding_up.before_withdrawals
 
 // Whether each day opens where the last one closed.
 pub spec fn is_unbroken(days: [Day]) -> Bool {
@@ -48,13 +53,15 @@ pub spec fn is_unbroken(days: [Day]) -> Bool {
 
 pub fn Day.stale(self) -> Stale? { @opening.stale else @marked.stale else @closing.stale }
 
+fn Day.is_winding_up_at_opening(self) -> Bool { @winding_up.at_opening is not none }
+
 // Whether the day counts for the index, the money-weighted return and a yearly rate. What's left in
 // an account that's winding up isn't invested, or a few cents would keep all three running.
-pub fn Day.starts_invested(self) -> Bool { @opening.value > 0 and @winding_up.at_opening == 0 }
+pub fn Day.starts_invested(self) -> Bool { @opening.value > 0 and not @is_winding_up_at_opening() }
 
 // A mix's weights carry into later periods, so an old price can't be what says that it began empty.
 fn Day.makes_mix_due(self) -> Bool {
-  @winding_up.at_opening > 0 or (@opening.value == 0 and @opening.stale is none)
+  @is_winding_up_at_opening() or (@opening.value == 0 and @opening.stale is none)
 }
 
 pub fn Day.has_money(self) -> Bool {
@@ -141,7 +148,8 @@ pub fn replay(entries: [Entry], market: Prices, scope: Scope) -> History {
 
     state.play_overnight(date)
     state.play_prices(date)
-    _ = state.trade(date, scope.max_age)
+    activity = state.trade(date)
+    state.advance_winding_up(activity, scope.max_age)
   }
 
   opening = state.portfolio
@@ -215,7 +223,8 @@ fn Replay.play(
   doubted.append(doubts.far_trades(date, trades, @portfolio))
   doubted.append(doubts.large_dividends(paid, @portfolio, scope.index))
 
-  (contributed, withdrawn) = @trade(date, max_age)
+  activity = @trade(date)
+  @advance_winding_up(activity, max_age)
   closing = @portfolio.valuation(date, max_age)
   closing_gap = @portfolio.gap_to(trades)
   index_closing = @index.reading(date, max_age)
@@ -227,8 +236,8 @@ fn Replay.play(
     opening,
     marked,
     closing,
-    contributed,
-    withdrawn,
+    contributed: activity.contributed,
+    withdrawn: activity.withdrawn,
     sale_gain,
     marked_gap,
     closing_gap,
@@ -324,12 +333,13 @@ fn Replay.play_prices(edit self, date: Date) {
   }
 }
 
-// Returns the money that was contributed, and the money that was withdrawn.
-fn Replay.trade(edit self, date: Date, max_age: MaxAge) -> (Cents, Cents) {
+// Plays the rest of the day's rows: its contributions, trades, fees and withdrawals.
+fn Replay.trade(edit self, date: Date) -> Activity {
   // A day that would end overdrawn is refused.
   claim if succeeds and old @portfolio.cash >= 0 { @portfolio.cash >= 0 }
   claim if succeeds {
-    @portfolio.net_contributions == old @portfolio.net_contributions + result.0 - result.1
+    @portfolio.net_contributions
+      == old @portfolio.net_contributions + result.contributed - result.withdrawn
   }
 
   claim @plays_on_from(old self) and @portfolio.builds_on(old @portfolio)
@@ -339,16 +349,11 @@ fn Replay.trade(edit self, date: Date, max_age: MaxAge) -> (Cents, Cents) {
     @entries_played == @entries.size or @entries[@entries_played].date != date
   }
 
+  claim if succeeds { result.date == date }
   claim if succeeds {
     played = @entries[old @entries_played..@entries_played]
-    result.0 == played.sum(entry => entry.paid_in())
-      and result.1 == played.sum(entry => entry.paid_out())
-  }
-
-  // The sum carries over from the last day played, and an old price never sets a new one.
-  claim if succeeds { @winding_up.at_opening == old @winding_up.at_close }
-  claim if succeeds and not @portfolio.is_priced(date, max_age) {
-    @winding_up.at_close == @winding_up.after_purchases
+    result.contributed == played.sum(entry => entry.paid_in())
+      and result.withdrawn == played.sum(entry => entry.paid_out())
   }
 
   marked_cash = @portfolio.cash
@@ -368,9 +373,18 @@ fn Replay.trade(edit self, date: Date, max_age: MaxAge) -> (Cents, Cents) {
   }
 
   cash_with_contributions = marked_cash + contributed
-  activity = Activity { date, contributed, cash_with_contributions, has_purchase, withdrawn }
+  Activity { date, contributed, cash_with_contributions, has_purchase, withdrawn }
+}
+
+// This is for the close of each day that's played, in the report or before it.
+fn Replay.advance_winding_up(edit self, activity: Activity, max_age: MaxAge) {
+  // The payout carries over from the last day played, and an old price never sets a new one.
+  claim @winding_up.at_opening == old @winding_up.at_close
+  claim if not @portfolio.is_priced(activity.date, max_age) {
+    @winding_up.at_close == @winding_up.before_withdrawals
+  }
+
   @winding_up = @winding_up.next_day(activity, @portfolio, max_age)
-  (contributed, withdrawn)
 }
 
 const too_large = "this makes the holding's value too large to count"

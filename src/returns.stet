@@ -49,7 +49,7 @@ pub fn of_portfolio(days: [Day]) -> Returns {
 pub spec fn has_fresh_index(days: [Day]) -> Bool {
   every day in days {
     day.opening.value <= 0
-      or day.winding_up.at_opening != 0
+      or day.winding_up.at_opening is not none
       or (day.index_opening is :fresh(_) and day.index_closing is :fresh(_))
   }
 }

@@ -3,6 +3,7 @@ import time { Date }
 import ./amounts { Cents }
 import ./growth { Growth, Undefined }
 import ./history { Day }
+import ./winding_up { Payout }
 
 // Whether no step of any day makes a gain or a loss. A move to a trade price is such a step.
 pub spec fn is_flat(days: [Day]) -> Bool {
@@ -18,9 +19,13 @@ fn uses_trade_prices(day: Day) -> Bool {
   (day.contributed > 0 or day.withdrawn > 0) and day.marked_gap is not :trade_has_no_price
 }
 
-// Chains the growth of each part of each day. New money has no share in what the overnight shares
-// did, which it would dilute. It does share in the day's other trading costs, which would otherwise
-// all fall on what little was there before it.
+// Chains three steps of each day, cut so that no money goes in or out during any of them:
+//   1. From the opening to just before the contributions. This has the day's income and what the
+//      overnight shares did, which new money would dilute.
+//   2. From just after the contributions to just before the withdrawals. This has the fees and the
+//      other costs of trading, which would otherwise all fall on what little was there before.
+//   3. From just after the withdrawals to the close. This has the move from the trade prices to the
+//      closing prices, so it's flat if the trade prices aren't used.
 pub fn growth_over(days: [Day]) -> Growth {
   // Moving money can't make a return: with no gain or loss, it's exactly 0%.
   claim if is_flat(days) and days.any(day => day.has_money()) { succeeds }
@@ -35,10 +40,10 @@ pub fn growth_over(days: [Day]) -> Growth {
     (before_contributions, before_withdrawals) = values_between(day)
     after_contributions = before_contributions + day.contributed
     after_withdrawals = before_withdrawals - day.withdrawn
-    departed = day.winding_up
-    factor *= change(day.opening.value, before_contributions, day.date, departed.at_opening)
-    factor *= change(after_contributions, before_withdrawals, day.date, departed.after_purchases)
-    factor *= change(after_withdrawals, day.closing.value, day.date, departed.at_close)
+    payouts = day.winding_up
+    factor *= change(day.opening.value, before_contributions, day.date, payouts.at_opening)
+    factor *= change(after_contributions, before_withdrawals, day.date, payouts.before_withdrawals)
+    factor *= change(after_withdrawals, day.closing.value, day.date, payouts.at_close)
   }
 
   Growth.of(factor, days.count(day => day.starts_invested()))
@@ -61,9 +66,15 @@ fn old_money_at_close(day: Day) -> Cents {
   day.marked.value + day.sale_gain.clamp(min(trading_gain, 0), max(trading_gain, 0))
 }
 
-// A step is measured as if the `departed` sum were still in the account.
-fn change(before: Cents, after: Cents, date: Date, departed: Cents) -> F64 {
+// While the account is winding up, a step is measured as if the payout were still in it.
+fn change(before: Cents, after: Cents, date: Date, payout: Payout?) -> F64 {
   if after == before { return 1.0 }
-  if before + departed == 0 { fail Undefined.gain_on_nothing(date) }
-  F64(after + departed) / F64(before + departed)
+  (start, end) = if payout is some(cents) {
+    (before + cents, after + cents)
+  } else {
+    (before, after)
+  }
+
+  if start == 0 { fail Undefined.gain_on_nothing(date) }
+  F64(end) / F64(start)
 }

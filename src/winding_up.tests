@@ -7,8 +7,8 @@ import ./samples {
 import ./time_weighted
 
 // The rows of each day are written as "type amount", and a trade is of one share. For each day
-// after the first, this gives the sums for its income and its fees, in dollars.
-fn sums_for(days: [Str], price: Str = "0", max_age: Size = 7) -> Text {
+// after the first, this gives the payouts for its income and its fees, in dollars, or - for none.
+fn payouts_for(days: [Str], price: Str = "0", max_age: Size = 7) -> Text {
   var rows = ""
   for at, day in days {
     for row in day.split_text(", ") {
@@ -20,21 +20,23 @@ fn sums_for(days: [Str], price: Str = "0", max_age: Size = 7) -> Text {
 
   quotes = "2026-01-01,ACME,{price}"
   played = history_of(rows, quotes, "2026-01-02", "2026-01-0{days.size}", max_age)
-  sums = played.days.map(day => day.winding_up)
-  sums.map(sum => "{sum.at_opening / 100}/{sum.after_purchases / 100}").join(" ")
+  payouts = played.days.map(day => day.winding_up)
+  payouts.map(steps => "{dollars(steps.at_opening)}/{dollars(steps.before_withdrawals)}").join(" ")
 }
+
+fn dollars(payout: Payout?) -> Text { payout.map(cents => "{cents / 100}") else "-" }
 
 const closure = "contribution 1000, withdrawal 1000"
 
 test "it starts when less than 5% of the day's withdrawals is left" {
-  expect sums_for(["contribution 1049.99, withdrawal 600, withdrawal 400", ""]) == "1000/1000"
-  expect sums_for(["contribution 1050, withdrawal 1000", ""]) == "0/0"
+  expect payouts_for(["contribution 1049.99, withdrawal 600, withdrawal 400", ""]) == "1000/1000"
+  expect payouts_for(["contribution 1050, withdrawal 1000", ""]) == "-/-"
 }
 
 test "it starts with less than 10.00 in shares, and no more" {
-  expect sums_for(["{closure}, buy 0", ""]) == "1000/1000"
-  expect sums_for(["{closure}, buy 0", ""], price: "9.99") == "1000/1000"
-  expect sums_for(["{closure}, buy 0", ""], price: "10") == "0/0"
+  expect payouts_for(["{closure}, buy 0", ""]) == "1000/1000"
+  expect payouts_for(["{closure}, buy 0", ""], price: "9.99") == "1000/1000"
+  expect payouts_for(["{closure}, buy 0", ""], price: "10") == "-/-"
 }
 
 test "the 10.00 is for all of the holdings together" {
@@ -44,19 +46,19 @@ test "the 10.00 is for all of the holdings together" {
     2026-01-01,buy,BOLT,1,5,
     2026-01-01,withdrawal,,,1000,
     """
-  (price, sum) = each(("5", 0), ("4.99", 100_000))
+  (price, payout) = each(("5", none), ("4.99", Payout.of(100_000)))
   quotes = "2026-01-01,ACME,5\n2026-01-01,BOLT,{price}"
-  expect history_of(rows, quotes, "2026-01-01", "2026-01-01").days[0].winding_up.at_close == sum
+  expect history_of(rows, quotes, "2026-01-01", "2026-01-01").days[0].winding_up.at_close == payout
 }
 
 test "shares count toward the 5% that starts it, but not toward the cash that ends it" {
-  expect sums_for(["contribution 1041, buy 0, withdrawal 1000", ""], price: "9") == "0/0"
+  expect payouts_for(["contribution 1041, buy 0, withdrawal 1000", ""], price: "9") == "-/-"
   days: List<Str> = ["contribution 1040.99, buy 0, withdrawal 1000", "contribution 9", ""]
-  expect sums_for(days, price: "9") == "1000/1000 1000/1000"
+  expect payouts_for(days, price: "9") == "1000/1000 1000/1000"
 }
 
 test "a sale doesn't end it" {
-  expect sums_for(["{closure}, buy 0", "sell 900", ""], price: "9") == "1000/1000 1000/1000"
+  expect payouts_for(["{closure}, buy 0", "sell 900", ""], price: "9") == "1000/1000 1000/1000"
 }
 
 test "a sliver's old price still withholds returns" {
@@ -66,43 +68,43 @@ test "a sliver's old price still withholds returns" {
 }
 
 test "it doesn't start when a fee, and not a withdrawal, takes the cash" {
-  expect sums_for(["contribution 1100, withdrawal 1000", "fee 99", ""]) == "0/0 0/0"
+  expect payouts_for(["contribution 1100, withdrawal 1000", "fee 99", ""]) == "-/- -/-"
 }
 
 test "it ends when contributions bring the cash to 5%, even if a fee then takes it" {
-  expect sums_for([closure, "contribution 49.99", "contribution 0.01, fee 50", ""])
-    == "1000/1000 1000/0 0/0"
+  expect payouts_for([closure, "contribution 49.99", "contribution 0.01, fee 50", ""])
+    == "1000/1000 1000/- -/-"
 }
 
 test "income doesn't end it, but counts toward the cash that a contribution leaves" {
-  expect sums_for([closure, "interest 60", "contribution 0", "contribution 0.01", ""])
-    == "1000/1000 1000/1000 1000/0 0/0"
+  expect payouts_for([closure, "interest 60", "contribution 0", "contribution 0.01", ""])
+    == "1000/1000 1000/1000 1000/- -/-"
 }
 
 test "any purchase ends it, even one that's sold the same day" {
-  expect sums_for([closure, "buy 0, sell 0", ""]) == "1000/0 0/0"
+  expect payouts_for([closure, "buy 0, sell 0", ""]) == "1000/- -/-"
 }
 
-test "later withdrawals don't change the sum" {
-  expect sums_for([closure, "interest 2000, withdrawal 2000", ""]) == "1000/1000 1000/1000"
+test "later withdrawals don't change the payout" {
+  expect payouts_for([closure, "interest 2000, withdrawal 2000", ""]) == "1000/1000 1000/1000"
 }
 
-test "it can end and start again on one day, with a new sum" {
-  expect sums_for([closure, "contribution 300, withdrawal 300", ""]) == "1000/0 300/300"
+test "it can end and start again on one day, with a new payout" {
+  expect payouts_for([closure, "contribution 300, withdrawal 300", ""]) == "1000/- 300/300"
 }
 
 test "with an old price, it can end but can't start again" {
   days: List<Str> = ["{closure}, buy 0", "contribution 300, withdrawal 300", ""]
-  expect sums_for(days, max_age: 1) == "1000/0 300/300"
-  expect sums_for(days, max_age: 0) == "1000/0 0/0"
+  expect payouts_for(days, max_age: 1) == "1000/- 300/300"
+  expect payouts_for(days, max_age: 0) == "1000/- -/-"
 }
 
 test "the limit on a price's age is the same before the report as within it" {
   rows = "2026-01-01,contribution,,,100,\n2026-01-01,buy,ACME,1,0,\n2026-01-04,withdrawal,,,100,"
-  (max_age, sum) = each((2, 0), (3, 10_000))
+  (max_age, payout) = each((2, none), (3, Payout.of(10_000)))
   first = each("2026-01-01", "2026-01-05", "2026-01-09")
   days = history_of(rows, "2026-01-01,ACME,1\n2026-01-05,ACME,1", first, "2026-01-09", max_age).days
-  expect days[days.size - 1].winding_up.at_opening == sum
+  expect days[days.size - 1].winding_up.at_opening == payout
 }
 
 test "if a sliver's old price stops it, the index needs its prices on the days that follow" {
