@@ -6,7 +6,7 @@ import ./exact { Fraction, is_nearest, nat, nearest }
 import ./share_count { ShareCount, left_by_sale }
 
 // A million shares, in steps. They cost as many cents as one share's price has steps.
-const steps_per_lot: u64 = 100_000_000_000_000
+const steps_per_lot = 100_000_000_000_000
 
 pub type Refusal = too_large | too_few_shares(held: Nat)
 
@@ -64,26 +64,58 @@ pub fn Holding.new() -> Holding {
 
 pub fn Holding.is_held(self) -> Bool { not @count.units.is_zero() }
 
-// Whether a price is too far from the last one, which any splits since have divided.
+// The limits for a `check` note, as percentages of the price that's carried.
+const lowest_price_percent = 70
+const highest_price_percent = 140
+const largest_dividend_percent = 20
+
+// An amount for each share, and the price that's carried, as whole numbers on one scale.
+data Comparison { found: Nat, carried: Nat }
+
+// Compares `cents` for so many steps of a share with the last price, which any splits since have
+// divided. Returns none if there has been no price.
+fn Holding.compare(self, cents: Amount, steps: ShareSteps) -> Comparison? {
+  if @priced_on is none { return none }
+  Comparison {
+    found: @lot_units.mul(nat(cents)),
+    carried: @lot_cents.mul(@count.units_per_step).mul(nat(steps)),
+  }
+}
+
+fn Comparison.is_below(self, percent: Positive) -> Bool {
+  @found.mul(nat(100)).compare(@carried.mul(nat(percent))) < 0
+}
+
+fn Comparison.is_above(self, percent: Positive) -> Bool {
+  @found.mul(nat(100)).compare(@carried.mul(nat(percent))) > 0
+}
+
+fn Comparison.is_far(self) -> Bool {
+  claim result == not (70 * @carried.value() <= 100 * @found.value() <= 140 * @carried.value())
+
+  @is_below(lowest_price_percent) or @is_above(highest_price_percent)
+}
+
+// The last price as it was quoted, unless a split has divided it since.
+fn Holding.quoted_price(self) -> u64? {
+  if @priced_on is none { return none }
+  (lot_units, units_per_step) = (try @lot_units.to_u64(), try @count.units_per_step.to_u64())
+  if i128(lot_units) == i128(units_per_step) * steps_per_lot { @lot_cents.to_u64() } else { none }
+}
+
 pub fn Holding.is_far_price(self, price: PriceSteps) -> Bool {
   spec last = @price()
   claim result
     == (@priced_on is not none
       and not (70 * last.top <= 100 * price * last.bottom <= 140 * last.top))
 
-  if @priced_on is none { return false }
-
   // Nearly every price has had no split since the last, and needs no slow big numbers.
-  if (@lot_cents.to_u64(), @lot_units.to_u64(), @count.units_per_step.to_u64())
-        is (some(quoted), some(lot_units), some(units_per_step))
-      and i128(lot_units) == i128(units_per_step) * steps_per_lot {
-    return not (70 * i128(quoted) <= 100 * i128(price) <= 140 * i128(quoted))
+  if @quoted_price() is some(quoted) {
+    (found, carried) = (i128(price), i128(quoted))
+    return not (lowest_price_percent * carried <= 100 * found <= highest_price_percent * carried)
   }
 
-  is_far(
-    @lot_units.mul(nat(price)),
-    @lot_cents.mul(@count.units_per_step).mul(Nat.from_u64(steps_per_lot)),
-  )
+  @compare(price, steps_per_lot) is some(comparison) and comparison.is_far()
 }
 
 // The same, for the price that a trade's amount comes to for each of its shares.
@@ -96,25 +128,15 @@ pub fn Holding.is_far_amount(self, shares: ShareSteps, amount: Amount) -> Bool {
         <= 100 * paid.top * last.bottom
         <= 140 * last.top * paid.bottom))
 
-  if @priced_on is none { return false }
-  is_far(@lot_units.mul(nat(amount)), @lot_cents.mul(@count.units_per_step).mul(nat(shares)))
-}
-
-fn is_far(found: Nat, expected: Nat) -> Bool {
-  claim result == not (70 * expected.value() <= 100 * found.value() <= 140 * expected.value())
-
-  // The floor is 70%, so twice the floor is 140%.
-  (percent, floor) = (found.mul(nat(100)), expected.mul(nat(70)))
-  percent.compare(floor) < 0 or percent.compare(floor.add(floor)) > 0
+  @compare(amount, shares) is some(comparison) and comparison.is_far()
 }
 
 pub fn Holding.is_large_dividend(self, per_share: Positive) -> Bool {
   spec last = @price()
   claim result == (@priced_on is not none and 100 * per_share * last.bottom > 20 * last.top)
 
-  if @priced_on is none { return false }
-  limit = @lot_cents.mul(@count.units_per_step).mul(Nat.from_u64(steps_per_lot / 100 * 20))
-  @lot_units.mul(nat(per_share)).compare(limit) > 0
+  @compare(per_share, steps_per_lot) is some(comparison)
+    and comparison.is_above(largest_dividend_percent)
 }
 
 pub fn Holding.set_price(edit self, date: Date, price: PriceSteps) {
@@ -126,7 +148,7 @@ pub fn Holding.set_price(edit self, date: Date, price: PriceSteps) {
   claim @shares() == (old self).shares()
 
   lot_cents = nat(price)
-  lot_units = @count.units_per_step.mul(Nat.from_u64(steps_per_lot))
+  lot_units = @count.units_per_step.mul(nat(steps_per_lot))
   @value = worth(@count.units, lot_cents, lot_units)
   (@lot_cents, @lot_units, @priced_on) = (lot_cents, lot_units, date)
 }
@@ -205,7 +227,7 @@ pub fn Holding.value_at(self, trades: [(ShareSteps, TradePrice)]) -> Amount {
     lots = lots.add(nat(shares))
   }
 
-  worth(@count.units, lot_cents, @count.units_per_step.mul(lots).mul(Nat.from_u64(steps_per_lot)))
+  worth(@count.units, lot_cents, @count.units_per_step.mul(lots).mul(nat(steps_per_lot)))
 }
 
 // The last price is carried across the split, and gets no fresher by it.
