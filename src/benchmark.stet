@@ -1,5 +1,5 @@
 // The two returns that the same money would have earned in the index, on the same days.
-import ./growth { Growth, Undefined }
+import ./growth { Growth }
 import ./history { Day }
 import ./money_weighted { Flows }
 
@@ -11,8 +11,6 @@ fn index_change(day: Day) -> F64 {
 }
 
 pub fn time_weighted(days: [Day]) -> Growth {
-  if not days.any(day => day.has_money()) { fail Undefined.nothing_invested }
-
   var factor = 1.0
   for day in days { factor *= index_change(day) }
   Growth.of(factor, days.count(day => day.starts_invested()))
@@ -21,7 +19,7 @@ pub fn time_weighted(days: [Day]) -> Growth {
 // The opening value and each contribution buy the index. A withdrawal takes the same fraction of
 // that as it did of the portfolio. The same sum might be more than the index had to give.
 pub fn money_weighted(days: [Day]) -> Growth {
-  if not days.any(day => day.has_money()) { fail Undefined.nothing_invested }
+  require days.size > 0
 
   var value = F64(days[0].opening.value)
   var flows = Flows.new(value)

@@ -1,7 +1,7 @@
 // Reads the ledger: the owner's contributions, trades, dividends and splits.
 import decimal
 import time { Date }
-import ./amounts { Amount, Positive, Ratio, ShareSteps, TradePrice }
+import ./amounts { Amount, Positive, Ratio }
 import ./exact { Fraction }
 import ./portfolio { Event, Trade }
 import ./rows { Mistake, Row }
@@ -114,24 +114,20 @@ fn read_amount(row: Row) -> Amount {
   fail row.bad_cell("amount", "a sum such as 1234.50, with no sign")
 }
 
-fn read_shares(row: Row) -> ShareSteps {
-  if row.steps("shares") is some(shares) and shares > 0 { return shares }
-  fail row.bad_cell("shares", "a number above 0, with at most 8 decimal places")
+// Reads a number of shares, or a trade price.
+fn read_positive(row: Row, column: Str) -> Positive {
+  if row.steps(column) is some(steps) and steps > 0 { return steps }
+  fail row.bad_cell(column, "a number above 0, with at most 8 decimal places")
 }
 
 fn read_trade(row: Row) -> Trade {
+  has_price = not row.cell("trade_price").is_empty()
   Trade {
     symbol: row.symbol(),
-    shares: read_shares(row),
+    shares: read_positive(row, "shares"),
     amount: read_amount(row),
-    price: read_trade_price(row),
+    price: if has_price { read_positive(row, "trade_price") } else { none },
   }
-}
-
-fn read_trade_price(row: Row) -> TradePrice? {
-  if row.cell("trade_price").is_empty() { return none }
-  if row.steps("trade_price") is some(price) and price > 0 { return price }
-  fail row.bad_cell("trade_price", "a number above 0, with at most 8 decimal places")
 }
 
 fn read_ratio(row: Row) -> Ratio {

@@ -22,7 +22,7 @@ pub fn Flows.growth_to(self, closing: F64) -> Growth {
 }
 
 pub fn growth_over(days: [Day]) -> Growth {
-  if not days.any(day => day.has_money()) { fail Undefined.nothing_invested }
+  require days.size > 0
 
   var flows = Flows.new(F64(days[0].opening.value))
   for day in days { flows.add_day(day, F64(day.contributed), F64(day.withdrawn)) }

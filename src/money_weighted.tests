@@ -43,7 +43,6 @@ expect factor_for("2021-01-01,contribution 100;2022-01-01,fee 100") == "0"
 expect factor_for("2021-01-01,contribution 100;2022-01-01,fee 99.99") == "0.0001"
 expect factor_for("2023-01-01,contribution 100;2023-01-01,fee 1") == "0.99"
 expect factor_for("2021-01-01,interest 1") fails :no_rate
-expect factor_for("2024-01-01,contribution 1") fails :nothing_invested
 
 expect factor_for(
   "2021-01-01,contribution 1;2023-01-01,contribution 100;2023-01-01,fee 5"

@@ -40,8 +40,8 @@ pub fn of_portfolio(days: [Day]) -> Returns {
 
   if first_stale(days) is some(stale) { return withheld(stale) }
   Returns {
-    time_weighted: attempt(() => time_weighted.growth_over(days)),
-    money_weighted: attempt(() => money_weighted.growth_over(days)),
+    time_weighted: attempt(days, () => time_weighted.growth_over(days)),
+    money_weighted: attempt(days, () => money_weighted.growth_over(days)),
   }
 }
 
@@ -74,8 +74,8 @@ pub fn of_index(days: [Day]) -> Returns {
 
   if (first_stale_index(days) else first_stale(days)) is some(stale) { return withheld(stale) }
   Returns {
-    time_weighted: attempt(() => benchmark.time_weighted(days)),
-    money_weighted: attempt(() => benchmark.money_weighted(days)),
+    time_weighted: attempt(days, () => benchmark.time_weighted(days)),
+    money_weighted: attempt(days, () => benchmark.money_weighted(days)),
   }
 }
 
@@ -83,7 +83,9 @@ fn withheld(stale: Stale) -> Returns {
   Returns { time_weighted: :withheld(stale), money_weighted: :withheld(stale) }
 }
 
-fn attempt(measure: fn() -> Growth fails Undefined) -> Return {
+// No measure has an answer for a period with no money in it.
+fn attempt(days: [Day], measure: fn() -> Growth fails Undefined) -> Return {
+  if not days.any(day => day.has_money()) { return :undefined(:nothing_invested) }
   Return.known(measure()) catch reason { :undefined(reason) }
 }
 

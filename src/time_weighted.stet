@@ -28,10 +28,8 @@ fn uses_trade_prices(day: Day) -> Bool {
 //      closing prices, so it's flat if the trade prices aren't used.
 pub fn growth_over(days: [Day]) -> Growth {
   // Moving money can't make a return: with no gain or loss, it's exactly 0%.
-  claim if is_flat(days) and days.any(day => day.has_money()) { succeeds }
+  claim if is_flat(days) { succeeds }
   claim if is_flat(days) and succeeds { result.factor == 1.0 }
-
-  if not days.any(day => day.has_money()) { fail Undefined.nothing_invested }
 
   var factor = 1.0
   for day in days {

@@ -103,7 +103,6 @@ test "a commission doesn't fall on the cent that was there before the contributi
 expect factor_for(purchase + "2026-01-08,dividend,ACME,,30,") == "1.02"
 expect factor_for("2026-01-05,contribution,,,5,\n2026-01-07,withdrawal,,,2,") == "1"
 expect factor_for("2026-01-05,interest,,,5,") fails :gain_on_nothing(_)
-expect factor_for("2026-02-01,contribution,,,5,") fails :nothing_invested
 
 // Prices are large, so that rounding a value to the cent moves the return by less than 1e-7.
 type Price = Int where 1_000_000 <= it <= 300_000_000
