@@ -35,8 +35,8 @@ pub type Day {
   pub readonly index_opening: Reading,
   pub readonly index_closing: Reading,
 }
-  // The money that the returns count is the money that the statement does, and none of it moves in
-  // the first part of the day, where it would pass for growth.
+  // The money that the returns count is the money that the statement does, and none of it moves
+  // before `marked`, where it would pass for growth.
   claim @marked.net_contributions == @opening.net_contributions
   claim @closing.net_contributions == @opening.net_contributions + @contributed - @withdrawn
 

@@ -32,6 +32,10 @@ fn is_first_sale_of_day(entries: [Entry], at: Size) -> Bool {
 }
 
 fn end_of_sales(entries: [Entry], first: Size) -> Size {
+  require first < entries.size
+  claim first <= result <= entries.size
+  claim every at in first..result { entries[at].date == entries[first].date }
+
   var end = first
   while end < entries.size and is_sale_with(entries[end], entries[first]) { end += 1 }
   end
