@@ -33,87 +33,77 @@ None.
     returns, leads or yearly rates, unless an old price withholds them.
 
 ## Other rules
-- Within a day, the order is splits, dividends and interest, the closing prices, contributions,
-  buys, sells, fees, and withdrawals.
-- Cash is part of the portfolio, and can't be below 0 at the end of a day. Shares can't be sold short.
-- A dividend, interest or a fee counts on its date in the ledger.
-- Prices are as they traded, and aren't adjusted for later splits or dividends.
-- An old price on any day of a period withholds its time-weighted and money-weighted returns. The
-  limit is 7 days by default.
+These are the ones that neither SPEC.md nor README.md gives.
+
+### The files
+- Amounts have up to 2 decimal places, and shares and prices up to 8. An amount, and a holding's
+  value, must fit in 63 bits of cents.
+- Symbols are compared exactly. A split or a dividend in the ledger is refused if its symbol is never
+  bought and has no prices. So are a dividend that's dated before its symbol's first purchase, and two
+  splits of one symbol on one day.
+- The same price or dividend twice for one symbol and date counts once, and two different ones are
+  refused. So is a dividend in the prices for a symbol with no prices, even outside the index or the
+  report's dates. A row with a dividend of 0 needs a price, and contradicts no other row's dividend.
+- A holding's price may be 0, but not that of any symbol in the index. Their splits go in the ledger.
+- A mix has each symbol once, and its percentages are plain digits. A symbol can't be empty, and
+  spaces around it are part of it.
+
+### A day
 - A report opens at the close of the day before its first. Rows after its last day are checked for
   their form and symbols, but aren't played.
-- Amounts have up to 2 decimal places, and shares and prices up to 8. An amount, and a holding's
-  value, must fit in 63 bits of cents. Each holding is rounded to the cent, with a half going up.
-- Symbols are compared exactly. A split or a dividend is refused if its symbol is never bought and
-  has no prices. So are a dividend that's dated before its symbol's first purchase, two splits of
-  one symbol on one day, and two different prices.
+- Each row counts on its date in the ledger. Within a day, the order is splits, dividends and
+  interest, the closing prices, contributions, buys, sells, fees, and withdrawals.
+- Whether a sale would by itself leave whole shares is judged after the day's split and purchases. The
+  symbol's other sales go from the smallest up. If a symbol is never split, its sales go in the file's
+  order.
+- Cash is part of the portfolio. Each holding is rounded to the cent, with a half going up.
 - A trade doesn't set the price that a holding carries. Until it has any price, it's valued at the
-  average cost of the shares still held, and counts as stale.
-- A split keeps fractions of a share exactly. Cash in place of a fraction is a `sell`. If a sale
-  leaves a whole number of shares to 8 decimal places, or none, it leaves exactly that.
-- A sale that would by itself leave whole shares, after the day's split and purchases, goes before
-  that day's other sales. Those go from the smallest up.
-- A holding's price may be 0, but not that of any symbol in the index. Their splits go in the ledger.
-- A dividend in the prices is what one share paid on its ex-dividend date, after any split that day.
-  The index keeps it as cash until that symbol's next price, which may be that day's, and then buys
-  more of it. A dividend of 0 is none, so its row needs a price, and it contradicts no other row.
-- A row with a dividend and no price renews no price, and doesn't move the default last day.
-- The same dividend twice for one symbol and date counts once. Two different ones are refused, and so
-  is one for a symbol with no prices, even outside the index or the report's dates.
-- A mix has each symbol once, with percentages above 0 that add up to exactly 100. They're plain
-  digits with up to 2 decimal places. A symbol can't be empty, and spaces around it are part of it.
-- A mix's weights drift, and moving money leaves them as they stand. It's due to be set to my
-  percentages on the report's first day, at the start of each calendar period that I chose, and after
-  any day that begins winding up, or begins empty with no holding's price too old or missing. It's
-  set at the first opening with none of its own prices too old.
-- Rebalancing doesn't spend a dividend that's still waiting for a price, even one from before the
-  report or from an empty day. The cash counts in its symbol's part, and is scaled with it.
-- At trade prices, each holding is rounded to the cent, and the average price isn't rounded. If a
-  holding is then too large to count, the time-weighted return is n/a.
+  average cost of the shares still held.
+
+### My returns
+- At trade prices, the average price isn't rounded. If a holding is then too large to count, the
+  time-weighted return is n/a.
 - Buying and selling one security on one day is trading. Both trades go into the one average price,
   so the gap between them is a gain or a loss, even if a contribution paid for the purchase and the
   sale was withdrawn.
-- Where trade prices aren't used, money moves at the day's close. A contribution has no share in what
-  the shares held overnight did that day, up to their sale or the close. It does share in the day's
-  fees, and in any gap between a purchase's price and the close. As far as those cancel a sale's gap,
-  neither counts. If the sales are of both old and new shares, the old ones fetch their average price.
-- A day that begins empty or winding up adds no time to the index, the money-weighted return or
-  "Per year", and needs no price for the index. Its gains, losses, contributions and withdrawals
-  still count. Only a period with no money in it at all has "nothing invested".
-- Winding up starts only if all of the holdings together are worth less than 10.00. It goes on if
-  they later rise above that. They don't count toward the 5% in cash that ends it.
-- If income, or a sale on an earlier day, has already brought the cash to 5%, any contribution above
-  0 ends winding up.
-- An account can stop winding up and start again on one day, with that day's withdrawals as the sum.
-  If a holding's price is then too old, it stops and doesn't start again.
-- The index stops while the portfolio is worth nothing, even if its only holding fell to 0.
-- Unless the account is winding up, a day that begins with 0.01 counts in full.
-- There's no time-weighted return for a period in which income reaches an empty account that isn't
-  winding up.
+- Where trade prices aren't used, a contribution has no share in what the shares held overnight did
+  that day, up to their sale or the close. It does share in the day's fees, and in any gap between a
+  purchase's price and the close. As far as those cancel a sale's gap, neither counts. If the sales
+  are of both old and new shares, the old ones fetch their average price.
+- A day begins empty if the portfolio is worth nothing, even if its only holding fell to 0. Unless the
+  account is winding up, a day that begins with 0.01 counts in full.
+- Only a period with no money in it at all has "nothing invested". There's no time-weighted return for
+  one in which income reaches an empty account that isn't winding up.
 - If several money-weighted rates fit, the search takes the first that it meets, going up from 0%
   after a gain, or down after a loss. If none fits, the report says so.
+- There's no "Per year" row if both of the portfolio's total returns are withheld or n/a.
+
+### Winding up
+- It goes on if the holdings later rise to 10.00 or more. They don't count toward the 5% in cash that
+  ends it.
+- If income, or a sale on an earlier day, has already brought the cash to 5%, any contribution above
+  0 ends it.
+- It can end and start again on one day, with that day's withdrawals as the payout. If a holding's
+  price is then too old, it ends and doesn't start again.
+
+### The index
+- Rebalancing doesn't spend a dividend that's still waiting for a price, even one from before the
+  report or from an empty day. The cash counts in its symbol's part, and is scaled with it.
 - In the index's money-weighted return, a withdrawal takes the same fraction as it did of the portfolio.
-- A stale index withholds only the index's returns. A stale holding withholds those too. A mix is
-  stale whenever any of its symbols is.
+
+### The notes
 - If several holdings' prices become too old on one day, the note names the one that the files mention
   first. Among those that first appear on one date, that can go by the order of the ledger's rows.
 - A stale mix's note names the symbol whose price is the first to be too old in the period, with ties
   in my order. All that are already too old when it opens are tied, whichever is the oldest.
-- A note for a jump compares with the previous price however old it is, even from before the report. A
-  symbol's first price gets no note, and any rise from 0 gets one.
-- A symbol in the index gets a `check` note after the jumps, by symbol, if the ledger's dividends from
-  it within the report come to more than 0, and the prices list none for it on any date.
-- The notes for trades come next, and then those for large dividends. Each kind goes by date and then
-  by symbol, once for each, even if returns are withheld. With no price yet, there's none. Against a
-  price of 0, any amount or trade price above 0 gets one.
-- The ranking is by money gained over the whole report, with dividends and sales. Ties go by symbol.
-- The ranking leaves out a security that's held at neither end, and had no gain, loss or dividend.
-- A holding's return is its gain, divided by its opening value plus all its purchases within the
-  report. Sales take nothing off. It's for the whole report, and isn't a yearly rate. The exact
-  quotient is rounded to 2 decimal places, with a half going away from 0, and there's no `-0.00%`.
-- If that sum is 0, the holding's return is `n/a`, with no note, even if its price is too old.
-  Otherwise it's `withheld` if its own opening or closing value rests on an old price, or on none,
-  so that its gain is marked `~`. A price that's too old only between those two doesn't withhold it.
 - Where there's no figure either way, an old price can still decide the words: `n/a` or `withheld` for
   a holding's return, and whether a `withheld:` note names a symbol of the index.
-- There's no "Per year" row if both of the portfolio's total returns are withheld or n/a.
+- Each kind of `check` note goes by date and then by symbol, once for each, even if returns are withheld.
+- A note for a jump compares with the previous price however old it is, even from before the report.
+  Against a price of 0, any price, amount or trade price above 0 gets a note.
+- The note for dividends that the prices don't list needs mine to come to more than 0.
+
+### The ranking
+- It's by money gained over the whole report, with dividends and sales. Ties go by symbol.
+- It leaves out a security that's held at neither end, and had no gain, loss or dividend.
+- A holding's return of `n/a` has no note, and there's no `-0.00%`.

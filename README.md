@@ -53,7 +53,8 @@ it just before a bad year.
 - **withheld** takes the place of a return if a price was too old on some day of the period. By
   default, that's more than 7 days old. A note names the first such price, so you can add a newer one
   or raise `--max-price-age`. Amounts are still shown, with `~` if they rest on an old price.
-- **n/a** means that there's no such return, as when nothing was invested. A note says why.
+- **n/a** means that there's no such return, as when nothing was invested. A note under the table of
+  returns says why.
 - A **check** note points out a price, a trade or a dividend that looks mistyped or missing. It
   changes no figure.
 
